@@ -1,0 +1,25 @@
+// The timed call records that an engineer loads, and the CSV that they come in.
+import csv
+
+pub type Name = Text where not it.is_empty(), "can't be blank"
+pub type Elapsed = Int where it >= 0, "can't be negative"
+
+// One call, as it was timed by the machine that ran it.
+pub data Record {
+  request: Name,
+  id: Name,       // It need only be unique within its request.
+  parent: Text?,  // The call that made this one. A request's first call has none.
+  service: Name,
+  operation: Name,
+  machine: Name,
+  start_us: Int,  // This is by the machine's own clock.
+  duration_us: Elapsed,
+  is_async: Bool?,  // If it's true, the caller didn't wait for the answer.
+}
+
+pub Record is csv.Csv { is_async as "async" }
+
+// Reads one file's text. Its columns may be in any order, and unknown ones are ignored.
+pub fn parse(text: Str) -> List<Record> {
+  csv.decode<Record>(text, ',', csv.RecordOptions { allow_missing: ["async"] })
+}
