@@ -1,0 +1,57 @@
+// Records for other modules' tests, either written by hand or generated.
+import ./records { Record }
+
+// Reads calls that are written as "ID PARENT START END", with commas between them, where a PARENT
+// of "-" is none. After END may come "@MACHINE" and "async". Times are in microseconds. A call's
+// operation is its id, and so is its service, less any digits.
+pub fn request(name: Str, calls: Str) -> List<Record> {
+  calls.split(',').map(call => {
+    words = call.words().list()
+    start = words[2].to_int() else panic("START is a number")
+    end = words[3].to_int() else panic("END is a number")
+    Record {
+      request: name,
+      id: words[0],
+      parent: if words[1] == "-" { none } else { words[1] },
+      service: words[0].trim_chars(digits),
+      operation: words[0].trim_chars(digits),
+      machine: words.first_where(word => word.starts_with("@"))?.trim_prefix("@") else "main",
+      start_us: start,
+      duration_us: end - start,
+      is_async: words.has("async"),
+    }
+  })
+}
+
+const digits = ascii_set("0123456789")
+
+pub type Few = Int where 0 <= it <= 2
+pub type Several = Int where 0 <= it <= 7
+pub type Instant = Int where 0 <= it <= 60
+
+// A record that's drawn from few values, so that ids repeat, parents go missing or form loops, and
+// times tie or contradict each other.
+pub data Messy {
+  request: Few,
+  id: Several,
+  parent: Several?,
+  service: Few,
+  machine: Few,
+  start: Instant,
+  length: Instant,
+  is_async: Bool?,
+}
+
+pub fn Messy.record(self) -> Record {
+  Record {
+    request: "r{@request}",
+    id: "c{@id}",
+    parent: @parent.map(id => "c{id}"),
+    service: "s{@service}",
+    operation: "op{@id % 2}",
+    machine: "m{@machine}",
+    start_us: @start,
+    duration_us: @length,
+    is_async: @is_async,
+  }
+}

@@ -1,0 +1,34 @@
+import ./samples { Messy }
+
+// Draws every tree, with a dot for each level of depth.
+fn drawn(text: Str) -> Text {
+  calls = assemble(samples.request("r", text))
+  rows = tops(calls).flat_map(top => outline(calls, top))
+  rows.map(row => ".".repeat(row.depth) + calls[row.call].record.id).join(" ")
+}
+
+fn links(text: Str) -> List<Link> { assemble(samples.request("r", text)).map(call => call.link) }
+
+test "calls go under their parents in order of starting, whatever the records' order" {
+  expect drawn("db cart 6 7, cart web 5 8, auth web 1 2, web - 0 9") == "web .auth .cart ..db"
+}
+
+test "a call whose parent is missing heads a tree of its own" {
+  expect drawn("web - 0 9, db lost 1 5, disk db 2 3") == "web db .disk"
+  expect links("web - 0 9, db lost 1 5") == [:root, :parent_missing]
+}
+
+test "a loop is cut once, and what hangs from it stays attached" {
+  expect drawn("leaf b 2 3, a b 0 9, b a 1 5") == "b .a .leaf"
+  expect links("a a 0 9") == [:in_loop]
+}
+
+test "calls with the same id are both kept, and the first gets the children" {
+  expect drawn("web - 0 9, a web 1 4, a web 5 8, db a 2 3") == "web .a ..db .a"
+}
+
+test "every call is in exactly one tree" (messy: List<Messy>) {
+  calls = assemble(messy.map(each_one => each_one.record()))
+  listed = tops(calls).flat_map(top => outline(calls, top)).map(row => row.call)
+  expect listed.sorted() == List.filled_by(messy.size, at => at)
+}
