@@ -1,0 +1,117 @@
+// Finds the chain of calls that an answer waited for.
+//
+// It works backward from the answer. A caller was last waiting for the child that ended last.
+// Before it made that call, it was waiting for the last child to have ended by then, and so on. Any
+// time between them is the caller's own. The same goes for each child on the chain.
+import ./span { Micros, Span }
+import ./tree { Call }
+
+// A stretch of time that's charged to the call at this position, and to none of its children.
+pub data Piece { call: Size, span: Span }
+
+// Clocks never agree exactly, so a call still counts as ending before the next one started if they
+// overlap by no more than a twentieth of its length.
+const overlap_divisor = 20
+
+// A call on the chain, whose earlier part hasn't been charged yet.
+type Caller {
+  call: Size,
+  window: Span,           // The part of it that its own caller waited for.
+  unvisited: List<Size>,  // Its children that may be on the chain, with the last to end at the end.
+}
+
+fn Caller.new(calls: [Call], call: Size, window: Span) -> Caller {
+  var unvisited = copy calls[call].children
+
+  // Of two that end together, the one that started first is visited first.
+  unvisited.sort_by(child => (calls[child].span().end, -calls[child].span().start))
+  Caller { call, window, unvisited }
+}
+
+// Returns whether a caller that went on at `moment` could have been waiting for `child`.
+fn could_hold_up(child: Call, window: Span, moment: Micros) -> Bool {
+  span = child.span()
+  if child.is_async() or max(span.start, window.start) >= min(span.end, moment) { return false }
+
+  // A child that's still running at the very end is one that the caller gave up on. One that's
+  // still running at any other time didn't keep the caller from making its next call.
+  moment == window.end or span.end - moment <= span.length() / overlap_divisor
+}
+
+// Moments only get earlier, so a child that's passed over can't be wanted later.
+fn Caller.next_awaited(edit self, calls: [Call], moment: Micros) -> Size? {
+  while @unvisited.pop() is some(child) {
+    if could_hold_up(calls[child], @window, moment) { return child }
+  }
+
+  none
+}
+
+// Returns the pieces of the critical path through the tree below `top`, from the last to the first.
+pub fn find(calls: [Call], top: Size) -> List<Piece> {
+  // The pieces add up exactly to the duration.
+  claim result.sum(piece => piece.span.end - piece.span.start) == calls[top].record.duration_us
+
+  claim are_apart(result)
+  claim every piece in result { may_charge(calls, top, piece.call, piece.span) }
+
+  whole = calls[top].span()
+  var pieces = List<Piece>(), moment = whole.end
+  var callers: List<Caller> = [Caller(calls, top, whole)]
+  while callers.pop() is some(popped) {
+    invariant pieces.sum(piece => piece.span.end - piece.span.start) == whole.end - moment
+    invariant are_apart(pieces) and every piece in pieces { moment <= piece.span.start }
+    invariant every piece in pieces { may_charge(calls, top, piece.call, piece.span) }
+    invariant whole.start == if callers.is_empty() { moment } else { callers[0].window.start }
+    invariant every open in callers {
+      may_charge(calls, top, open.call, open.window)
+        and open.window.start <= moment <= open.window.end
+    }
+
+    invariant every outer in 0..callers.size {
+      every inner in outer..callers.size {
+        callers[outer].window.start <= callers[inner].window.start
+      }
+    }
+
+    var caller = popped
+    if caller.next_awaited(calls, moment) is some(child) {
+      span = calls[child].span()
+      window = Span { start: max(span.start, caller.window.start), end: min(span.end, moment) }
+      charge(edit pieces, caller.call, Span { start: window.end, end: moment })
+      moment = window.end
+      callers.push(caller)
+      callers.push(Caller(calls, child, window))
+    } else {
+      charge(edit pieces, caller.call, Span { start: caller.window.start, end: moment })
+      moment = caller.window.start
+    }
+  }
+
+  pieces
+}
+
+fn charge(edit pieces: List<Piece>, call: Size, span: Span) {
+  if span.start < span.end { pieces.push(Piece { call, span }) }
+}
+
+// No instant is in two pieces.
+pub spec fn are_apart(pieces: [Piece]) -> Bool {
+  every later in 0..pieces.size {
+    every earlier in later + 1..pieces.size { pieces[earlier].span.end <= pieces[later].span.start }
+  }
+}
+
+// A call is only charged while both it and the top call were running, and never if it's async.
+pub spec fn may_charge(calls: [Call], top: Size, call: Size, span: Span) -> Bool {
+  top < calls.size
+    and call < calls.size
+    and is_running(calls[top], span)
+    and is_running(calls[call], span)
+    and (call == top or calls[call].record.is_async != true)
+}
+
+spec fn is_running(call: Call, span: Span) -> Bool {
+  start = call.record.start_us + call.shift
+  start <= span.start and span.end <= start + call.record.duration_us
+}

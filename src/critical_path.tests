@@ -1,0 +1,93 @@
+import ./samples { Messy }
+import ./tree
+
+// Returns the path below the first call, from its first piece to its last.
+fn path(text: Str) -> Text {
+  calls = tree.assemble(samples.request("r", text))
+  pieces = find(calls, 0).reversed()
+  pieces.map(piece => "{calls[piece.call].record.id} {piece.span.length()}").join(", ")
+}
+
+test "calls made one after another are all on the path, and the gaps are the caller's" {
+  expect path("web - 0 100, a web 10 40, b web 45 90") == "web 10, a 30, web 5, b 45, web 10"
+}
+
+test "of calls made at once, only the last to end is on the path" {
+  expect path("web - 0 100, a web 10 80, b web 10 90") == "web 10, b 80, web 10"
+}
+
+test "the slowest call isn't always the one that matters" {
+  expect path("web - 0 100, slowest web 0 90, a web 0 50, b web 50 100") == "a 50, b 50"
+}
+
+test "a call that was still running didn't hold up the next one" {
+  expect path("web - 0 100, a web 0 50, b web 30 100") == "web 30, b 70"
+}
+
+test "an overlap of up to a twentieth is put down to the clocks" {
+  expect path("web - 0 100, a web 0 40, b web 38 100") == "a 38, b 62"
+  expect path("web - 0 100, a web 0 40, b web 37 100") == "web 37, b 63"
+}
+
+test "the path goes down into children" {
+  expect path("web - 0 100, a web 10 90, db a 20 70") == "web 10, a 10, db 50, a 20, web 10"
+}
+
+test "a call that outlives its caller is charged until the caller gave up" {
+  expect path("web - 0 100, a web 10 500, db a 20 490, late a 491 499") == "web 10, a 10, db 80"
+}
+
+test "an async call is never waited for" {
+  expect path("web - 0 100, a web 10 40, mail web 50 95 async") == "web 10, a 30, web 60"
+}
+
+test "a tie goes to the call that started first" {
+  expect path("web - 0 100, a web 10 90, b web 20 90") == "web 10, a 80, web 10"
+  expect path("web - 0 100, b web 20 90, a web 10 90") == "web 10, a 80, web 10"
+}
+
+test "calls that take no time, or ran outside their caller, aren't charged" {
+  expect path("web - 10 20, a web 15 15, early web 0 10, late web 20 30") == "web 10"
+  expect path("web - 5 5, a web 0 9") == ""
+}
+
+// A slow model, which names the call that's charged for one instant.
+fn charged_at(calls: [Call], caller: Size, from: Int, to: Int, instant: Int) -> Size {
+  var moment = to
+  loop {
+    var best: (Int, Int, Size)? = none
+    for at, call in calls {
+      (start, length) = (call.record.start_us, call.record.duration_us)
+      end = start + length
+      is_awaited = call.link == :under(caller) and call.record.is_async != true
+      ran_before = length > 0 and start < moment and end > from and from < moment
+      had_ended = moment == to or (end - moment) * 20 <= length
+      if not (is_awaited and ran_before and had_ended) { continue }
+      if best is some(other) and other > (end, -start, at) { continue }
+      best = (end, -start, at)
+    }
+
+    (end, negated_start, child) = best else return caller
+    start = max(-negated_start, from)
+    if instant >= end { return caller }
+    if instant >= start {
+      return charged_at(calls, child, start, min(end, moment), instant)
+    }
+
+    moment = start
+  }
+}
+
+test "each instant is charged once, to the call that a model names" (messy: List<Messy>) {
+  calls = tree.assemble(messy.map(each_one => each_one.record()))
+  for top in tree.tops(calls) {
+    pieces = find(calls, top)
+    from = calls[top].record.start_us
+    to = from + calls[top].record.duration_us
+    expect pieces.sum(piece => piece.span.length()) == to - from
+    for instant in from..to {
+      covering = pieces.filter(piece => piece.span.start <= instant < piece.span.end)
+      expect covering.map(piece => piece.call) == [charged_at(calls, top, from, to, instant)]
+    }
+  }
+}
