@@ -1,0 +1,116 @@
+// Corrects for machines whose clocks disagree.
+//
+// One request says little about a clock, since a call could have run anywhere inside its caller. So
+// each machine's error is estimated from all of the calls to and from it, in every request.
+import ./leeway { Leeway, best_shift }
+import ./span { Micros }
+import ./tree { Call }
+
+pub data Correction {
+  machine: Text,
+  shift: Micros,    // What's added to the machine's times.
+  crossings: Size,  // How many calls between it and other machines the estimate rests on.
+  misfits: Size,    // How many of those didn't fit their callers, as they were recorded.
+}
+
+// A call between two machines, as shifts of one of them relative to the `other`.
+type Crossing { other: Size, leeway: Leeway }
+type Machine { name: Text, crossings: List<Crossing> = [], calls_made: Size = 0 }
+
+fn Machine.misfits(self) -> Size { @crossings.count(crossing => not crossing.leeway.allows(0)) }
+
+// Corrects every call of every request, and returns what was done to each machine's clock.
+pub fn adjust(edit requests: List<List<Call>>) -> List<Correction> {
+  claim requests.size == (old requests).size
+  claim every at, calls in requests { is_only_shifted(calls, (old requests)[at]) }
+
+  corrections = estimate(survey(requests))
+  shifts = Map.of(corrections, correction => (correction.machine, correction.shift))
+  for edit calls in requests { shift_calls(edit calls, shifts) }
+  corrections
+}
+
+// Each call keeps its record, and so its length, and its place in the tree.
+pub spec fn is_only_shifted(after: [Call], before: [Call]) -> Bool {
+  after.size == before.size and every at, call in after {
+    call.record == before[at].record
+      and call.link == before[at].link
+      and call.children == before[at].children
+  }
+}
+
+fn shift_calls(edit calls: List<Call>, shifts: Map<Text, Micros>) {
+  claim is_only_shifted(calls, old calls)
+
+  for edit call in calls { call.shift = shifts[call.record.machine] }
+}
+
+// Lists the machines, with the calls between them. An async call may run at any time after it was
+// made, so it's no evidence.
+fn survey(requests: [List<Call>]) -> List<Machine> {
+  var machines = List<Machine>(), positions = Map<Text, Size>()
+  for calls in requests {
+    hosts = calls.map(call => positions.get_or_insert_by(call.record.machine, () => {
+      machines.push(Machine { name: call.record.machine })
+      machines.size - 1
+    }))
+
+    for at, call in calls {
+      :under(parent) = call.link else continue
+      (from, to) = (hosts[parent], hosts[at])
+      if from == to or call.is_async() { continue }
+
+      leeway = Leeway.between(calls[parent].span(), call.span())
+      machines[to].crossings.push(Crossing { other: from, leeway })
+      machines[from].crossings.push(Crossing { other: to, leeway: leeway.for_caller() })
+      machines[from].calls_made += 1
+    }
+  }
+
+  machines
+}
+
+// Returns the machines' positions, with the most trustworthy clock first. That's the one with the
+// lowest share of misfits. Between two that only disagree with each other, it's the caller.
+fn by_trust(machines: [Machine]) -> List<Size> {
+  keys = machines.map(machine => {
+    misfit_share = F64(machine.misfits()) / F64(max(machine.crossings.size, 1))
+    (misfit_share, -machine.calls_made, copy machine.name)
+  })
+
+  List<Size>.filled_by(machines.size, at => at).sorted_by(at => keys[at])
+}
+
+// Takes the most trustworthy clock as right, and spreads out from it. Each step sets the best of
+// the neighboring clocks by those that are already set, so a bad clock is set late, by many.
+fn estimate(machines: [Machine]) -> List<Correction> {
+  order = by_trust(machines)
+  var ranks = List<Size>.filled(machines.size, 0)
+  for rank, at in order { ranks[at] = rank }
+
+  var shifts = List<Micros?>.filled(machines.size, none)
+  var is_reached = List.filled(machines.size, false), reached = Heap<Size>()
+  for first in order {
+    if not replace(edit is_reached[first], true) {
+      reached.push(first, (a, b) => ranks[a] < ranks[b])
+    }
+
+    while reached.pop((a, b) => ranks[a] < ranks[b]) is some(at) {
+      crossings = machines[at].crossings
+      leeways = crossings.filter_map(crossing => crossing.leeway.plus(try shifts[crossing.other]))
+      shifts[at] = best_shift(leeways, 0)
+      for crossing in crossings {
+        if not replace(edit is_reached[crossing.other], true) {
+          reached.push(crossing.other, (a, b) => ranks[a] < ranks[b])
+        }
+      }
+    }
+  }
+
+  order.map(at => Correction {
+    machine: machines[at].name,
+    shift: shifts[at] else panic("every machine is reached"),
+    crossings: machines[at].crossings.size,
+    misfits: machines[at].misfits(),
+  })
+}

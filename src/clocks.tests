@@ -1,0 +1,75 @@
+import ./samples { Few, Instant, Messy, Several }
+import ./tree
+
+fn assembled(texts: [Str]) -> List<List<Call>> {
+  texts.map(text => tree.assemble(samples.request("r", text)))
+}
+
+// Returns the shift of each call in each request.
+fn shifts_of(texts: [Str]) -> List<List<Int>> {
+  var requests = assembled(texts)
+  _ = adjust(edit requests)
+  requests.map(calls => calls.map(call => Int(call.shift)))
+}
+
+test "a machine that's ahead or behind is brought into line, with the calls that it made" {
+  expect shifts_of(["web - 0 100, a web 510 590 @x, b a 520 530 @x"]) == [[0, -500, -500]]
+  expect shifts_of(["web - 0 100, a web -490 -410 @x"]) == [[0, 500]]
+}
+
+test "one request's evidence corrects another, and a call with no parent" {
+  tight = "web - 0 100, a web 31 129 @x"
+  loose = "web - 0 900, a web 130 228 @x, b lost 40 50 @x"
+  expect shifts_of([tight, loose]) == [[0, -30], [0, -30, -30]]
+}
+
+test "when the first call's machine is the odd one out, it's the one that moves" {
+  text = "web - 500 600 @w, a web 1 99 @x, b a 2 98 @y, c b 3 97 @z"
+  expect shifts_of([text]) == [[-500, 0, 0, 0]]
+}
+
+test "errors add up along a chain of bad clocks" {
+  expect shifts_of(["web - 0 100, a web 510 590 @x, b a 9020 9080 @y"]) == [[0, -500, -9000]]
+}
+
+test "an async call is no evidence" {
+  expect shifts_of(["web - 0 100, mail web 500 600 @x async"]) == [[0, 0]]
+}
+
+test "the corrections say what they rest on" {
+  var requests = assembled(["web - 0 100, a web 510 590 @x, b web 520 580 @x, c web 1 2 @y"])
+  expect adjust(edit requests) == [
+    Correction { machine: "y", shift: 0, crossings: 1, misfits: 0 },
+    Correction { machine: "main", shift: 0, crossings: 3, misfits: 2 },
+    Correction { machine: "x", shift: -500, crossings: 2, misfits: 2 },
+  ]
+}
+
+// A call that truly ran inside an earlier one.
+data Nested { parent: Several, machine: Few, after_start: Instant, before_end: Instant }
+
+fn true_calls(nested: [Nested]) -> List<Call> {
+  var records = samples.request("r", "c0 - 0 2000 @m0")
+  for call in nested.first_items(15) {
+    parent = records[call.parent % records.size]
+    start = parent.start_us + call.after_start
+    end = parent.start_us + parent.duration_us - call.before_end
+    text = "c{records.size} {parent.id} {start} {end} @m{call.machine}"
+    records.append(samples.request("r", text))
+  }
+
+  tree.assemble(records)
+}
+
+test "records that agree aren't moved" (drawn: List<List<Nested>>) {
+  var requests = drawn.map(nested => true_calls(nested))
+  _ = adjust(edit requests)
+  expect requests.all(calls => calls.all(call => call.shift == 0))
+}
+
+test "no call changes its length" (drawn: List<List<Messy>>) {
+  var requests = drawn.map(messy => tree.assemble(messy.map(call => call.record())))
+  _ = adjust(edit requests)
+  lengths = requests.map(calls => calls.map(call => Int(call.span().length())))
+  expect lengths == drawn.map(messy => messy.map(call => Int(call.length)))
+}
