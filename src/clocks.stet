@@ -39,10 +39,34 @@ pub spec fn is_only_shifted(after: [Call], before: [Call]) -> Bool {
   }
 }
 
+// Goes down each tree, so that a caller has been corrected before its children are.
 fn shift_calls(edit calls: List<Call>, shifts: Map<Text, Micros>) {
   claim is_only_shifted(calls, old calls)
 
-  for edit call in calls { call.shift = shifts[call.record.machine] }
+  for top in tree.tops(calls) {
+    calls[top].shift = shifts[calls[top].record.machine]
+    for row in tree.outline(calls, top) {
+      by_machine = calls[row.call].children.group_by(child => copy calls[child].record.machine)
+      for machine, siblings in by_machine {
+        shift = shift_for(calls, calls[row.call], machine, siblings, shifts[machine])
+        for child in siblings { calls[child].shift = shift }
+      }
+    }
+  }
+}
+
+// Returns the shift for the calls that `caller` made to one machine. They share a clock, so they
+// move together.
+//
+// That's the machine's `usual` shift, unless one of them would then start outside its caller, as
+// happens when a clock has drifted or been reset. One that only ends late is taken for a timeout.
+fn shift_for(calls: [Call], caller: Call, machine: Str, siblings: [Size], usual: Micros) -> Micros {
+  if machine == caller.record.machine { return caller.shift }
+
+  outer = caller.span()
+  awaited = siblings.filter(at => not calls[at].is_async()).map(at => calls[at].recorded_span())
+  if awaited.all(span => outer.start <= span.start + usual <= outer.end) { return usual }
+  best_shift(awaited.map(span => Leeway.between(outer, span)), usual)
 }
 
 // Lists the machines, with the calls between them. An async call may run at any time after it was
@@ -60,7 +84,7 @@ fn survey(requests: [List<Call>]) -> List<Machine> {
       (from, to) = (hosts[parent], hosts[at])
       if from == to or call.is_async() { continue }
 
-      leeway = Leeway.between(calls[parent].span(), call.span())
+      leeway = Leeway.between(calls[parent].recorded_span(), call.recorded_span())
       machines[to].crossings.push(Crossing { other: from, leeway })
       machines[from].crossings.push(Crossing { other: to, leeway: leeway.for_caller() })
       machines[from].calls_made += 1

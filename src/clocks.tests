@@ -32,6 +32,31 @@ test "errors add up along a chain of bad clocks" {
   expect shifts_of(["web - 0 100, a web 510 590 @x, b a 9020 9080 @y"]) == [[0, -500, -9000]]
 }
 
+// A request that shows machine x's clock to be right.
+const steady = "web - 0 100, a web 1 99 @x"
+
+test "calls from a time when a clock was wrong are moved together, in that request alone" {
+  drifted = "web - 0 100, a web 705 745 @x, b web 750 795 @x, c b 760 770 @x, db b 60 70"
+  expect shifts_of([steady, steady, steady, drifted])
+    == [[0, 0], [0, 0], [0, 0], [0, -700, -700, -700, 0]]
+}
+
+test "a call that timed out stays where it is" {
+  expect shifts_of([steady, steady, "web - 0 100, a web 60 150 @x"]) == [[0, 0], [0, 0], [0, 0]]
+}
+
+test "a call never moves apart from a caller on the same machine" (drawn: List<List<Messy>>) {
+  var requests = drawn.map(messy => tree.assemble(messy.map(call => call.record())))
+  _ = adjust(edit requests)
+  for calls in requests {
+    for call in calls {
+      if call.link is :under(parent) and calls[parent].record.machine == call.record.machine {
+        expect call.shift == calls[parent].shift
+      }
+    }
+  }
+}
+
 test "an async call is no evidence" {
   expect shifts_of(["web - 0 100, mail web 500 600 @x async"]) == [[0, 0]]
 }

@@ -16,6 +16,12 @@ pub data Call {
   shift: Micros = 0,  // What's added to its recorded times to correct its machine's clock.
 }
 
+// When the call ran, by its machine's clock.
+pub fn Call.recorded_span(self) -> Span {
+  start = i128(@record.start_us)
+  Span { start, end: start + @record.duration_us }
+}
+
 // When the call ran, by the corrected clock.
 pub fn Call.span(self) -> Span {
   claim result.end - result.start == @record.duration_us
