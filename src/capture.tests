@@ -1,0 +1,64 @@
+import ./samples { Messy }
+
+fn only_request(text: Str) -> Request { Capture(samples.request("r", text)).requests[0] }
+
+test "records are gathered by request, and the slowest request is first" {
+  capture = Capture(
+    samples.request("quick", "home - 0 10")
+      + samples.request("slow", "cart - 0 90")
+      + samples.request("quick", "db home 2 3")
+  )
+  summary = capture.requests.map(request => "{request.id()} {request.page()} {request.calls.size}")
+  expect summary == ["slow cart 1", "quick home 2"]
+}
+
+test "the path is found after the clocks are corrected" {
+  request = only_request("web - 0 100, db web 510 590 @x")
+  expect request.path.map(piece => Int(piece.span.length())) == [10, 80, 10]
+}
+
+test "the longest root is the main call, even beside a longer stray" {
+  request = only_request("ping - 0 5, web - 1 50, db lost 2 900")
+  expect request.page() == "web" and request.duration() == 49 and request.strays == [0, 2]
+}
+
+test "a request with no root is kept, under an unknown page" {
+  request = only_request("cart lost 0 50, auth lost 0 5")
+  expect request.page() == "(unknown page)" and request.duration() == 50
+  expect request.strays.size == 1
+}
+
+test "a record that was loaded twice counts once" {
+  capture = Capture(samples.request("r", "web - 0 9, db web 1 2, db web 1 3, db web 1 2"))
+  expect capture.call_count() == 3 and capture.duplicates == 1
+}
+
+test "the most extreme times don't overflow" {
+  var records = samples.request("r", "a - 0 1 @x, b a 0 1 @y, c b 0 1 @z")
+  for at, edit record in records {
+    record.start_us = if at == 1 { Int.min_value() } else { Int.max_value() }
+    record.duration_us = Int.max_value()
+  }
+
+  path = Capture(records).requests[0].path
+  expect path.map(piece => piece.span.length()) == [i128(Int.max_value())]
+}
+
+test "every record is kept, in its own request" (messy: List<Messy>) {
+  records = messy.map(call => call.record())
+  capture = Capture(records)
+  kept = capture.requests.flat_map(request => request.calls.map(call => call.record))
+  expect Set.of(kept) == Set.of(records) and kept.size == Set.of(records).size
+  expect kept.size + capture.duplicates == records.size
+  for request in capture.requests {
+    expect request.calls.all(call => call.record.request == request.id())
+  }
+}
+
+test "the order of the records doesn't matter" (messy: List<Messy>) {
+  records = messy.map(call => call.record())
+  (forward, backward) = (Capture(records), Capture(records.reversed()))
+  expect forward.corrections == backward.corrections
+  expect forward.requests.map(request => (request.calls, request.path))
+    == backward.requests.map(request => (request.calls, request.path))
+}
