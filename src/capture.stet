@@ -1,11 +1,13 @@
 // Everything that was loaded, assembled into requests.
 import ./clocks { Correction }
+import ./pages { Page }
 import ./records { Record }
 import ./request { Request }
 import ./tree { Call }
 
 pub data Capture {
   requests: List<Request>,  // The slowest is first.
+  pages: Map<Text, Page>,
   corrections: List<Correction>,
   duplicates: Size,  // How many records were exact copies of others, as when log files overlap.
 }
@@ -25,7 +27,7 @@ pub fn Capture.new(take records: List<Record>) -> Capture {
   var requests = List<Request>()
   for calls in take trees { requests.push(Request(calls)) }
   requests.sort_by(request => (-request.duration(), request.id()))
-  Capture { requests, corrections, duplicates }
+  Capture { pages: pages.survey(requests), requests, corrections, duplicates }
 }
 
 // Returns one of each record, in order of starting.

@@ -11,6 +11,7 @@ pub type Request {
   pub readonly main: Size,          // The call whose answer ended the request.
   pub readonly strays: List<Size>,  // The tops of the trees that aren't joined to that call.
   pub readonly path: List<Piece>,
+  pub readonly services: List<Text>,  // Each service that it reached, in order of name.
 }
   claim @main < @calls.size
 
@@ -35,6 +36,7 @@ pub fn Request.new(take calls: List<Call>) -> Request {
   Request {
     strays: tops.filter(top => top != main),
     path: critical_path.find(calls, main),
+    services: Set.of(calls.map(call => call.record.service)).keys().sorted(),
     main,
     calls,
   }

@@ -23,6 +23,11 @@ pub fn request(name: Str, calls: Str) -> List<Record> {
   })
 }
 
+// Reads several requests, which are named r0, r1 and so on.
+pub fn requests(texts: [Str]) -> List<Record> {
+  List.filled_by(texts.size, at => request("r{at}", texts[at])).join([])
+}
+
 const digits = ascii_set("0123456789")
 
 pub type Few = Int where 0 <= it <= 2

@@ -30,6 +30,15 @@ pub fn Call.span(self) -> Span {
   Span { start, end: start + @record.duration_us }
 }
 
+// What was called.
+pub data Label { service: Text, operation: Text }
+
+pub fn Label.text(self) -> Text { "{@service} {@operation}" }
+
+pub fn Call.label(self) -> Label {
+  Label { service: @record.service, operation: @record.operation }
+}
+
 pub fn Call.is_async(self) -> Bool { @record.is_async == true }
 
 // Returns a call for each record, in the same order.
