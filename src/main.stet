@@ -1,4 +1,5 @@
 // waited FILE...
+// waited --demo
 //
 // Loads timed call records, and shows what slow requests waited for.
 import cli
@@ -7,17 +8,23 @@ import screen_io { ScreenIo }
 import system
 import terminal
 import extra/term_ui as ui
+import ./demo
 import ./records { Record }
 import ./view
 
 // Shows what slow requests waited for. Each FILE is CSV, with a row for each call and the columns
 // request, id, parent, service, operation, machine, start_us, duration_us and optionally async.
-data Options { files: List<cli.File> }
+data Options {
+  files: List<cli.File>,
+  demo: Bool,  // explore a made-up marketplace instead of loading files
+} where demo == files.is_empty(), "give either a FILE to load or --demo"
 
 Options is cli.Cli { files as "FILE" }
 
 // How long the program has to finish after a signal such as SIGTERM.
 const time_to_stop = 5s
+
+const demo_requests = 1200
 
 type Failure { message: LogLine }
 
@@ -37,6 +44,10 @@ fn read_records(files: [cli.File]) -> List<Record> {
   loaded
 }
 
+fn load(options: Options) -> List<Record> {
+  if options.demo { demo.traffic(demo_requests) } else { read_records(options.files) }
+}
+
 // Takes over the terminal, runs the view until it ends, and then puts the terminal back.
 fn run_on_screen(loaded: [Record]) -> ui.Ending {
   (ending, received) = terminal.full_screen(time_to_stop, screen => with ScreenIo = screen.io() {
@@ -50,11 +61,7 @@ fn run_on_screen(loaded: [Record]) -> ui.Ending {
 
 fn main() -> u8 {
   options = cli.read<Options>("waited") catch e { return cli.report(e) }
-  if options.files.is_empty() {
-    return cli.report(cli.invalid("waited", "give a FILE to load"))
-  }
-
-  loaded = read_records(options.files) catch e { return io.report(1, "waited: {e.message}") }
+  loaded = load(options) catch e { return io.report(1, "waited: {e.message}") }
   ending = run_on_screen(loaded) catch e {
     return io.report(1, "waited: can't use the terminal: {e}")
   }

@@ -73,3 +73,13 @@ test "it needs something to load" {
   Env.arguments = []
   expect main() == 2
 }
+
+test "the demo needs no files, and takes none" {
+  run_as_written()
+  Env.arguments = ["--demo", "web.csv"]
+  expect main() == 2
+
+  Env.arguments = ["--demo"]
+  Stdin.after(1s, "q")
+  expect main() == 0 and last_screen().contains("calls")
+}
