@@ -9,6 +9,7 @@ pub data Capture {
   requests: List<Request>,  // The slowest is first.
   pages: Map<Text, Page>,
   corrections: List<Correction>,
+  call_count: Size,
   duplicates: Size,  // How many records were exact copies of others, as when log files overlap.
 }
 
@@ -21,13 +22,19 @@ pub fn Capture.new(take records: List<Record>) -> Capture {
   var trees = List<List<Call>>()
   for _, edit found in by_request { trees.push(tree.assemble(distinct(replace(edit found, [])))) }
 
-  duplicates = record_count - trees.sum(calls => calls.size)
+  call_count = trees.sum(calls => calls.size)
   corrections = clocks.adjust(edit trees)
 
   var requests = List<Request>()
   for calls in take trees { requests.push(Request(calls)) }
   requests.sort_by(request => (-request.duration(), request.id()))
-  Capture { pages: pages.survey(requests), requests, corrections, duplicates }
+  Capture {
+    pages: pages.survey(requests),
+    requests,
+    corrections,
+    call_count,
+    duplicates: record_count - call_count,
+  }
 }
 
 // Returns one of each record, in order of starting.
@@ -56,5 +63,3 @@ fn sort_key(record: Record) -> (Int, Str, Int, Str, Str, Str, Str, Int) {
     async_rank,
   )
 }
-
-pub fn Capture.call_count(self) -> Int { @requests.sum(request => request.calls.size) }

@@ -30,7 +30,7 @@ test "a request with no root is kept, under an unknown page" {
 
 test "a record that was loaded twice counts once" {
   capture = Capture(samples.request("r", "web - 0 9, db web 1 2, db web 1 3, db web 1 2"))
-  expect capture.call_count() == 3 and capture.duplicates == 1
+  expect capture.call_count == 3 and capture.duplicates == 1
 }
 
 test "the most extreme times don't overflow" {

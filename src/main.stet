@@ -8,6 +8,8 @@ import screen_io { ScreenIo }
 import system
 import terminal
 import extra/term_ui as ui
+import ./app { App }
+import ./capture { Capture }
 import ./demo
 import ./records { Record }
 import ./view
@@ -49,9 +51,11 @@ fn load(options: Options) -> List<Record> {
 }
 
 // Takes over the terminal, runs the view until it ends, and then puts the terminal back.
-fn run_on_screen(loaded: [Record]) -> ui.Ending {
+fn run_on_screen(edit app: App) -> ui.Ending {
   (ending, received) = terminal.full_screen(time_to_stop, screen => with ScreenIo = screen.io() {
-    ui.run_without_undo((edit provider) => with ui.View = edit provider { view.show(loaded) })
+    ui.run(edit app, (edit draft, edit provider) => with ui.View = edit provider {
+      view.show(edit draft)
+    })
   })
 
   // If a signal stopped the program, it exits by that signal once main has returned.
@@ -62,7 +66,8 @@ fn run_on_screen(loaded: [Record]) -> ui.Ending {
 fn main() -> u8 {
   options = cli.read<Options>("waited") catch e { return cli.report(e) }
   loaded = load(options) catch e { return io.report(1, "waited: {e.message}") }
-  ending = run_on_screen(loaded) catch e {
+  var app = App(Capture(loaded))
+  ending = run_on_screen(edit app) catch e {
     return io.report(1, "waited: can't use the terminal: {e}")
   }
 

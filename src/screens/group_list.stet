@@ -1,0 +1,47 @@
+// The first screen: groups of requests that are alike.
+import extra/term_ui as ui
+import ../capture { Capture }
+import ../groups { Group }
+import ../units
+import ./look
+
+// Returns the selected row.
+pub fn show(capture: Capture, groups: [Group], selected: Size) -> Size {
+  total = groups.sum(group => group.total)
+  columns = [
+    ui.TableColumn { title: "Page", width: :at_most(20) },
+    ui.TableColumn { title: "Services" },
+    look.number_column("Requests", 8),
+    look.number_column("Median", 8),
+    look.number_column("Time", 4),
+    ui.TableColumn { title: "Waited most for" },
+  ]
+
+  now_selected = ui.table_list("groups", columns, groups.size, selected, (row, column) => {
+    group = groups[row]
+    match column {
+      0 => ui.label(group.shape.page)
+      1 => ui.label(capture.pages[group.shape.page].contrast(group.shape.services))
+      2 => look.number(group.members.size.with_commas())
+      3 => look.number(units.time(group.median))
+      4 => look.number(units.percent(group.total, total))
+      else => ui.label(bottleneck_text(group), style: look.critical)
+    }
+  })
+
+  if groups.get(now_selected) is some(group) {
+    services = group.shape.services
+    look.details(4, () => {
+      contrast = capture.pages[group.shape.page].contrast(services)
+      ui.label("{group.shape.page}: {contrast}", style: look.heading)
+      ui.text("{services.size.with_noun("service", "services")}: {services.join(" ")}")
+    })
+  }
+
+  now_selected
+}
+
+fn bottleneck_text(group: Group) -> Text {
+  worst = group.bottleneck else return ""
+  "{units.percent(worst.time, group.total).pad_start(4)} {worst.label.text()}"
+}

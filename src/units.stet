@@ -1,0 +1,37 @@
+// Times and shares as people read them.
+import ./span { Micros }
+
+pub fn time(micros: Micros) -> Text {
+  if micros < 0 { return "-{time(-micros)}" }
+  if micros < 1000 { return "{micros} µs" }
+
+  tenths_of_ms = (micros + 50) / 100
+  if tenths_of_ms < 10_000 { return "{tenths_of_ms / 10}.{tenths_of_ms % 10} ms" }
+
+  hundredths = (micros + 5000) / 10_000
+  "{hundredths / 100}.{Int(hundredths % 100).zero_pad(2)} s"
+}
+
+// Only nothing is 0%, and only everything is 100%.
+pub fn percent(part: Micros, whole: Micros) -> Text {
+  require 0 <= part <= whole
+
+  if part == 0 { return "0%" }
+  if part == whole { return "100%" }
+
+  match (part * 200 + whole) / (whole * 2) {
+    0 => "<1%"
+    100 => ">99%"
+    rounded => "{rounded}%"
+  }
+}
+
+expect [0, 999, 1000, 12_349, 12_350].map(n => time(n))
+  == ["0 µs", "999 µs", "1.0 ms", "12.3 ms", "12.4 ms"]
+
+expect [999_949, 999_950, -1_850_000].map(n => time(n)) == ["999.9 ms", "1.00 s", "-1.85 s"]
+
+expect [0, 4, 5, 994, 995, 1000].map(n => percent(n, 1000))
+  == ["0%", "<1%", "1%", "99%", ">99%", "100%"]
+
+expect percent(0, 0) == "0%"

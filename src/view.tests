@@ -1,0 +1,38 @@
+// A Session runs the view with no terminal.
+import ./capture { Capture }
+import ./samples
+
+// Two home pages, of which one missed the cache, and a cart page with a lost record. The ads are
+// the longest call of the slow home page, but they aren't what it waited for.
+const shop = [
+  "home - 0 10000, ads home 0 9000, item home 0 6000, db item 501000 505000 @x, price home 6000 9500",
+  "home - 0 4000, ads home 0 3000, item home 0 1000, price home 1000 2000",
+  "home - 0 2000, ads home 0 1000, item home 0 1000, price home 1000 2000",
+  "cart - 0 3000, price cart 1000 2000, tax lost 1200 1800, rates tax 1300 1700",
+]
+
+// Returns the screen after these keys, less its blank rows and its runs of spaces.
+fn screen_after(keys: Str, requests: [Str] = shop) -> List<Text> {
+  var app = App(Capture(samples.requests(requests))), session = ui.Session.new((80, 24))
+  session.send_keys(keys)
+  frame = session.render((edit provider) => with ui.View = edit provider { show(edit app) })
+  rows = frame.text().lines().map(line => line.words().list().join(" "))
+  rows.filter(row => not row.is_empty() and not row.starts_with("──"))
+}
+
+const down = "\x1b[B"
+
+test "the groups are ranked by their total time" {
+  expect screen_after("")[..5] == [
+    "What the request waited for 17 calls in 4 requests",
+    "Page Services Requests Median Time Waited most for",
+    "home +db 1 10.0 ms 53% 40% db db",
+    "home the usual 4 2 2.0 ms 32% 50% ads ads",
+    "cart the usual 4 1 3.0 ms 16% 67% cart cart",
+  ]
+}
+
+test "the selected group's services are listed" {
+  expect screen_after("").has("5 services: ads db home item price")
+  expect screen_after(down + down).has("4 services: cart price rates tax")
+}
