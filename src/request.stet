@@ -1,7 +1,7 @@
 // One request: its calls, and its critical path.
 import ./critical_path { Piece }
 import ./span { Micros }
-import ./tree { Call }
+import ./tree { Call, OutlineRow }
 
 // The page of a request whose first call has no record.
 pub const unknown_page = "(unknown page)"
@@ -50,4 +50,32 @@ pub fn Request.duration(self) -> Micros { @calls[@main].record.duration_us }
 
 pub fn Request.page(self) -> Str {
   if @calls[@main].link is :root { @calls[@main].record.operation } else { unknown_page }
+}
+
+// Lists every call: the main tree, and then each stray one.
+pub fn Request.outline(self) -> List<OutlineRow> {
+  tree.outline(@calls, @main) + @strays.flat_map(top => tree.outline(@calls, top))
+}
+
+// Returns the request's critical path, and then the path through each stray tree. Those are no part
+// of the request's duration, but they say what each stray call waited for.
+pub fn Request.all_pieces(self) -> List<Piece> {
+  @path + @strays.flat_map(top => critical_path.find(@calls, top))
+}
+
+// A call's time on the path through its tree. `total` includes its children's, and `own` doesn't.
+pub data Charge { own: Micros = 0, total: Micros = 0 }
+
+// Returns a charge for each call.
+pub fn Request.charges(self) -> List<Charge> {
+  var charges = List.filled(@calls.size, Charge {})
+  for piece in @all_pieces() { charges[piece.call].own += piece.span.length() }
+
+  // Backward, each call comes after all of its children.
+  for row in reverse @outline() {
+    charges[row.call].total += charges[row.call].own
+    if @calls[row.call].link is :under(parent) { charges[parent].total += charges[row.call].total }
+  }
+
+  charges
 }
