@@ -3,12 +3,17 @@
 // The state is copied at every key, so whatever grows with the capture is Frozen.
 import ./capture { Capture }
 import ./groups { Group }
+import ./level { Level }
 
-pub type Screen = groups(List<Group>)
+pub type Screen = groups(List<Group>) | level(Level)
 
 pub data Visit { screen: Frozen<Screen>, selected: Size = 0 }
 
-pub type App { pub readonly capture: Frozen<Capture>, pub readonly current: Visit }
+pub type App {
+  pub readonly capture: Frozen<Capture>,
+  pub readonly current: Visit,
+  earlier: List<Visit> = [],  // The screens that she came through, to go back to.
+}
 
 pub fn App.new(take capture: Capture) -> App {
   everything = List<Size>.filled_by(capture.requests.size, at => at)
@@ -17,3 +22,33 @@ pub fn App.new(take capture: Capture) -> App {
 }
 
 pub fn App.select(edit self, row: Size) { @current.selected = row }
+
+fn App.go_to(edit self, take screen: Screen) {
+  @earlier.push(replace(edit @current, Visit { screen: Frozen.of(screen) }))
+}
+
+// Opens the selected row, if there's anything in it.
+pub fn App.open(edit self) {
+  row = @current.selected
+  next: Screen? = match @current.screen.value {
+    :groups(groups) =>
+      groups.get(row).map(group => Screen.level(Level.first(@capture.requests, group)))
+    :level(level) => level.below(level.rows[row]).map(below => Screen.level(below))
+  }
+
+  if next is some(screen) { @go_to(screen) }
+}
+
+pub fn App.depth(self) -> Size { @earlier.size }
+
+pub fn App.go_back(edit self) {
+  if @earlier.pop() is some(visit) { @current = visit }
+}
+
+// Shows or hides the calls that held nothing up. The selection stays on its row, if that's left.
+pub fn App.toggle_off_path(edit self) {
+  :level(level) = @current.screen.value else return
+  toggled = level.with_off_path_toggled()
+  selected = toggled.rows.find(level.rows[@current.selected]) else 0
+  @current = Visit { screen: Frozen.of(Screen.level(toggled)), selected }
+}

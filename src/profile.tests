@@ -19,10 +19,9 @@ fn Profile.described(self, at: Size, shows_off_path: Bool = false) -> Text {
 }
 
 test "a level is ranked by time on the path, and leaves out what held nothing up" {
-  profile =
-    merged(["web - 0 100, ads web 0 85, a web 0 10, b web 10 85, c web 85 87, ads web 0 1 async"])
-  expect profile.described(0) == "ads 85, own 13, c 2"
-  expect profile.described(0, shows_off_path: true) == "ads 85, own 13, c 2, (b), (a)"
+  profile = merged(["web - 0 100, ads web 0 80, a web 0 10, b web 10 85, c web 85 87"])
+  expect profile.described(0) == "b 75, own 13, a 10, c 2"
+  expect profile.described(0, shows_off_path: true) == "b 75, own 13, a 10, c 2, (ads)"
 }
 
 test "repeated calls are merged, and those made at once are charged once" {

@@ -3,14 +3,31 @@ import extra/term_ui as ui
 import ./app { App }
 import ./screens/group_list
 import ./screens/look
+import ./screens/ranking
 
 // This runs again after every key, so the state only changes inside a handler.
 pub fn show(edit app: App) {
   ui.column(padding: (1, 0), () => {
     title_bar(app)
-    app.select(show_screen(app))
+
+    // Each depth has its own scroll position.
+    ui.component("screen {app.depth()}", () => app.select(show_screen(app)))
     ui.key_help()
   })
+
+  handle_keys(edit app)
+}
+
+fn handle_keys(edit app: App) {
+  if ui.is_pressed(:enter, help: "open") or ui.is_pressed(:right) { app.open() }
+  if app.depth() > 0 and (ui.is_pressed(:escape, help: "back") or ui.is_pressed(:left)) {
+    app.go_back()
+  }
+
+  if app.current.screen.value is :level(level) {
+    help = if level.shows_off_path { "path only" } else { "all calls" }
+    if ui.is_pressed(:char('a'), help: help) { app.toggle_off_path() }
+  }
 
   if ui.is_pressed(:char('q'), help: "quit") { ui.quit() }
 }
@@ -28,5 +45,6 @@ fn title_bar(app: App) {
 fn show_screen(app: App) -> Size {
   match app.current.screen.value {
     :groups(groups) => group_list.show(app.capture.value, groups, app.current.selected)
+    :level(level) => ranking.show(level, app.current.selected)
   }
 }

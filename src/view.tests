@@ -21,6 +21,7 @@ fn screen_after(keys: Str, requests: [Str] = shop) -> List<Text> {
 }
 
 const down = "\x1b[B"
+const left = "\x1b[D"
 
 test "the groups are ranked by their total time" {
   expect screen_after("")[..5] == [
@@ -35,4 +36,40 @@ test "the groups are ranked by their total time" {
 test "the selected group's services are listed" {
   expect screen_after("").has("5 services: ads db home item price")
   expect screen_after(down + down).has("4 services: cart price rates tax")
+}
+
+test "a group opens on the calls that held up the answer" {
+  expect screen_after("\r")[1..8] == [
+    "home home",
+    "10.0 ms on the path (100% of the answer), on average over 1 request",
+    "Call On path Share Held up Length",
+    "› item item 6.0 ms 60% ██████▌ 100% 6.0 ms",
+    "price price 3.5 ms 35% ███▊ 100% 3.5 ms",
+    "(own time) 500 µs 5% ▌",
+    "Hidden: 1 operation that held nothing up",
+  ]
+}
+
+test "a shows and hides the calls that held nothing up" {
+  expect screen_after("\ra").has("ads ads - 9.0 ms")
+  expect screen_after("\raa") == screen_after("\r")
+}
+
+test "a call opens on the next level, and going back keeps the selection" {
+  expect screen_after("\r\r")[1..3] == [
+    "home home › item item",
+    "6.0 ms on the path (60% of the answer), on average over 1 request",
+  ]
+  expect screen_after("\r\r")[4].starts_with("db db 4.0 ms 67%")
+  expect screen_after(down + "\r" + left) == screen_after(down)
+  expect screen_after("\r\r\x1b") == screen_after("\r")
+}
+
+test "a call whose parent is missing is listed, and can be opened" {
+  cart = down + down + "\r"
+  expect screen_after(cart).has("› (parent missing) tax tax - 600 µs")
+
+  inside = screen_after(cart + down + down + "\r")
+  expect inside[2] == "600 µs on average over 1 request, not charged to them (parent missing)"
+  expect inside[4].starts_with("rates rates 400 µs 67%")
 }

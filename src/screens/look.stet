@@ -1,10 +1,13 @@
 // Styles and small pieces that the screens share.
 import extra/term_ui as ui
 import extra/tui { Style }
+import ../span { Micros }
+import ../tree { Link }
 
 pub const heading = Style { bold: true }
 pub const faint = Style { dim: true }
 pub const critical = Style { color: :yellow }
+pub const warning = Style { color: :magenta }
 
 pub fn number_column(title: Str, width: Size) -> ui.TableColumn {
   ui.TableColumn { title, width: :fixed(width), align: :right }
@@ -16,4 +19,40 @@ pub fn number(text: Str, style: Style = Style {}) { ui.label(text, style: style,
 pub fn details(rows: Size, children: fn()) {
   ui.separator()
   ui.column(height: :fixed(rows), children)
+}
+
+// A label that loses its start, and not its end, if it's too long.
+pub fn label_keeping_end(text: Str, style: Style) {
+  ui.with_size(height: :fixed(1), (columns, _) => {
+    excess = tui.display_width(text) - columns
+    if excess <= 0 { return ui.label(text, style: style) }
+
+    ui.row(() => {
+      ui.label("…", style: style)
+      ui.label(text, style: style, width: :fill, first_column: excess + 1)
+    })
+  })
+}
+
+const eighths: List<Text> = ["", "▏", "▎", "▍", "▌", "▋", "▊", "▉"]
+
+// A bar that fills its cell if `part` is all of `whole`.
+pub fn bar(part: Micros, whole: Micros) {
+  require 0 <= part <= whole
+
+  ui.canvas(height: :fixed(1), (edit frame) => {
+    if part == 0 { return }
+    length = max(Int(part * frame.columns * 8 / whole), 1)
+    frame.put(0, 0, "█".repeat(length / 8) + eighths[length % 8], critical)
+  })
+}
+
+// Says why a call that isn't the main one is at the top of a tree.
+pub fn link_note(link: Link) -> Str {
+  match link {
+    :root => "extra root"
+    :parent_missing => "parent missing"
+    :in_loop => "parents loop"
+    :under(_) => panic("a call with a parent isn't at the top")
+  }
 }

@@ -1,0 +1,57 @@
+// One level of a group: an opened call, and what its time on the critical path went to.
+import ./groups { Group }
+import ./profile { Node, Profile, Row }
+import ./request { Request }
+
+pub type Level {
+  pub readonly group: Frozen<Group>,
+  pub readonly profile: Frozen<Profile>,
+  pub readonly trail: List<Size>,  // The nodes from the top of a tree down to the opened one.
+  pub readonly rows: List<Row>,
+  pub readonly shows_off_path: Bool,
+}
+
+pub fn Level.first(requests: [Request], group: Group) -> Level {
+  profile = Profile(requests, group.members)
+  Level {
+    group: Frozen.of(group),
+    rows: profile.level(0, false),
+    profile: Frozen.of(profile),
+    trail: [0],
+    shows_off_path: false,
+  }
+}
+
+fn Level.at(self, take trail: List<Size>, shows_off_path: Bool) -> Level {
+  rows = @profile.level(trail[trail.size - 1], shows_off_path)
+  Level { group: @group, profile: @profile, trail, rows, shows_off_path }
+}
+
+pub fn Level.opened(self) -> read Node { @profile.nodes[@trail[@trail.size - 1]] }
+
+pub fn Level.top(self) -> read Node { @profile.nodes[@trail[0]] }
+
+// Returns the node that a row stands for, which for its own time is the opened one.
+pub fn Level.node_of(self, row: Row) -> read Node {
+  match row {
+    :own => @opened()
+    :awaited(at) | :off_path(at) | :stray(at) => @profile.nodes[at]
+  }
+}
+
+// Returns the level below a row, or none if nothing is below it.
+pub fn Level.below(self, row: Row) -> Level? {
+  if @node_of(row).children.is_empty() { return none }
+
+  match row {
+    :own => none
+    :awaited(at) | :off_path(at) => @at(@trail + [at], @shows_off_path)
+    :stray(at) => @at([at], @shows_off_path)
+  }
+}
+
+pub fn Level.with_off_path_toggled(self) -> Level { @at(@trail, not @shows_off_path) }
+
+pub fn Level.off_path_count(self) -> Size {
+  @opened().children.count(child => @profile.nodes[child].total == 0)
+}
