@@ -9,42 +9,55 @@ import ./tree { Call }
 // A stretch of time that's charged to the call at this position, and to none of its children.
 pub data Piece { call: Size, span: Span }
 
-// Clocks never agree exactly, so a call still counts as ending before the next one started if they
-// overlap by no more than a twentieth of its length.
+// Clocks never agree exactly, so a call may seem to end just after the next one started. It can
+// still be what that one waited for, if they overlap by no more than a twentieth of its length.
 const overlap_divisor = 20
+
+type Child { call: Size, span: Span }
 
 // A call on the chain, whose earlier part hasn't been charged yet.
 type Caller {
   call: Size,
   window: Span,           // The part of it that its own caller waited for.
-  unvisited: List<Size>,  // Its children that may be on the chain, with the last to end at the end.
+  children: List<Child>,  // Those that it may have waited for, in order of ending.
 }
 
 fn Caller.new(calls: [Call], call: Size, window: Span) -> Caller {
-  var unvisited = copy calls[call].children
+  claim result.call == call and result.window == window
+  claim every child in result.children { is_candidate(calls, window, child) }
 
-  // Of two that end together, the one that started first is visited first.
-  unvisited.sort_by(child => (calls[child].span().end, -calls[child].span().start))
-  Caller { call, window, unvisited }
-}
-
-// Returns whether a caller that went on at `moment` could have been waiting for `child`.
-fn could_hold_up(child: Call, window: Span, moment: Micros) -> Bool {
-  span = child.span()
-  if child.is_async() or max(span.start, window.start) >= min(span.end, moment) { return false }
-
-  // A child that's still running at the very end is one that the caller gave up on. One that's
-  // still running at any other time didn't keep the caller from making its next call.
-  moment == window.end or span.end - moment <= span.length() / overlap_divisor
-}
-
-// Moments only get earlier, so a child that's passed over can't be wanted later.
-fn Caller.next_awaited(edit self, calls: [Call], moment: Micros) -> Size? {
-  while @unvisited.pop() is some(child) {
-    if could_hold_up(calls[child], @window, moment) { return child }
+  var children = List<Child>()
+  for at in calls[call].children {
+    span = calls[at].span()
+    if not calls[at].is_async() and max(span.start, window.start) < min(span.end, window.end) {
+      children.push(Child { call: at, span })
+    }
   }
 
-  none
+  // Of two that end together, the one that started first counts as ending last.
+  children.sort_by(child => (child.span.end, -child.span.start))
+  Caller { call, window, children }
+}
+
+// Returns the child that the caller had last been waiting for when it went on at `moment`.
+fn Caller.last_awaited(self, moment: Micros) -> Child? {
+  claim if result is some(child) { @children.has(child) }
+
+  // A child that's still running at the very end is one that the caller gave up on.
+  if moment == @window.end { return @children.last() }
+
+  // One that's still running at any other time didn't keep the caller from making its next call,
+  // unless the overlap is slight, and nothing else ended as near.
+  ended_count = @children.partition_point(child => child.span.end <= moment)
+  last_ended = @children[..ended_count].last()
+  gap = moment - (last_ended?.span.end else @window.start)
+  for child in @children[ended_count..] {
+    overlap = child.span.end - moment
+    if overlap >= gap { break }
+    if overlap <= child.span.length() / overlap_divisor { return child }
+  }
+
+  last_ended
 }
 
 // Returns the pieces of the critical path through the tree below `top`, from the last to the first.
@@ -58,7 +71,7 @@ pub fn find(calls: [Call], top: Size) -> List<Piece> {
   whole = calls[top].span()
   var pieces = List<Piece>(), moment = whole.end
   var callers: List<Caller> = [Caller(calls, top, whole)]
-  while callers.pop() is some(popped) {
+  while callers.pop() is some(caller) {
     invariant pieces.sum(piece => piece.span.end - piece.span.start) == whole.end - moment
     invariant are_apart(pieces) and every piece in pieces { moment <= piece.span.start }
     invariant every piece in pieces { may_charge(calls, top, piece.call, piece.span) }
@@ -68,20 +81,22 @@ pub fn find(calls: [Call], top: Size) -> List<Piece> {
         and open.window.start <= moment <= open.window.end
     }
 
+    invariant every open in callers {
+      every child in open.children { is_candidate(calls, open.window, child) }
+    }
+
     invariant every outer in 0..callers.size {
       every inner in outer..callers.size {
         callers[outer].window.start <= callers[inner].window.start
       }
     }
 
-    var caller = popped
-    if caller.next_awaited(calls, moment) is some(child) {
-      span = calls[child].span()
+    if caller.last_awaited(moment) is some(Child { call, span }) {
       window = Span { start: max(span.start, caller.window.start), end: min(span.end, moment) }
       charge(edit pieces, caller.call, Span { start: window.end, end: moment })
       moment = window.end
       callers.push(caller)
-      callers.push(Caller(calls, child, window))
+      callers.push(Caller(calls, call, window))
     } else {
       charge(edit pieces, caller.call, Span { start: caller.window.start, end: moment })
       moment = caller.window.start
@@ -109,6 +124,13 @@ pub spec fn may_charge(calls: [Call], top: Size, call: Size, span: Span) -> Bool
     and is_running(calls[top], span)
     and is_running(calls[call], span)
     and (call == top or calls[call].record.is_async != true)
+}
+
+spec fn is_candidate(calls: [Call], window: Span, child: Child) -> Bool {
+  child.call < calls.size
+    and is_running(calls[child.call], child.span)
+    and calls[child.call].record.is_async != true
+    and window.start < child.span.end
 }
 
 spec fn is_running(call: Call, span: Span) -> Bool {

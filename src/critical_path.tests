@@ -1,3 +1,4 @@
+import ./records { Record }
 import ./samples { Messy }
 import ./tree
 
@@ -29,6 +30,11 @@ test "an overlap of up to a twentieth is put down to the clocks" {
   expect path("web - 0 100, a web 0 40, b web 37 100") == "web 37, b 63"
 }
 
+test "an overlapping call doesn't displace one that ended nearer" {
+  expect path("web - 0 100, ads web 0 62, a web 0 59, b web 60 100") == "a 59, web 1, b 40"
+  expect path("web - 0 100, a web 0 62, ads web 0 20, b web 60 100") == "a 60, b 40"
+}
+
 test "the path goes down into children" {
   expect path("web - 0 100, a web 10 90, db a 20 70") == "web 10, a 10, db 50, a 20, web 10"
 }
@@ -51,35 +57,40 @@ test "calls that take no time, or ran outside their caller, aren't charged" {
   expect path("web - 5 5, a web 0 9") == ""
 }
 
-// A slow model, which names the call that's charged for one instant.
+// A slow model. Returns the call that `caller` last waited for before `moment`, where the part of
+// the caller that matters runs from `from` to `to`.
+fn model_awaited(calls: [Call], caller: Size, from: Int, to: Int, moment: Int) -> Size? {
+  var ranked = List<(Int, Bool, Int, Int, Size)>()
+  for at, call in calls {
+    (start, length) = (call.record.start_us, call.record.duration_us)
+    end = start + length
+    if call.link != :under(caller) or call.record.is_async == true { continue }
+    if max(start, from) >= min(end, moment) { continue }
+
+    if moment == to or end <= moment {
+      ranked.push((moment - end, false, start, -at, at))
+    } else if (end - moment) * 20 <= length and end - moment < moment - from {
+      ranked.push((end - moment, true, -start, at, at))
+    }
+  }
+
+  ranked.min()?.4
+}
+
+// Names the call that's charged for one instant.
 fn charged_at(calls: [Call], caller: Size, from: Int, to: Int, instant: Int) -> Size {
   var moment = to
   loop {
-    var best: (Int, Int, Size)? = none
-    for at, call in calls {
-      (start, length) = (call.record.start_us, call.record.duration_us)
-      end = start + length
-      is_awaited = call.link == :under(caller) and call.record.is_async != true
-      ran_before = length > 0 and start < moment and end > from and from < moment
-      had_ended = moment == to or (end - moment) * 20 <= length
-      if not (is_awaited and ran_before and had_ended) { continue }
-      if best is some(other) and other > (end, -start, at) { continue }
-      best = (end, -start, at)
-    }
-
-    (end, negated_start, child) = best else return caller
-    start = max(-negated_start, from)
+    child = model_awaited(calls, caller, from, to, moment) else return caller
+    record = calls[child].record
+    (start, end) = (max(record.start_us, from), min(record.start_us + record.duration_us, moment))
     if instant >= end { return caller }
-    if instant >= start {
-      return charged_at(calls, child, start, min(end, moment), instant)
-    }
-
+    if instant >= start { return charged_at(calls, child, start, end, instant) }
     moment = start
   }
 }
 
-test "each instant is charged once, to the call that a model names" (messy: List<Messy>) {
-  calls = tree.assemble(messy.map(each_one => each_one.record()))
+fn expect_as_modeled(calls: [Call]) {
   for top in tree.tops(calls) {
     pieces = find(calls, top)
     from = calls[top].record.start_us
@@ -90,4 +101,19 @@ test "each instant is charged once, to the call that a model names" (messy: List
       expect covering.map(piece => piece.call) == [charged_at(calls, top, from, to, instant)]
     }
   }
+}
+
+test "each instant is charged once, to the call that a model names" (messy: List<Messy>) {
+  expect_as_modeled(tree.assemble(messy.map(call => call.record())))
+}
+
+// Messy records seldom give a call many children, so here all of them hang from the first three.
+test "the model also agrees when callers are busy" (messy: List<Messy>) {
+  var records = samples.request("r", "c0 - 0 100")
+  for call in messy {
+    parent = min(call.service, records.size - 1)
+    records.push(Record { ..call.record(), id: "c{records.size}", parent: "c{parent}" })
+  }
+
+  expect_as_modeled(tree.assemble(records))
 }
