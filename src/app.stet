@@ -4,8 +4,9 @@
 import ./capture { Capture }
 import ./groups { Group }
 import ./level { Level }
+import ./timeline { Timeline }
 
-pub type Screen = groups(List<Group>) | level(Level)
+pub type Screen = groups(List<Group>) | level(Level) | requests(Group) | timeline(Timeline)
 
 pub data Visit { screen: Frozen<Screen>, selected: Size = 0 }
 
@@ -34,9 +35,22 @@ pub fn App.open(edit self) {
     :groups(groups) =>
       groups.get(row).map(group => Screen.level(Level.first(@capture.requests, group)))
     :level(level) => level.below(level.rows[row]).map(below => Screen.level(below))
+    :requests(group) => Screen.timeline(Timeline(@capture.requests, group.members[row]))
+    :timeline(_) => none
   }
 
   if next is some(screen) { @go_to(screen) }
+}
+
+// Lists the requests of the group that's selected or open.
+pub fn App.list_requests(edit self) {
+  group: Group? = match @current.screen.value {
+    :groups(groups) => groups.get(@current.selected)
+    :level(level) => level.group.value
+    :requests(_) | :timeline(_) => none
+  }
+
+  if group is some(found) { @go_to(:requests(found)) }
 }
 
 pub fn App.depth(self) -> Size { @earlier.size }

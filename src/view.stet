@@ -4,6 +4,8 @@ import ./app { App }
 import ./screens/group_list
 import ./screens/look
 import ./screens/ranking
+import ./screens/request_list
+import ./screens/waterfall
 
 // This runs again after every key, so the state only changes inside a handler.
 pub fn show(edit app: App) {
@@ -19,14 +21,23 @@ pub fn show(edit app: App) {
 }
 
 fn handle_keys(edit app: App) {
-  if ui.is_pressed(:enter, help: "open") or ui.is_pressed(:right) { app.open() }
+  screen = app.current.screen
+  if screen.value is not :timeline(_)
+      and (ui.is_pressed(:enter, help: "open") or ui.is_pressed(:right)) {
+    app.open()
+  }
+
   if app.depth() > 0 and (ui.is_pressed(:escape, help: "back") or ui.is_pressed(:left)) {
     app.go_back()
   }
 
-  if app.current.screen.value is :level(level) {
+  if screen.value is :level(level) {
     help = if level.shows_off_path { "path only" } else { "all calls" }
     if ui.is_pressed(:char('a'), help: help) { app.toggle_off_path() }
+  }
+
+  if screen.value is :groups(_) | :level(_) and ui.is_pressed(:char('r'), help: "requests") {
+    app.list_requests()
   }
 
   if ui.is_pressed(:char('q'), help: "quit") { ui.quit() }
@@ -43,8 +54,12 @@ fn title_bar(app: App) {
 
 // Returns the selected row.
 fn show_screen(app: App) -> Size {
+  capture = app.capture.value
+  selected = app.current.selected
   match app.current.screen.value {
-    :groups(groups) => group_list.show(app.capture.value, groups, app.current.selected)
-    :level(level) => ranking.show(level, app.current.selected)
+    :groups(groups) => group_list.show(capture, groups, selected)
+    :level(level) => ranking.show(level, selected)
+    :requests(group) => request_list.show(capture.requests, group, selected)
+    :timeline(timeline) => waterfall.show(capture.requests[timeline.request], timeline, selected)
   }
 }

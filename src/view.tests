@@ -73,3 +73,41 @@ test "a call whose parent is missing is listed, and can be opened" {
   expect inside[2] == "600 µs on average over 1 request, not charged to them (parent missing)"
   expect inside[4].starts_with("rates rates 400 µs 67%")
 }
+
+test "r lists a group's requests, from the list of groups or from inside one" {
+  listed = screen_after(down + "r")
+  expect listed[1] == "2 requests for home"
+  expect listed[3].starts_with("r1 4 4.0 ms █") and listed[4].starts_with("r2 4 2.0 ms █")
+  expect screen_after(down + "\rr") == listed
+}
+
+test "a timeline shows every call, and picks out the path" {
+  expect screen_after("r\r")[1..8] == [
+    "r0: home in 10.0 ms",
+    "Call Length On path █ critical path ─ running",
+    "home home 10.0 ms 10.0 ms ────────────────────────────█",
+    "ads ads 9.0 ms - ───────────────────────────",
+    "item item 6.0 ms 6.0 ms ███───────────███─",
+    "db db 4.0 ms 4.0 ms ─███████████─",
+    "price price 3.5 ms 3.5 ms ███████████",
+  ]
+}
+
+test "a timeline says how far a call was moved" {
+  expect screen_after("r\r" + down.repeat(3))
+    .join(" ")
+    .contains("db db (db) on x, from 1.0 ms. Moved 500.0 ms earlier to correct the clock.")
+}
+
+test "a timeline shows a call whose parent is missing, and doesn't charge it" {
+  shown = screen_after(down + down + "r\r" + down + down)
+  expect shown[5].starts_with("(parent missing) tax tax 600 µs - ─")
+  expect shown[6].starts_with("rates rates 400 µs - ─")
+  expect shown.join(" ").contains("There's no record of its parent, lost.")
+}
+
+test "a request with no root says so" {
+  shown = screen_after("r\r", ["cart lost 0 500"])
+  expect shown[1] == "r0: (unknown page) in 500 µs"
+    and shown[3].starts_with("(parent missing) cart")
+}
