@@ -12,6 +12,23 @@ pub fn time(micros: Micros) -> Text {
   "{hundredths / 100}.{Int(hundredths % 100).zero_pad(2)} s"
 }
 
+type Seconds = Decimal(6)
+type Milliseconds = Decimal(3)
+
+// Reads a time such as 250us, 12.5 ms or 2s.
+pub fn parse_time(text: Str) -> Micros? {
+  typed = text.trim()
+  micros = if (typed.strip_suffix("us") else typed.strip_suffix("µs")) is some(number) {
+    try number.trim().to_int()
+  } else if typed.strip_suffix("ms") is some(number) {
+    (try Milliseconds.read(number.trim())).units
+  } else {
+    (try Seconds.read((try typed.strip_suffix("s")).trim())).units
+  }
+
+  if micros < 0 { none } else { i128(micros) }
+}
+
 // Only nothing is 0%, and only everything is 100%.
 pub fn percent(part: Micros, whole: Micros) -> Text {
   require 0 <= part <= whole
@@ -35,3 +52,4 @@ expect [0, 4, 5, 994, 995, 1000].map(n => percent(n, 1000))
   == ["0%", "<1%", "1%", "99%", ">99%", "100%"]
 
 expect percent(0, 0) == "0%"
+expect [" 250 µs", "12.5ms", "2s"].map(text => parse_time(text)) == [250, 12_500, 2_000_000]
