@@ -2,6 +2,7 @@
 //
 // The state is copied at every key, so whatever grows with the capture is Frozen.
 import ./capture { Capture }
+import ./filter { BadRange, Filter, Selection }
 import ./groups { Group }
 import ./level { Level }
 import ./timeline { Timeline }
@@ -10,16 +11,38 @@ pub type Screen = groups(List<Group>) | level(Level) | requests(Group) | timelin
 
 pub data Visit { screen: Frozen<Screen>, selected: Size = 0 }
 
+// An open dialog, with what's been chosen or typed in it so far.
+pub type Prompt = page(Size) | durations(Text, BadRange?)
+
 pub type App {
   pub readonly capture: Frozen<Capture>,
+  pub readonly filter: Filter,
+  pub readonly selection: Frozen<Selection>,
   pub readonly current: Visit,
+  pub prompt: Prompt? = none,
   earlier: List<Visit> = [],  // The screens that she came through, to go back to.
 }
 
-pub fn App.new(take capture: Capture) -> App {
-  everything = List<Size>.filled_by(capture.requests.size, at => at)
-  current = Visit { screen: Frozen.of(Screen.groups(groups.find(capture.requests, everything))) }
-  App { capture: Frozen.of(capture), current }
+pub fn App.new(take capture: Capture) -> App { App.at_groups(Frozen.of(capture), Filter {}) }
+
+fn App.at_groups(take capture: Frozen<Capture>, take filter: Filter) -> App {
+  selection = filter.apply(capture.requests)
+  screen = Screen.groups(groups.find(capture.requests, selection.chosen))
+  App {
+    capture,
+    filter,
+    selection: Frozen.of(selection),
+    current: Visit { screen: Frozen.of(screen) },
+  }
+}
+
+// Starts again from the list of groups, with another filter.
+pub fn App.narrow(edit self, take filter: Filter) { self = App.at_groups(@capture, filter) }
+
+// The dialog starts on the page that's in force. Its first row is for all pages.
+pub fn App.ask_for_page(edit self) {
+  at = if @filter.page is some(page) { @capture.pages.position(page) } else { none }
+  @prompt = :page(at.map(position => position + 1) else 0)
 }
 
 pub fn App.select(edit self, row: Size) { @current.selected = row }

@@ -10,6 +10,11 @@ pub fn Range.has(self, duration: Micros) -> Bool {
   @low <= duration and if @high is some(high) { duration <= high } else { true }
 }
 
+pub fn Range.text(self) -> Text {
+  high = @high else return "{units.time(@low)} or more"
+  "{units.time(@low)} to {units.time(high)}"
+}
+
 pub type Percent = Int where 1 <= it <= 100
 
 pub type Durations =

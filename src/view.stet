@@ -1,8 +1,10 @@
 // What's on every screen, and what each key does.
 import extra/term_ui as ui
 import ./app { App }
+import ./filter { Filter }
 import ./screens/group_list
 import ./screens/look
+import ./screens/prompts
 import ./screens/ranking
 import ./screens/request_list
 import ./screens/waterfall
@@ -11,13 +13,15 @@ import ./screens/waterfall
 pub fn show(edit app: App) {
   ui.column(padding: (1, 0), () => {
     title_bar(app)
+    ui.label(filter_text(app), style: look.filter)
 
     // Each depth has its own scroll position.
     ui.component("screen {app.depth()}", () => app.select(show_screen(app)))
-    ui.key_help()
+    if app.prompt is none { ui.key_help() } else { ui.label("") }
   })
 
   handle_keys(edit app)
+  prompts.show(edit app)
 }
 
 fn handle_keys(edit app: App) {
@@ -40,7 +44,28 @@ fn handle_keys(edit app: App) {
     app.list_requests()
   }
 
+  if screen.value is :groups(_) { handle_filter_keys(edit app) }
   if ui.is_pressed(:char('q'), help: "quit") { ui.quit() }
+}
+
+fn handle_filter_keys(edit app: App) {
+  if ui.is_pressed(:char('p'), help: "page") { app.ask_for_page() }
+  if ui.is_pressed(:char('d'), help: "duration") { app.prompt = :durations("", none) }
+  if ui.is_pressed(:char('s'), help: "slowest") {
+    app.narrow(Filter { ..app.filter, durations: filter.next_slower(app.filter.durations) })
+  }
+}
+
+fn filter_text(app: App) -> Text {
+  range = app.selection.range
+  durations = match app.filter.durations {
+    :all => "any duration"
+    :slowest(percent) => "slowest {percent}%, {range.text()}"
+    :within(_) => range.text()
+  }
+
+  count = app.selection.chosen.size.with_noun("request", "requests")
+  "{app.filter.page else "All pages"} · {durations} · {count}"
 }
 
 fn title_bar(app: App) {

@@ -12,13 +12,21 @@ const shop = [
 ]
 
 // Returns the screen after these keys, less its blank rows and its runs of spaces.
-fn screen_after(keys: Str, requests: [Str] = shop) -> List<Text> {
+fn whole_screen_after(keys: Str, requests: [Str] = shop) -> List<Text> {
   var app = App(Capture(samples.requests(requests))), session = ui.Session.new((80, 24))
   session.send_keys(keys)
   frame = session.render((edit provider) => with ui.View = edit provider { show(edit app) })
   rows = frame.text().lines().map(line => line.words().list().join(" "))
   rows.filter(row => not row.is_empty() and not row.starts_with("──"))
 }
+
+// Leaves out the second row, which describes the filter.
+fn screen_after(keys: Str, requests: [Str] = shop) -> List<Text> {
+  rows = whole_screen_after(keys, requests)
+  rows[..1] + rows[2..]
+}
+
+fn filter_after(keys: Str) -> Text { whole_screen_after(keys)[1] }
 
 const down = "\x1b[B"
 const left = "\x1b[D"
@@ -110,4 +118,37 @@ test "a request with no root says so" {
   shown = screen_after("r\r", ["cart lost 0 500"])
   expect shown[1] == "r0: (unknown page) in 500 µs"
     and shown[3].starts_with("(parent missing) cart")
+}
+
+test "p narrows to one page, and widens again" {
+  cart = "p" + down + down + "\r"
+  expect filter_after("") == "All pages · any duration · 4 requests"
+  expect filter_after(cart) == "cart · any duration · 1 request"
+  expect screen_after(cart)[2] == "cart the usual 4 1 3.0 ms 100% 67% cart cart"
+  expect filter_after(cart + "p\r") == filter_after(cart)
+  expect filter_after(cart + "p\x1b[H\r") == filter_after("")
+}
+
+test "d narrows to a range, and a group then has only the requests in it" {
+  expect filter_after("d3ms-4ms\r") == "All pages · 3.0 ms to 4.0 ms · 2 requests"
+  expect screen_after("d3ms-4ms\r")[2].starts_with("home the usual 4 1 4.0 ms")
+  expect screen_after("d3ms-4ms\r\r")[2].starts_with("4.0 ms on the path")
+  expect filter_after("d3ms\rd\r") == filter_after("")
+}
+
+test "a mistyped range is explained, and Escape changes nothing" {
+  expect screen_after("dquick\r").join(" ").contains("A time is a number with us, ms or s")
+  expect whole_screen_after(each("dquick\r\x1b", "d3ms\x1b", "p" + down + "\x1b"))
+    == whole_screen_after("")
+}
+
+test "s steps through the slowest requests" {
+  expect filter_after("s") == "All pages · slowest 50%, 4.0 ms or more · 2 requests"
+  expect filter_after("ssss") == "All pages · slowest 1%, 10.0 ms or more · 1 request"
+  expect filter_after("sssss") == filter_after("")
+}
+
+test "when nothing matches, it says so and there's nothing to open" {
+  expect screen_after("d1s\r")[1].starts_with("No request matches.")
+  expect screen_after("d1s\r\rr") == screen_after("d1s\r")
 }

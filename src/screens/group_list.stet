@@ -1,12 +1,18 @@
 // The first screen: groups of requests that are alike.
 import extra/term_ui as ui
 import ../capture { Capture }
-import ../groups { Group }
+import ../groups { Group, Shape }
 import ../units
 import ./look
 
 // Returns the selected row.
 pub fn show(capture: Capture, groups: [Group], selected: Size) -> Size {
+  if groups.is_empty() {
+    ui.label("No request matches. Press d or p to widen the search.")
+    ui.spacer()
+    return 0
+  }
+
   total = groups.sum(group => group.total)
   columns = [
     ui.TableColumn { title: "Page", width: :at_most(20) },
@@ -29,16 +35,14 @@ pub fn show(capture: Capture, groups: [Group], selected: Size) -> Size {
     }
   })
 
-  if groups.get(now_selected) is some(group) {
-    services = group.shape.services
-    look.details(4, () => {
-      contrast = capture.pages[group.shape.page].contrast(services)
-      ui.label("{group.shape.page}: {contrast}", style: look.heading)
-      ui.text("{services.size.with_noun("service", "services")}: {services.join(" ")}")
-    })
-  }
-
+  look.details(4, () => describe(capture, groups[now_selected].shape))
   now_selected
+}
+
+fn describe(capture: Capture, shape: Shape) {
+  contrast = capture.pages[shape.page].contrast(shape.services)
+  ui.label("{shape.page}: {contrast}", style: look.heading)
+  ui.text("{shape.services.size.with_noun("service", "services")}: {shape.services.join(" ")}")
 }
 
 fn bottleneck_text(group: Group) -> Text {

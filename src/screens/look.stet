@@ -7,6 +7,7 @@ import ../tree { Link }
 pub const heading = Style { bold: true }
 pub const faint = Style { dim: true }
 pub const critical = Style { color: :yellow }
+pub const filter = Style { color: :cyan }
 pub const warning = Style { color: :magenta }
 
 pub fn number_column(title: Str, width: Size) -> ui.TableColumn {
