@@ -7,7 +7,7 @@ import ./groups { Group }
 import ./level { Level }
 import ./timeline { Timeline }
 
-pub type Screen = groups(List<Group>) | level(Level) | requests(Group) | timeline(Timeline)
+pub type Screen = groups(List<Group>) | level(Level) | requests(Group) | timeline(Timeline) | clocks
 
 pub data Visit { screen: Frozen<Screen>, selected: Size = 0 }
 
@@ -59,7 +59,7 @@ pub fn App.open(edit self) {
       groups.get(row).map(group => Screen.level(Level.first(@capture.requests, group)))
     :level(level) => level.below(level.rows[row]).map(below => Screen.level(below))
     :requests(group) => Screen.timeline(Timeline(@capture.requests, group.members[row]))
-    :timeline(_) => none
+    :timeline(_) | :clocks => none
   }
 
   if next is some(screen) { @go_to(screen) }
@@ -70,11 +70,13 @@ pub fn App.list_requests(edit self) {
   group: Group? = match @current.screen.value {
     :groups(groups) => groups.get(@current.selected)
     :level(level) => level.group.value
-    :requests(_) | :timeline(_) => none
+    :requests(_) | :timeline(_) | :clocks => none
   }
 
   if group is some(found) { @go_to(:requests(found)) }
 }
+
+pub fn App.list_clocks(edit self) { @go_to(:clocks) }
 
 pub fn App.depth(self) -> Size { @earlier.size }
 

@@ -8,7 +8,7 @@ import ./tree { Call }
 pub data Capture {
   requests: List<Request>,  // The slowest is first.
   pages: Map<Text, Page>,
-  corrections: List<Correction>,
+  corrections: List<Correction>,  // The largest is first.
   call_count: Size,
   duplicates: Size,  // How many records were exact copies of others, as when log files overlap.
 }
@@ -23,7 +23,8 @@ pub fn Capture.new(take records: List<Record>) -> Capture {
   for _, edit found in by_request { trees.push(tree.assemble(distinct(replace(edit found, [])))) }
 
   call_count = trees.sum(calls => calls.size)
-  corrections = clocks.adjust(edit trees)
+  corrections =
+    clocks.adjust(edit trees).sorted_by(clock => (-clock.shift.abs(), clock.machine[..]))
 
   var requests = List<Request>()
   for calls in take trees { requests.push(Request(calls)) }

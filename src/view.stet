@@ -2,6 +2,7 @@
 import extra/term_ui as ui
 import ./app { App }
 import ./filter { Filter }
+import ./screens/clock_list
 import ./screens/group_list
 import ./screens/look
 import ./screens/prompts
@@ -26,7 +27,7 @@ pub fn show(edit app: App) {
 
 fn handle_keys(edit app: App) {
   screen = app.current.screen
-  if screen.value is not :timeline(_)
+  if screen.value is :groups(_) | :level(_) | :requests(_)
       and (ui.is_pressed(:enter, help: "open") or ui.is_pressed(:right)) {
     app.open()
   }
@@ -44,7 +45,11 @@ fn handle_keys(edit app: App) {
     app.list_requests()
   }
 
-  if screen.value is :groups(_) { handle_filter_keys(edit app) }
+  if screen.value is :groups(_) {
+    handle_filter_keys(edit app)
+    if ui.is_pressed(:char('c'), help: "clocks") { app.list_clocks() }
+  }
+
   if ui.is_pressed(:char('q'), help: "quit") { ui.quit() }
 }
 
@@ -71,9 +76,11 @@ fn filter_text(app: App) -> Text {
 fn title_bar(app: App) {
   calls = app.capture.call_count.with_noun("call", "calls")
   requests = app.capture.requests.size.with_noun("request", "requests")
+  repeats = app.capture.duplicates.with_noun("copy", "copies")
+  note = if app.capture.duplicates > 0 { " ({repeats} ignored)" } else { "" }
   ui.row(gap: 2, () => {
     ui.label("What the request waited for", style: look.heading)
-    ui.label("{calls} in {requests}", style: look.faint, align: :right, width: :fill)
+    ui.label("{calls} in {requests}{note}", style: look.faint, align: :right, width: :fill)
   })
 }
 
@@ -86,5 +93,6 @@ fn show_screen(app: App) -> Size {
     :level(level) => ranking.show(level, selected)
     :requests(group) => request_list.show(capture.requests, group, selected)
     :timeline(timeline) => waterfall.show(capture.requests[timeline.request], timeline, selected)
+    :clocks => clock_list.show(capture.corrections, selected)
   }
 }

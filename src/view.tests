@@ -152,3 +152,19 @@ test "when nothing matches, it says so and there's nothing to open" {
   expect screen_after("d1s\r")[1].starts_with("No request matches.")
   expect screen_after("d1s\r\rr") == screen_after("d1s\r")
 }
+
+test "c lists the clocks, with the largest correction first" {
+  expect screen_after("c")[1..5] == [
+    "Corrected 1 of 2 clocks",
+    "Machine Clock Calls Out of place",
+    "x 500.0 ms ahead 1 1",
+    "main left alone 1 1",
+  ]
+  expect screen_after("c", ["web - 1000 1100, db web 0 100 @x"])[3] == "x 1.0 ms behind 1 1"
+  expect screen_after("c", ["web - 0 9"])[3] == "main no evidence 0 0"
+}
+
+test "the title counts the records that were copies" {
+  expect screen_after("", ["web - 0 9, web - 0 9"])[0]
+    .ends_with("1 call in 1 request (1 copy ignored)")
+}
