@@ -4,11 +4,15 @@ import ./app { App }
 import ./filter { Filter }
 import ./screens/clock_list
 import ./screens/group_list
+import ./screens/histogram
 import ./screens/look
 import ./screens/prompts
 import ./screens/ranking
 import ./screens/request_list
 import ./screens/waterfall
+
+// With fewer rows than this, the groups need all of them.
+const rows_for_histogram = 16
 
 // This runs again after every key, so the state only changes inside a handler.
 pub fn show(edit app: App) {
@@ -17,7 +21,10 @@ pub fn show(edit app: App) {
     ui.label(filter_text(app), style: look.filter)
 
     // Each depth has its own scroll position.
-    ui.component("screen {app.depth()}", () => app.select(show_screen(app)))
+    ui.with_size((_, rows) => {
+      ui.component("screen {app.depth()}", () => app.select(show_screen(app, rows)))
+    })
+
     if app.prompt is none { ui.key_help() } else { ui.label("") }
   })
 
@@ -85,11 +92,14 @@ fn title_bar(app: App) {
 }
 
 // Returns the selected row.
-fn show_screen(app: App) -> Size {
+fn show_screen(app: App, rows: Size) -> Size {
   capture = app.capture.value
   selected = app.current.selected
   match app.current.screen.value {
-    :groups(groups) => group_list.show(capture, groups, selected)
+    :groups(groups) => {
+      if rows >= rows_for_histogram { histogram.show(app.selection.value) }
+      group_list.show(capture, groups, selected)
+    }
     :level(level) => ranking.show(level, selected)
     :requests(group) => request_list.show(capture.requests, group, selected)
     :timeline(timeline) => waterfall.show(capture.requests[timeline.request], timeline, selected)

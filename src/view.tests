@@ -20,10 +20,11 @@ fn whole_screen_after(keys: Str, requests: [Str] = shop) -> List<Text> {
   rows.filter(row => not row.is_empty() and not row.starts_with("──"))
 }
 
-// Leaves out the second row, which describes the filter.
+// Leaves out the rows that describe the filter, which are the second and any histogram.
 fn screen_after(keys: Str, requests: [Str] = shop) -> List<Text> {
   rows = whole_screen_after(keys, requests)
-  rows[..1] + rows[2..]
+  axis = rows.find_where(row => row.contains("on a log scale"))
+  rows[..1] + rows[(axis else 1) + 1..]
 }
 
 fn filter_after(keys: Str) -> Text { whole_screen_after(keys)[1] }
@@ -167,4 +168,15 @@ test "c lists the clocks, with the largest correction first" {
 test "the title counts the records that were copies" {
   expect screen_after("", ["web - 0 9, web - 0 9"])[0]
     .ends_with("1 call in 1 request (1 copy ignored)")
+}
+
+test "the histogram spans all of the page's requests, whatever range is chosen" {
+  expect whole_screen_after(each("", "d4ms\r"))[2..5]
+    == ["█ █ █ █", "█ █ █ █", "2.0 ms durations, on a log scale 10.0 ms"]
+}
+
+test "a short terminal gives its rows to the groups" {
+  var app = App(Capture(samples.requests(shop))), session = ui.Session.new((80, 12))
+  text = session.render((edit provider) => with ui.View = edit provider { show(edit app) }).text()
+  expect text.contains("cart cart") and not text.contains("log scale")
 }
