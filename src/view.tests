@@ -1,5 +1,6 @@
 // A Session runs the view with no terminal.
 import ./capture { Capture }
+import ./groups
 import ./samples
 
 // Two home pages, of which one missed the cache, and a cart page with a lost record. The ads are
@@ -179,4 +180,44 @@ test "a short terminal gives its rows to the groups" {
   var app = App(Capture(samples.requests(shop))), session = ui.Session.new((80, 12))
   text = session.render((edit provider) => with ui.View = edit provider { show(edit app) }).text()
   expect text.contains("cart cart") and not text.contains("log scale")
+}
+
+type Extent = Int where 1 <= it <= 100
+
+test "no keys or clicks break any screen, at any size" (
+  first: samples.Messy,
+  rest: List<samples.Messy>,
+  choices: List<u8>,
+  size: (Extent, Extent),
+) {
+  var app = App(Capture([first.record()] + rest.map(call => call.record())))
+  var session = ui.Session.new(size)
+  _ = session.render((edit provider) => with ui.View = edit provider { show(edit app) })
+  for choice in choices.first_items(60) {
+    events = session.active_events().filter(event => event is not :key(:char('q'), _))
+    session.send_event(events[choice % events.size])
+    _ = session.render((edit provider) => with ui.View = edit provider { show(edit app) })
+  }
+}
+
+test "every call is on its request's timeline" (first: samples.Messy, rest: List<samples.Messy>) {
+  capture = Capture([first.record()] + rest.first_items(30).map(call => call.record()))
+  var seen = 0
+  for group_row, group in groups.find(capture.requests, Filter {}.apply(capture.requests).chosen) {
+    for request_row in 0..group.members.size {
+      var app = App(capture), session = ui.Session.new((140, 45))
+      session.send_keys(down.repeat(group_row) + "r" + down.repeat(request_row) + "\r")
+      frame = session.render((edit provider) => with ui.View = edit provider { show(edit app) })
+      seen += frame.text()
+        .lines()
+        .count(
+          line => line.contains(" op")
+            and line.contains(" µs ")
+            and not line.contains(" on m")
+            and not line.contains(" in ")
+        )
+    }
+  }
+
+  expect seen == capture.call_count
 }
