@@ -1,0 +1,105 @@
+#!/usr/bin/env python3
+"""Takes the built program, $PROGRAM, through each screen with large and awkward inputs."""
+import fcntl
+import os
+import pty
+import re
+import select
+import struct
+import subprocess
+import termios
+import time
+
+HEADER = "request,id,parent,service,operation,machine,start_us,duration_us\n"
+ESCAPE_SEQUENCE = re.compile(rb"\x1b\[[0-9;?>]*[a-zA-Z]")
+END, LEFT, REDRAW = "\x1b[F", "\x1b[D", "\x0c"
+PATIENCE_SECONDS = 120
+
+
+def busy_site():
+    """A million calls: 20,000 requests that each call 49 services, seven at a time."""
+    for request in range(20_000):
+        start = request * 1_000_000
+        yield f"r{request},top,,web,/page{request % 5},web-1,{start},{71_000 + request}"
+        for call in range(49):
+            service = f"s{call}" if call != request % 100 else "rare"
+            skew = 5_000_000 if call == 6 else 0
+            began = start + call // 7 * 10_000 + 100 + skew
+            yield f"r{request},c{call},top,{service},get,m{call},{began},{9000 + call % 7 * 100}"
+
+
+def deep_chain():
+    """Each call is on a machine of its own, whose clock is further ahead than the last."""
+    for depth in range(100_000):
+        parent = f"c{depth - 1}" if depth else ""
+        yield f"r,c{depth},{parent},s,op,m{depth},{depth * 10**9},{1_000_000 - 2 * depth}"
+
+
+def wide_request():
+    """One call makes 100,000 different ones in turn, beside 100,000 whose parents are missing."""
+    yield "r,top,,web,/wide,web-1,0,1000000"
+    for call in range(100_000):
+        yield f"r,c{call},top,s{call},op,web-1,{call * 10},9"
+        yield f"r,o{call},lost{call},o{call},op,web-1,{call * 10},9"
+
+
+def wait_for(keyboard, text):
+    """Spaces are ignored, since the program may skip over them by moving the cursor."""
+    wanted, output = text.replace(" ", "").encode(), b""
+    while wanted not in ESCAPE_SEQUENCE.sub(b"", output).replace(b" ", b""):
+        ready, _, _ = select.select([keyboard], [], [], PATIENCE_SECONDS)
+        assert ready, f"it didn't show {text!r}, but {output[-3000:]!r}"
+        output += os.read(keyboard, 65536)
+
+
+def explore(rows, steps):
+    with open("calls.csv", "w") as file:
+        file.write(HEADER)
+        file.writelines(row + "\n" for row in rows())
+
+    keyboard, terminal = pty.openpty()
+    fcntl.ioctl(terminal, termios.TIOCSWINSZ, struct.pack("4H", 30, 120, 0, 0))
+    command = [os.environ["PROGRAM"], "calls.csv"]
+    program = subprocess.Popen(command, stdin=terminal, stdout=terminal, stderr=terminal)
+    os.close(terminal)
+    try:
+        for keys, text in steps:
+            began = time.monotonic()
+            if keys:
+                os.write(keyboard, (keys + REDRAW).encode())
+            wait_for(keyboard, text)
+            print(f"{rows.__name__}: {keys!r} took {time.monotonic() - began:.2f} s")
+
+        os.write(keyboard, b"q")
+        try:
+            while os.read(keyboard, 65536):
+                pass
+        except OSError:
+            pass  # This is how Linux says that the program has closed the terminal.
+        assert program.wait() == 0
+    finally:
+        program.kill()
+        os.remove("calls.csv")
+
+
+explore(busy_site, [
+    ("", "1,000,000 calls in 20,000 requests"),
+    ("c", "Corrected 1 of 50 clocks"),
+    (LEFT + "\r", "100% of the answer"),
+    ("r", "requests for /page"),
+    ("\r", "critical path"),
+    (LEFT * 3 + "ss", "2,000 requests"),
+    ("d71ms-72ms\r", "1,001 requests"),
+])
+explore(deep_chain, [
+    ("", "100,000 calls in 1 request"),
+    ("c", "Corrected 99,999 of 100,000 clocks"),
+    (LEFT + "\r\r\r", "s op › s op › s op"),
+    ("r\r" + END, "99999: s op"),
+])
+explore(wide_request, [
+    ("", "200,001 calls in 1 request"),
+    ("\r", "(own time) 100.0 ms 10%"),
+    (END, "(parent missing)"),
+    ("r\r" + END, "There's no record of its parent, lost99999"),
+])
