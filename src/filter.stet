@@ -31,13 +31,12 @@ pub data Selection {
 }
 
 pub fn Filter.apply(self, requests: [Request]) -> Selection {
-  // A request is chosen if it's for the page and in the range, and otherwise it isn't.
   claim every at, request in requests {
-    result.chosen.has(at)
-      == ((@page is none or @page == request.page())
-        and result.range.low <= request.duration()
-        and if result.range.high is some(high) { request.duration() <= high } else { true })
+    result.chosen.has(at) == passes(request, @page, result.range)
   }
+
+  claim if @durations is :within(range) { result.range == range }
+  claim if @durations is :all { result.range.low == 0 and result.range.high is none }
 
   page_durations = requests
     .filter_map(request => {
@@ -48,10 +47,20 @@ pub fn Filter.apply(self, requests: [Request]) -> Selection {
   range = @durations.range(page_durations)
   var chosen = List<Size>()
   for at, request in requests {
+    invariant every done in 0..at { chosen.has(done) == passes(requests[done], @page, range) }
+    invariant every done in chosen { done < at }
+
     if @admits_page(request) and range.has(request.duration()) { chosen.push(at) }
   }
 
   Selection { page_durations, range, chosen }
+}
+
+spec fn passes(request: Request, page: Text?, range: Range) -> Bool {
+  duration = request.calls[request.main].record.duration_us
+  (page is none or page == request.page())
+    and range.low <= duration
+    and if range.high is some(high) { duration <= high } else { true }
 }
 
 fn Filter.admits_page(self, request: Request) -> Bool { @page is none or @page == request.page() }

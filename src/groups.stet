@@ -25,20 +25,57 @@ fn shape_of(request: Request) -> Shape {
 // Groups the requests at the `chosen` positions, which keep their order within each group. The
 // group that took the most time in all is first.
 pub fn find(requests: [Request], chosen: [Size]) -> List<Group> {
-  var groups = List<Group>()
-  for shape, members in chosen.group_by(at => shape_of(requests[at])) {
-    durations = members.map(at => requests[at].duration()).sorted()
-    groups.push(Group {
-      shape,
-      members,
-      total: durations.sum(),
-      median: durations[(durations.size - 1) / 2],
-      bottleneck: bottleneck(requests, members),
-    })
+  // Each chosen request is in a group, and in no second one. No other request is in any.
+  claim every at in chosen {
+    any group in result { group.members.has(at) }
   }
 
+  claim every group in result {
+    every at in group.members { chosen.has(at) }
+  }
+
+  claim every a in 0..result.size {
+    every b in 0..result.size {
+      a == b or every at in result[a].members { not result[b].members.has(at) }
+    }
+  }
+
+  var groups = by_shape(requests, chosen).map(members => summarize(requests, members))
   groups.sort_by(group => -group.total)
   groups
+}
+
+fn by_shape(requests: [Request], chosen: [Size]) -> List<List<Size>> {
+  claim every at in chosen {
+    any members in result { members.has(at) }
+  }
+
+  claim every members in result {
+    every at in members { chosen.has(at) }
+  }
+
+  claim every a in 0..result.size {
+    every b in 0..result.size {
+      a == b or every at in result[a] { not result[b].has(at) }
+    }
+  }
+
+  // The proof needs a key that's only looked up, and not built inside `group_by`.
+  shapes = requests.map(request => shape_of(request))
+  chosen.group_by(at => shapes[at]).values()
+}
+
+fn summarize(requests: [Request], members: [Size]) -> Group {
+  claim result.members == members
+
+  durations = members.map(at => requests[at].duration()).sorted()
+  Group {
+    shape: shape_of(requests[members[0]]),
+    members,
+    total: durations.sum(),
+    median: durations[(durations.size - 1) / 2],
+    bottleneck: bottleneck(requests, members),
+  }
 }
 
 fn bottleneck(requests: [Request], members: [Size]) -> Bottleneck? {

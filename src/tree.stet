@@ -46,12 +46,38 @@ pub fn assemble(take records: List<Record>) -> List<Call> {
   claim result.size == (old records).size
   claim every at, call in result { call.record == (old records)[at] }
 
+  // A call is only put under the parent that it names, and is then among that call's children.
+  claim every at, call in result {
+    if call.link is :under(parent) {
+      parent < result.size
+        and call.record.parent == result[parent].record.id
+        and result[parent].children.has(at)
+    }
+  }
+
   var links = find_links(records)
   cut_loops(edit links)
 
   var calls = List<Call>()
-  for at, record in take records { calls.push(Call { record, link: links[at] }) }
+  for at, record in take records {
+    invariant calls.size == at
+    invariant every done, call in calls {
+      call.record == (old records)[done] and call.link == links[done]
+    }
+
+    calls.push(Call { record, link: links[at] })
+  }
+
   for at, link in links {
+    invariant calls.size == links.size
+    invariant every other, call in calls {
+      call.record == (old records)[other] and call.link == links[other]
+    }
+
+    invariant every done in 0..at {
+      if links[done] is :under(parent) { calls[parent].children.has(done) }
+    }
+
     if link is :under(parent) { calls[parent].children.push(at) }
   }
 
@@ -60,8 +86,17 @@ pub fn assemble(take records: List<Record>) -> List<Call> {
 
 // If several records have the same id, the first of them gets the children.
 fn find_links(records: [Record]) -> List<Link> {
+  claim result.size == records.size
+  claim every at, link in result {
+    if link is :under(parent) {
+      parent < records.size and records[at].parent == records[parent].id
+    }
+  }
+
   var positions = Map<Text, Size>()
   for at, record in records {
+    invariant every id, position in positions { position < at and records[position].id == id }
+
     if not positions.has(record.id) { positions[record.id] = at }
   }
 
@@ -74,6 +109,9 @@ fn find_links(records: [Record]) -> List<Link> {
 // Climbs from each call toward its root, and stops at a call that an earlier climb has passed. A
 // climb that meets its own trail has found a loop.
 fn cut_loops(edit links: List<Link>) {
+  claim links.size == (old links).size
+  claim every at, link in links { link == (old links)[at] or link is :in_loop }
+
   var climbed_from = List<Size?>.filled(links.size, none)
   for first in 0..links.size {
     var at = first
