@@ -80,7 +80,8 @@ test "a call whose parent is missing is listed, and can be opened" {
   expect screen_after(cart).has("› (parent missing) tax tax - 600 µs")
 
   inside = screen_after(cart + down + down + "\r")
-  expect inside[2] == "600 µs on average over 1 request, not charged to them (parent missing)"
+  expect inside[1] == "(parent missing) tax tax"
+  expect inside[2] == "600 µs on average over 1 request, not charged to the answer"
   expect inside[4].starts_with("rates rates 400 µs 67%")
 }
 
@@ -117,6 +118,8 @@ test "a timeline shows a call whose parent is missing, and doesn't charge it" {
 }
 
 test "a request with no root says so" {
+  expect screen_after("\r", ["cart lost 0 500"])[1] == "(parent missing) cart cart"
+
   shown = screen_after("r\r", ["cart lost 0 500"])
   expect shown[1] == "r0: (unknown page) in 500 µs"
     and shown[3].starts_with("(parent missing) cart")
@@ -220,4 +223,10 @@ test "every call is on its request's timeline" (first: samples.Messy, rest: List
   }
 
   expect seen == capture.call_count
+}
+
+test "a trail that's too long keeps its end" {
+  (long, longer) = ("a".repeat(20), "b".repeat(20))
+  shown = screen_after("\r\r", ["{long} - 0 90, {longer} {long} 0 90, db {longer} 1 2"])
+  expect shown[1].starts_with("…aaa") and shown[1].ends_with(" › {longer} {longer}")
 }

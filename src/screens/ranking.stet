@@ -38,7 +38,13 @@ pub fn show(level: Level, selected: Size) -> Size {
 fn heading(level: Level) {
   top = level.top()
   trail = level.trail.map(at => level.profile.nodes[at].label.text()).join(" › ")
-  look.label_keeping_end(trail, look.heading)
+  note = if level.trail[0] == 0 and top.link is :root {
+    ""
+  } else {
+    "({look.link_note(top.link)}) "
+  }
+
+  look.label_keeping_end(note + trail, look.heading)
 
   time = per_request(level, level.opened().total)
   share = units.percent(level.opened().total, top.total)
@@ -46,10 +52,7 @@ fn heading(level: Level) {
   if level.trail[0] == 0 {
     ui.label("{time} on the path ({share} of the answer), on average over {requests}")
   } else {
-    ui.label(
-      "{time} on average over {requests}, not charged to them ({look.link_note(top.link)})",
-      style: look.warning,
-    )
+    ui.label("{time} on average over {requests}, not charged to the answer", style: look.warning)
   }
 }
 
