@@ -47,6 +47,7 @@ pub fn Filter.apply(self, requests: [Request]) -> Selection {
   range = @durations.range(page_durations)
   var chosen = List<Size>()
   for at, request in requests {
+    // The claim holds for the requests that have been looked at.
     invariant every done in 0..at { chosen.has(done) == passes(requests[done], @page, range) }
     invariant every done in chosen { done < at }
 

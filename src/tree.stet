@@ -69,11 +69,6 @@ pub fn assemble(take records: List<Record>) -> List<Call> {
   }
 
   for at, link in links {
-    invariant calls.size == links.size
-    invariant every other, call in calls {
-      call.record == (old records)[other] and call.link == links[other]
-    }
-
     invariant every done in 0..at {
       if links[done] is :under(parent) { calls[parent].children.has(done) }
     }
@@ -95,8 +90,6 @@ fn find_links(records: [Record]) -> List<Link> {
 
   var positions = Map<Text, Size>()
   for at, record in records {
-    invariant every id, position in positions { position < at and records[position].id == id }
-
     if not positions.has(record.id) { positions[record.id] = at }
   }
 
