@@ -6,6 +6,9 @@
 - **Did a caller wait for a call that outlived it?** Times alone can't tell a timeout from work that
   was left to run in the background. The program takes it for a timeout, and charges the call until
   its caller ended, unless the record is marked `async`.
+- **Is a call that starts after its caller ended a sign of a bad clock?** If it's on another
+  machine and isn't marked `async`, the program says yes, and moves it inside its caller, where it
+  may be charged. So a queue's consumers need that mark.
 - **How alike are "similarly shaped" requests?** Here they have the same first call and the same set
   of services, whatever the order, the timing and the number of calls to each.
 
@@ -17,3 +20,42 @@
 4. Adjusting a clock never changes how long a call took, and records that agree aren't moved.
 5. No call disappears. I can still see one whose parent is missing.
 6. Every request that passes my filters is in exactly one group, and no other request is in any.
+
+## Other rules
+
+### Records
+- A file that can't be read, a damaged row or a load with no calls stops the program with exit
+  code 1. A damaged row is named by its file and line.
+- A record that's an exact copy of another counts once, and the title says how many were ignored.
+- Different records with one id are all kept, and the one that started first gets the children.
+- A request's main call is its longest root, and that call's length is the request's duration. With
+  no root, the longest top of a tree stands in, and the page is "(unknown page)".
+- Any other tree is a stray, marked "parent missing", "extra root" or "parents loop". It's listed on
+  its group's first level and can be opened, but is never charged to the request. Its services count
+  toward the request's group.
+
+### Clocks
+- Each machine gets one correction, from all the loaded requests, whatever the filter is. It's the
+  shift that makes the most calls to and from it fit inside their callers. Async calls don't count.
+- The clock with the lowest share of misfits is taken as right. In a tie, it's the one that made the
+  most calls.
+- A clock is left alone unless moving it mends more than a twentieth of the calls it's judged by.
+- Of the shifts that fit, the middle one is used, but never more than twice the least that would do.
+- If a call still starts outside its caller, as after a clock drifts, that caller's calls to that
+  machine are corrected again, together, by the same rules.
+- A call on the same machine as its caller always moves with it.
+
+### The critical path
+- A caller last waited for the child that ended last. Before that child started, it waited for the
+  last one to have ended by then, and so on. The gaps are its own time.
+- A child that was still running when the next one started gets nothing, unless the overlap is at
+  most a twentieth of its length, and no other child ended as near.
+- Of two children that end together, the one that started first is charged.
+
+### Screens
+- Groups are ranked by their requests' total time. The median of an even number is the lower one.
+- A service is usual for a page if more than half of the page's loaded requests reach it.
+- Calls on a level are merged if they have the same service and operation.
+- A duration range includes both ends. "The slowest 10%" is of the chosen page, is rounded up, and
+  includes ties.
+- Times are rounded only for display, so the figures on a screen may not add up in the last digit.
