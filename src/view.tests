@@ -169,6 +169,44 @@ test "c lists the clocks, with the largest correction first" {
   expect screen_after("c", ["web - 0 9"])[3] == "main no evidence 0 0"
 }
 
+// A request whose page runs from 0 to 100 ms, and makes these calls. Each is written as "SERVICE
+// START END", in milliseconds, and perhaps "async". Each service has a machine of its own.
+fn page(calls: [Str]) -> Text {
+  written = calls.map(call => {
+    words = call.words().list()
+    ", {words[0]} web {words[1]}000 {words[2]}000 @{words[0]} {words[3..].join(" ")}"
+  })
+
+  "web - 0 100000 @web" + written.join("")
+}
+
+// Returns the name and the time of each row on the first level that held the page up.
+fn first_level(requests: [Text]) -> Text {
+  rows = screen_after("\r", requests.map(text => text[..]))[4..].filter(row => row.contains("%"))
+  rows.map(row => row.words().list()[1..4].join(" ").replace("time)", "own")).join(", ")
+}
+
+// Returns each clock that was corrected, and by how much.
+fn corrected(requests: [Text]) -> List<Text> {
+  rows = screen_after("c", requests.map(text => text[..]))
+  rows
+    .filter(row => row.contains(" ahead ") or row.contains(" behind "))
+    .map(row => row.words().list()[..4].join(" "))
+}
+
+test "timeouts aren't taken for a bad clock, even if every request has one" {
+  on_time = page(["catalog 1 59", "pricing 60 99"])
+  timed_out = page(["catalog 1 59", "pricing 60 140"])
+  ten = List.filled(9, on_time) + [timed_out]
+  expect corrected(ten) == [] and corrected([timed_out]) == []
+  expect first_level(ten) == "catalog 58.0 ms, pricing 39.1 ms, own 2.9 ms"
+  expect first_level([timed_out]) == "catalog 58.0 ms, pricing 40.0 ms, own 2.0 ms"
+}
+
+test "a call that timed out is still counted as out of place" {
+  expect screen_after("c", [page(["pricing 60 140"])])[3] == "pricing left alone 1 1"
+}
+
 test "the title counts the records that were copies" {
   expect screen_after("", ["web - 0 9, web - 0 9"])[0]
     .ends_with("1 call in 1 request (1 copy ignored)")
