@@ -3,6 +3,7 @@
 // One request says little about a clock, since a call could have run anywhere inside its caller. So
 // each machine's error is estimated from all of the calls to and from it, in every request.
 import ./leeway { Leeway, best_shift }
+import ./records { Record }
 import ./span { Micros }
 import ./tree { Call }
 
@@ -24,6 +25,11 @@ pub fn adjust(edit requests: List<List<Call>>) -> List<Correction> {
   claim requests.size == (old requests).size
   claim every at, calls in requests { is_only_shifted(calls, (old requests)[at]) }
 
+  // If every call starts inside its caller, no call is moved, however many of them end late.
+  claim if every calls in old requests { all_start_inside(calls) } {
+    every calls in requests { none_is_moved(calls) }
+  }
+
   corrections = estimate(survey(requests))
   shifts = Map.of(corrections, correction => (correction.machine, correction.shift))
   for edit calls in requests { shift_calls(edit calls, shifts) }
@@ -37,6 +43,26 @@ pub spec fn is_only_shifted(after: [Call], before: [Call]) -> Bool {
       and call.link == before[at].link
       and call.children == before[at].children
   }
+}
+
+// The calls are as they were recorded, and each one that was waited for starts inside its caller.
+spec fn all_start_inside(calls: [Call]) -> Bool {
+  none_is_moved(calls) and every call in calls {
+    every child in call.children {
+      child < calls.size and starts_inside(calls[child].record, call.record)
+    }
+      and if call.link is :under(parent) {
+        parent < calls.size and starts_inside(call.record, calls[parent].record)
+      }
+  }
+}
+
+spec fn starts_inside(call: Record, caller: Record) -> Bool {
+  call.is_async == true or 0 <= call.start_us - caller.start_us <= caller.duration_us
+}
+
+spec fn none_is_moved(calls: [Call]) -> Bool {
+  every call in calls { call.shift == 0 }
 }
 
 // Goes down each tree, so that a caller has been corrected before its children are.

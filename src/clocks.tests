@@ -92,6 +92,28 @@ test "records that agree aren't moved" (drawn: List<List<Nested>>) {
   expect requests.all(calls => calls.all(call => call.shift == 0))
 }
 
+// A call that started at some instant of an earlier one, and may have run on long after it.
+data Started { parent: Several, machine: Few, after_start: Instant, length: Instant }
+
+test "calls that start inside their callers aren't moved, however many end late" (
+  drawn: List<List<Started>>,
+) {
+  var requests = drawn.map(started => {
+    var records = samples.request("r", "c0 - 0 30 @m0")
+    for call in started.first_items(15) {
+      parent = records[call.parent % records.size]
+      start = parent.start_us + min(call.after_start, parent.duration_us)
+      text = "c{records.size} {parent.id} {start} {start + call.length} @m{call.machine}"
+      records.append(samples.request("r", text))
+    }
+
+    tree.assemble(records)
+  })
+
+  expect adjust(edit requests).all(correction => correction.shift == 0)
+  expect requests.all(calls => calls.all(call => call.shift == 0))
+}
+
 test "no call changes its length" (drawn: List<List<Messy>>) {
   var requests = drawn.map(messy => tree.assemble(messy.map(call => call.record())))
   _ = adjust(edit requests)
