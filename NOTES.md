@@ -17,7 +17,8 @@
    level add up to the call that I opened.
 2. Calls that ran in parallel are never charged for the same instant.
 3. A call is only charged for time when it was running and its caller was waiting for it.
-4. Adjusting a clock never changes how long a call took, and records that agree aren't moved.
+4. Adjusting a clock never changes how long a call took. If every call starts inside its caller, no
+   call is moved, however many of them end late.
 5. No call disappears. I can still see one whose parent is missing.
 6. Every request that passes my filters is in exactly one group, and no other request is in any.
 
@@ -39,10 +40,15 @@
   shift that makes the most calls to and from it fit inside their callers. Async calls don't count.
 - The clock with the lowest share of misfits is taken as right. In a tie, it's the one that made the
   most calls.
-- A clock is left alone unless moving it mends more than a twentieth of the calls it's judged by.
+- The other clocks are set in turn, and each is judged by its calls to and from those already set.
+- A clock is left alone unless more than a twentieth of the calls it's judged by start outside their
+  callers, and moving it makes more than a twentieth more of them fit. A start at the caller's first
+  or last instant is inside.
 - Of the shifts that fit, the middle one is used, but never more than twice the least that would do.
 - If a call still starts outside its caller, as after a clock drifts, that caller's calls to that
-  machine are corrected again, together, by the same rules.
+  machine are corrected again, together. One such start is enough, if the move makes more than a
+  twentieth more of them fit, and the middle shift is used as above.
+- "Out of place" counts the calls that didn't fit as recorded, including those that only ended late.
 - A call on the same machine as its caller always moves with it.
 
 ### The critical path

@@ -2,7 +2,7 @@
 //
 // One request says little about a clock, since a call could have run anywhere inside its caller. So
 // each machine's error is estimated from all of the calls to and from it, in every request.
-import ./leeway { Leeway, best_shift }
+import ./leeway { Leeway, best_shift, is_enough_to_move }
 import ./records { Record }
 import ./span { Micros }
 import ./tree { Call }
@@ -15,7 +15,12 @@ pub data Correction {
 }
 
 // A call between two machines, as shifts of one of them relative to the `other`.
-type Crossing { other: Size, leeway: Leeway }
+type Crossing {
+  other: Size,
+  leeway: Leeway,  // Those that make it fit its caller.
+  start: Leeway,   // Those that make it start inside its caller.
+}
+
 type Machine { name: Text, crossings: List<Crossing> = [], calls_made: Size = 0 }
 
 fn Machine.misfits(self) -> Size { @crossings.count(crossing => not crossing.leeway.allows(0)) }
@@ -110,9 +115,15 @@ fn survey(requests: [List<Call>]) -> List<Machine> {
       (from, to) = (hosts[parent], hosts[at])
       if from == to or call.is_async() { continue }
 
-      leeway = Leeway.between(calls[parent].recorded_span(), call.recorded_span())
-      machines[to].crossings.push(Crossing { other: from, leeway })
-      machines[from].crossings.push(Crossing { other: to, leeway: leeway.for_caller() })
+      (outer, inner) = (calls[parent].recorded_span(), call.recorded_span())
+      (leeway, start) = (Leeway.between(outer, inner), Leeway.of_start(outer, inner))
+      machines[to].crossings.push(Crossing { other: from, leeway, start })
+      machines[from].crossings.push(Crossing {
+        other: to,
+        leeway: leeway.for_caller(),
+        start: start.for_caller(),
+      })
+
       machines[from].calls_made += 1
     }
   }
@@ -131,6 +142,16 @@ fn by_trust(machines: [Machine]) -> List<Size> {
   List<Size>.filled_by(machines.size, at => at).sorted_by(at => keys[at])
 }
 
+// What's known so far about one machine's clock.
+type Finding {
+  shift: Micros? = none,      // This is none until the clock is set.
+  judged_by: Size = 0,        // How many calls it has to and from the clocks that are set.
+  started_outside: Size = 0,  // How many of those start outside their callers, unless it's moved.
+}
+
+// A call that ends late may have timed out, so only the starts can show that a clock is wrong.
+fn Finding.is_suspect(self) -> Bool { is_enough_to_move(@started_outside, @judged_by) }
+
 // Takes the most trustworthy clock as right, and spreads out from it. Each step sets the best of
 // the neighboring clocks by those that are already set, so a bad clock is set late, by many.
 fn estimate(machines: [Machine]) -> List<Correction> {
@@ -138,7 +159,7 @@ fn estimate(machines: [Machine]) -> List<Correction> {
   var ranks = List<Size>.filled(machines.size, 0)
   for rank, at in order { ranks[at] = rank }
 
-  var shifts = List<Micros?>.filled(machines.size, none)
+  var findings = List.filled(machines.size, Finding {})
   var is_reached = List.filled(machines.size, false), reached = Heap<Size>()
   for first in order {
     if not replace(edit is_reached[first], true) {
@@ -146,10 +167,11 @@ fn estimate(machines: [Machine]) -> List<Correction> {
     }
 
     while reached.pop((a, b) => ranks[a] < ranks[b]) is some(at) {
-      crossings = machines[at].crossings
-      leeways = crossings.filter_map(crossing => crossing.leeway.plus(try shifts[crossing.other]))
-      shifts[at] = best_shift(leeways, 0)
-      for crossing in crossings {
+      shift = if findings[at].is_suspect() { correct(machines[at], findings) } else { 0 }
+      findings[at].shift = shift
+      for crossing in machines[at].crossings {
+        findings[crossing.other].judged_by += 1
+        if not crossing.start.allows(shift) { findings[crossing.other].started_outside += 1 }
         if not replace(edit is_reached[crossing.other], true) {
           reached.push(crossing.other, (a, b) => ranks[a] < ranks[b])
         }
@@ -159,8 +181,17 @@ fn estimate(machines: [Machine]) -> List<Correction> {
 
   order.map(at => Correction {
     machine: machines[at].name,
-    shift: shifts[at] else panic("every machine is reached"),
+    shift: findings[at].shift else panic("every machine is reached"),
     crossings: machines[at].crossings.size,
     misfits: machines[at].misfits(),
   })
+}
+
+// Returns the shift for a clock that's suspect.
+fn correct(machine: Machine, findings: [Finding]) -> Micros {
+  leeways = machine.crossings.filter_map(crossing => {
+    crossing.leeway.plus(try findings[crossing.other].shift)
+  })
+
+  best_shift(leeways, 0)
 }

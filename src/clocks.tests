@@ -18,9 +18,9 @@ test "a machine that's ahead or behind is brought into line, with the calls that
 }
 
 test "one request's evidence corrects another, and a call with no parent" {
-  tight = "web - 0 100, a web 31 129 @x"
-  loose = "web - 0 900, a web 130 228 @x, b lost 40 50 @x"
-  expect shifts_of([tight, loose]) == [[0, -30], [0, -30, -30]]
+  tight = "web - 0 100, a web 131 229 @x"
+  loose = "web - 0 900, a web 230 328 @x, b lost 40 50 @x"
+  expect shifts_of([tight, loose]) == [[0, -130], [0, -130, -130]]
 }
 
 test "when the first call's machine is the odd one out, it's the one that moves" {
@@ -43,6 +43,47 @@ test "calls from a time when a clock was wrong are moved together, in that reque
 
 test "a call that timed out stays where it is" {
   expect shifts_of([steady, steady, "web - 0 100, a web 60 150 @x"]) == [[0, 0], [0, 0], [0, 0]]
+}
+
+// Returns what's added to one machine's clock.
+fn correction_of(machine: Str, texts: [Str]) -> Int {
+  var requests = assembled(texts)
+  found = adjust(edit requests).first_where(correction => correction.machine == machine)
+  Int(found?.shift else panic("a call ran on it"))
+}
+
+test "a clock only moves if more than a twentieth of its calls start outside" {
+  (late, outside): (Str, Str) = ("web - 0 100, a web 60 150 @x", "web - 0 100, a web 101 191 @x")
+  expect correction_of("x", List.filled(19, late) + [outside]) == 0
+  expect correction_of("x", List.filled(38, late) + [outside, outside]) == 0
+  expect correction_of("x", List.filled(18, late) + [outside]) == -55
+}
+
+test "a start at the caller's first or last instant is inside" {
+  expect correction_of("x", ["web - 0 100, a web 0 20 @x, b web 100 120 @x"]) == 0
+  expect correction_of("x", ["web - 0 100, a web 100 120 @x"]) == 0
+  expect correction_of("x", ["web - 0 100, a web 101 121 @x"]) == -42
+  expect correction_of("x", ["web - 0 100, a web -1 19 @x"]) == 2
+}
+
+test "starts outside don't move a clock unless the move mends enough calls" {
+  expect correction_of("x", [steady, "web - 0 100, a web 510 590 @x"]) == 0
+}
+
+test "a start is judged by the other machine's corrected clock" {
+  timed_out = "web - 0 100, a web 510 590 @x, b a 60 120 @y"
+  expect shifts_of([timed_out]) == [[0, -500, 0]]
+  expect shifts_of(["web - 0 100, a web 510 590 @x, b a 560 620 @y"]) == [[0, -500, -540]]
+}
+
+test "a caller's clock isn't moved for giving up on a call" {
+  expect shifts_of(["web - 0 100, a web 60 140 @x, b a 61 139 @y"]) == [[0, 0, 0]]
+}
+
+test "one start outside is enough to correct a caller's calls again" {
+  late = List.filled_by(30, at => ", a{at} web 60 150 @x").join("")
+  shifts = shifts_of(["web - 0 100, b web 101 102 @x{late}"])
+  expect shifts == [[0] + List.filled(31, -55)]
 }
 
 test "a call never moves apart from a caller on the same machine" (drawn: List<List<Messy>>) {

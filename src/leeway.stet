@@ -10,6 +10,11 @@ pub fn Leeway.between(caller: Span, call: Span) -> Leeway {
   Leeway { low: caller.start - call.start, high: caller.end - last_instant }
 }
 
+// The shifts that make a call start inside its caller, whenever it ends.
+pub fn Leeway.of_start(caller: Span, call: Span) -> Leeway {
+  Leeway { low: caller.start - call.start, high: caller.end - call.start }
+}
+
 pub fn Leeway.allows(self, shift: Micros) -> Bool { @low <= shift <= @high }
 
 // The same constraint, as shifts of the caller.
@@ -21,9 +26,8 @@ pub fn Leeway.plus(self, shift: Micros) -> Leeway {
 
 fn Leeway.distance_from(self, shift: Micros) -> Micros { max(max(@low - shift, shift - @high), 0) }
 
-// Calls that time out don't fit their callers either, so a move has to mend more than a twentieth
-// of the calls.
-const outlier_divisor = 20
+// A few odd calls say nothing about a clock. It takes more than a twentieth of them.
+pub fn is_enough_to_move(count: Int, total: Size) -> Bool { count > total / 20 }
 
 // Returns the shift that most of the calls allow, or `current` if that's nearly as good.
 pub fn best_shift(leeways: [Leeway], current: Micros) -> Micros {
@@ -34,7 +38,7 @@ pub fn best_shift(leeways: [Leeway], current: Micros) -> Micros {
   if fitting == leeways.size { return current }
 
   (common, votes) = most_allowed(leeways, current)
-  if votes - fitting <= leeways.size / outlier_divisor { return current }
+  if not is_enough_to_move(votes - fitting, leeways.size) { return current }
 
   // The middle assumes that the network is as quick one way as the other. But a call that's only
   // just out of place shouldn't be sent to the middle of a long caller, so the move is at most
