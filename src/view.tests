@@ -194,6 +194,13 @@ fn corrected(requests: [Text]) -> List<Text> {
     .map(row => row.words().list()[..4].join(" "))
 }
 
+// Returns each call that was moved, and by how many microseconds.
+fn moved(request: Str) -> List<Text> {
+  Capture(samples.requests([request])).requests[0].calls
+    .filter(call => call.shift != 0)
+    .map(call => "{call.record.service} by {call.shift}")
+}
+
 test "timeouts aren't taken for a bad clock, even if every request has one" {
   on_time = page(["catalog 1 59", "pricing 60 99"])
   timed_out = page(["catalog 1 59", "pricing 60 140"])
@@ -205,6 +212,29 @@ test "timeouts aren't taken for a bad clock, even if every request has one" {
 
 test "a call that timed out is still counted as out of place" {
   expect screen_after("c", [page(["pricing 60 140"])])[3] == "pricing left alone 1 1"
+}
+
+test "a corrected call doesn't land on the call before it, or the one after it" {
+  ahead = page(["catalog 1 51", "pricing 5052 5098"])
+  behind = page(["catalog -4999 -4949", "pricing 52 98"])
+  with_async = page(["catalog 1 51", "pricing 5052 5098", "analytics 53 353 async"])
+  expect first_level([each(ahead, behind, with_async)])
+    == "catalog 50.0 ms, pricing 46.0 ms, own 4.0 ms"
+
+  expect moved(ahead) == ["pricing by -5001000"] and moved(with_async) == ["pricing by -5001000"]
+  expect moved(behind) == ["catalog by 5001000"]
+}
+
+test "a call is centered if every shift that fits overlaps its sibling" {
+  crowded = page(["catalog 1 99", "pricing 5001 5041"])
+  expect moved(crowded) == ["pricing by -4971000"]
+  expect first_level([crowded]) == "catalog 98.0 ms, own 2.0 ms"
+}
+
+test "a call isn't moved more than twice the least to clear its sibling" {
+  early = page(["catalog 1 31", "pricing -2 8"])
+  expect moved(early) == ["pricing by 4000"]
+  expect first_level([early]) == "own 70.0 ms, catalog 30.0 ms"
 }
 
 test "the title counts the records that were copies" {
