@@ -1,4 +1,4 @@
-import ./samples { Messy }
+import ./samples { Few, Instant, Messy }
 
 fn only_request(text: Str) -> Request { Capture(samples.request("r", text)).requests[0] }
 
@@ -15,6 +15,32 @@ test "records are gathered by request, and the slowest request is first" {
 test "the path is found after the clocks are corrected" {
   request = only_request("web - 0 100, db web 510 590 @x")
   expect request.path.map(piece => Int(piece.span.length())) == [10, 80, 10]
+}
+
+// A call that its caller made some time after the last one had ended.
+data Step { machine: Few, pause: Instant, length: Instant }
+
+test "a clock that's far out takes none of the calls that were made in turn off the path" (
+  drawn: List<List<Step>>,
+  is_ahead: Bool,
+) {
+  error = if is_ahead { 5_000_000 } else { -5_000_000 }
+  texts = drawn.map(steps => {
+    var calls = "", now = 0
+    for at, step in steps {
+      start = now + step.pause + if step.machine == 1 { error } else { 0 }
+      calls.add(", c{at} web {start} {start + step.length} @m{step.machine}")
+      now += step.pause + step.length
+    }
+
+    "web - 0 {now + 30} @m0{calls}"
+  })
+
+  for request in Capture(samples.requests(texts.map(text => text[..]))).requests {
+    for at, charge in request.charges() {
+      expect charge.total == request.calls[at].record.duration_us
+    }
+  }
 }
 
 test "the longest root is the main call, even beside a longer stray" {

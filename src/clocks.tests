@@ -161,3 +161,73 @@ test "no call changes its length" (drawn: List<List<Messy>>) {
   lengths = requests.map(calls => calls.map(call => Int(call.span().length())))
   expect lengths == drawn.map(messy => messy.map(call => Int(call.length)))
 }
+
+// A call from a page that runs from 0 to 60, to the page's own machine, to x or to y. Only x's
+// clock may be wrong. Any call may end late.
+data PageCall { machine: PageMachine, start: Instant, length: Instant, is_async: Bool? }
+type PageMachine = main | x | y
+type Pages = List<List<PageCall>> where it.size <= 4 and it.all(calls => calls.size <= 6)
+type ClockError = Int where -90 <= it <= 90
+
+fn PageCall.span(self, shift: Int) -> (Int, Int) { (@start + shift, @start + @length + shift) }
+
+// Works out x's correction from the rules in NOTES.md, by trying every shift.
+fn model_correction(pages: Pages, error: Int) -> Int {
+  awaited = pages.map(calls => calls.filter(call => call.is_async != true))
+  judged = awaited.join([]).filter(call => call.machine is :x)
+  shifts = List.filled_by(601, at => at - 300)
+  fits = Map.of(
+    shifts,
+    shift => (
+      shift,
+      judged.map(call => {
+        (start, end) = call.span(error + shift)
+        0 <= start <= 60 and (end <= 60 or call.length > 60)
+      }),
+    ),
+  )
+
+  votes = Map.of(shifts, shift => (shift, fits[shift].count(fit => fit)))
+  most = votes.values().max() else panic("there are shifts")
+  outside = judged.count(call => not (0 <= call.start + error <= 60))
+  if outside * 20 <= judged.size or (most - votes[0]) * 20 <= judged.size { return 0 }
+
+  best = shifts.filter(shift => votes[shift] == most)
+  least = best.min_by(shift => shift.abs()) else panic("one is the best")
+  room = shifts.count(shift => fits[shift] == fits[least]) - 1
+  middle = least + least.sign() * min(room / 2, least.abs())
+  allowed = best.filter(shift => shift.abs() <= 2 * least.abs())
+  allowed.min_by(shift => {
+    overlapping = awaited.sum(calls => model_overlapping(calls, error + shift))
+    (overlapping, (shift - middle).abs(), shift.abs())
+  }) else panic("the least is allowed")
+}
+
+// Counts x's calls that share an instant with another machine's, if they're this far from the
+// truth.
+fn model_overlapping(calls: [PageCall], offset: Int) -> Int {
+  calls.count(
+    call => call.machine is :x and calls.any(sibling => {
+      (moved, other) = (call.span(offset), sibling.span(0))
+      sibling.machine is not :x and max(moved.0, other.0) < min(moved.1, other.1)
+    })
+  )
+}
+
+test "a clock is corrected as a slow model says" (pages: Pages, error: ClockError) {
+  texts = pages.map(calls => {
+    var text = "web - 0 60"
+    for at, call in calls {
+      (start, end) = call.span(if call.machine is :x { error } else { 0 })
+      text.add(", c{at} web {start} {end} @{call.machine.name}")
+      if call.is_async == true { text.add(" async") }
+    }
+
+    text
+  })
+
+  // This request makes sure that the page's clock is taken as right, and that x has a call.
+  anchor: Str = "web - 0 60, a web 1 2 @anchor, b web 0 0 @x async"
+  expect correction_of("x", [anchor] + texts.map(text => text[..]))
+    == model_correction(pages, error)
+}
