@@ -44,10 +44,18 @@
 - A clock is left alone unless more than a twentieth of the calls it's judged by start outside their
   callers, and moving it makes more than a twentieth more of them fit. A start at the caller's first
   or last instant is inside.
-- Of the shifts that fit, the middle one is used, but never more than twice the least that would do.
+- A move is never more than twice the least that would do. Of the shifts that fit equally well, it
+  leaves the fewest of the machine's calls overlapping a sibling. Of those, it's the nearest to the
+  middle shift, and in a tie the smaller move. Overlapping is never a reason to move a clock.
+- The middle shift is the middle of the nearest run of shifts that fit, or twice the least move if
+  that's smaller.
+- A sibling is another call of the same caller, on another machine, by its corrected time. Async
+  calls don't count. Calls that only touch don't overlap, and nor does one that took no time.
+- A sibling whose clock isn't set yet counts as recorded if its calls to and from the clocks that
+  are set give no reason to move it. If they do, or it has none, it's left out.
 - If a call still starts outside its caller, as after a clock drifts, that caller's calls to that
   machine are corrected again, together. One such start is enough, if the move makes more than a
-  twentieth more of them fit, and the middle shift is used as above.
+  twentieth more of them fit, and the middle shift is used whatever it overlaps.
 - "Out of place" counts the calls that didn't fit as recorded, including those that only ended late.
 - A call on the same machine as its caller always moves with it.
 

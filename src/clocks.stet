@@ -4,6 +4,7 @@
 // each machine's error is estimated from all of the calls to and from it, in every request.
 import ./leeway { Leeway, best_shift, is_enough_to_move }
 import ./records { Record }
+import ./siblings { Place }
 import ./span { Micros }
 import ./tree { Call }
 
@@ -21,9 +22,19 @@ type Crossing {
   start: Leeway,   // Those that make it start inside its caller.
 }
 
-type Machine { name: Text, crossings: List<Crossing> = [], calls_made: Size = 0 }
+type Machine {
+  name: Text,
+  crossings: List<Crossing> = [],
+  calls_made: Size = 0,
+  places: List<Place> = [],  // The calls that ran on it, less any that are async or an only child.
+}
 
 fn Machine.misfits(self) -> Size { @crossings.count(crossing => not crossing.leeway.allows(0)) }
+
+// Returns the shifts that fit each of its calls to and from the clocks that are set.
+fn Machine.leeways(self, findings: [Finding]) -> List<Leeway> {
+  @crossings.filter_map(crossing => crossing.leeway.plus(try findings[crossing.other].shift))
+}
 
 // Corrects every call of every request, and returns what was done to each machine's clock.
 pub fn adjust(edit requests: List<List<Call>>) -> List<Correction> {
@@ -35,7 +46,7 @@ pub fn adjust(edit requests: List<List<Call>>) -> List<Correction> {
     every calls in requests { none_is_moved(calls) }
   }
 
-  corrections = estimate(survey(requests))
+  corrections = estimate(requests, survey(requests))
   shifts = Map.of(corrections, correction => (correction.machine, correction.shift))
   for edit calls in requests { shift_calls(edit calls, shifts) }
   corrections
@@ -88,23 +99,18 @@ fn shift_calls(edit calls: List<Call>, shifts: Map<Text, Micros>) {
 
 // Returns the shift for the calls that `caller` made to one machine. They share a clock, so they
 // move together.
-//
-// That's the machine's `usual` shift, unless one of them would then start outside its caller, as
-// happens when a clock has drifted or been reset. One that only ends late is taken for a timeout.
 fn shift_for(calls: [Call], caller: Call, machine: Str, siblings: [Size], usual: Micros) -> Micros {
   if machine == caller.record.machine { return caller.shift }
 
-  outer = caller.span()
   awaited = siblings.filter(at => not calls[at].is_async()).map(at => calls[at].recorded_span())
-  if awaited.all(span => outer.start <= span.start + usual <= outer.end) { return usual }
-  best_shift(awaited.map(span => Leeway.between(outer, span)), usual)
+  leeway.shift_after_drift(caller.span(), awaited, usual)
 }
 
 // Lists the machines, with the calls between them. An async call may run at any time after it was
 // made, so it's no evidence.
 fn survey(requests: [List<Call>]) -> List<Machine> {
   var machines = List<Machine>(), positions = Map<Text, Size>()
-  for calls in requests {
+  for request, calls in requests {
     hosts = calls.map(call => positions.get_or_insert_by(call.record.machine, () => {
       machines.push(Machine { name: call.record.machine })
       machines.size - 1
@@ -112,8 +118,14 @@ fn survey(requests: [List<Call>]) -> List<Machine> {
 
     for at, call in calls {
       :under(parent) = call.link else continue
+      if call.is_async() { continue }
+
       (from, to) = (hosts[parent], hosts[at])
-      if from == to or call.is_async() { continue }
+      if calls[parent].children.size > 1 {
+        machines[to].places.push(Place { request, caller: parent, call: at })
+      }
+
+      if from == to { continue }
 
       (outer, inner) = (calls[parent].recorded_span(), call.recorded_span())
       (leeway, start) = (Leeway.between(outer, inner), Leeway.of_start(outer, inner))
@@ -152,13 +164,19 @@ type Finding {
 // A call that ends late may have timed out, so only the starts can show that a clock is wrong.
 fn Finding.is_suspect(self) -> Bool { is_enough_to_move(@started_outside, @judged_by) }
 
+// A clock that looks right is taken as it is, though its turn to be set may not have come.
+fn Finding.known_shift(self) -> Micros? {
+  if @shift is none and @judged_by > 0 and not @is_suspect() { 0 } else { @shift }
+}
+
 // Takes the most trustworthy clock as right, and spreads out from it. Each step sets the best of
 // the neighboring clocks by those that are already set, so a bad clock is set late, by many.
-fn estimate(machines: [Machine]) -> List<Correction> {
+fn estimate(requests: [List<Call>], machines: [Machine]) -> List<Correction> {
   order = by_trust(machines)
   var ranks = List<Size>.filled(machines.size, 0)
   for rank, at in order { ranks[at] = rank }
 
+  positions = Map.of(order, at => (machines[at].name, at))
   var findings = List.filled(machines.size, Finding {})
   var is_reached = List.filled(machines.size, false), reached = Heap<Size>()
   for first in order {
@@ -167,7 +185,16 @@ fn estimate(machines: [Machine]) -> List<Correction> {
     }
 
     while reached.pop((a, b) => ranks[a] < ranks[b]) is some(at) {
-      shift = if findings[at].is_suspect() { correct(machines[at], findings) } else { 0 }
+      var shift: Micros = 0
+      if findings[at].is_suspect() {
+        overlaps = siblings.overlaps(
+          requests,
+          machines[at].places,
+          machine => findings[positions[machine]].known_shift(),
+        )
+        shift = best_shift(machines[at].leeways(findings), 0, overlaps)
+      }
+
       findings[at].shift = shift
       for crossing in machines[at].crossings {
         findings[crossing.other].judged_by += 1
@@ -185,13 +212,4 @@ fn estimate(machines: [Machine]) -> List<Correction> {
     crossings: machines[at].crossings.size,
     misfits: machines[at].misfits(),
   })
-}
-
-// Returns the shift for a clock that's suspect.
-fn correct(machine: Machine, findings: [Finding]) -> Micros {
-  leeways = machine.crossings.filter_map(crossing => {
-    crossing.leeway.plus(try findings[crossing.other].shift)
-  })
-
-  best_shift(leeways, 0)
 }

@@ -86,6 +86,45 @@ test "one start outside is enough to correct a caller's calls again" {
   expect shifts == [[0] + List.filled(31, -55)]
 }
 
+test "a sibling counts by its corrected time" {
+  // x is set before y, since one of its calls fits.
+  text = "web - 0 100, a web 701 751 @x, b web 5052 5098 @y, c a 702 750 @z"
+  anchored = ["web - 0 100, a web 700 800 @x", "web - 0 100, a web 1 99 @anchor", text]
+  expect shifts_of(anchored)[2] == [0, -700, -5001, -700]
+}
+
+test "a sibling that timed out counts, though its clock hasn't been set yet" {
+  expect correction_of("x", ["web - 0 100, a web 5001 5051 @x, b web 60 140 @y"]) == -4991
+}
+
+test "a sibling whose clock drifted counts where the second correction puts it" {
+  drifted = "web - 0 100, a web -5 45 @x, b web 5056 5096 @y"
+  expect shifts_of([steady, steady, drifted])[2] == [0, 10, -5001]
+}
+
+test "a sibling on the caller's machine counts, and one that's async or took no time doesn't" {
+  expect correction_of("x", ["web - 0 100, a web 1 51, b web 5052 5098 @x"]) == -5001
+  sibling: Str = each("a web 1 51 async", "a web 50 50", "a web 5001 5051 @x async")
+  expect correction_of("x", ["web - 0 100, {sibling}, b web 5052 5098 @x"]) == -5025
+}
+
+test "a call to its caller's own machine is kept off its siblings too" {
+  // Only a's call to y says that x is ahead, and it leaves room from -5050 to -5000.
+  text = "a - 5000 5100 @x, b a 5060 5100 @x, c a 0 50 @y"
+  expect correction_of("x", ["c - 0 9 @y, d c 1 2 @z", text]) == -5010
+}
+
+test "a call that overlaps two siblings counts once" {
+  two = "web - 0 100, a web 0 55, b web 0 55, c web 5055 5095 @x"
+  one = "web - 0 100, a web 45 100, c web 5055 5095 @x"
+  expect correction_of("x", [two, one, one]) == -5050
+}
+
+test "the second correction takes no notice of siblings" {
+  drifted = "web - 0 100, a web 1 51, b web 5052 5098 @x"
+  expect shifts_of([steady, steady, drifted])[2] == [0, 0, -5025]
+}
+
 test "a call never moves apart from a caller on the same machine" (drawn: List<List<Messy>>) {
   var requests = drawn.map(messy => tree.assemble(messy.map(call => call.record())))
   _ = adjust(edit requests)

@@ -1,7 +1,7 @@
 // What calls between two machines say about their clocks.
 import ./span { Micros, Span }
 
-// The shifts from `low` to `high`, inclusive, that make one call fit its caller.
+// The shifts from `low` to `high`, inclusive, such as those that make one call fit its caller.
 pub data Leeway { low: Micros, high: Micros } where low <= high
 
 // A call fits if it runs inside its caller. One that's too long for that only has to start there.
@@ -24,42 +24,97 @@ pub fn Leeway.plus(self, shift: Micros) -> Leeway {
   Leeway { low: @low + shift, high: @high + shift }
 }
 
+// The shifts that are in both, if there are any.
+fn Leeway.within(self, other: Leeway) -> Leeway? {
+  (low, high) = (max(@low, other.low), min(@high, other.high))
+  if low <= high { Leeway { low, high } } else { none }
+}
+
 fn Leeway.distance_from(self, shift: Micros) -> Micros { max(max(@low - shift, shift - @high), 0) }
 
 // A few odd calls say nothing about a clock. It takes more than a twentieth of them.
 pub fn is_enough_to_move(count: Int, total: Size) -> Bool { count > total / 20 }
 
-// Returns the shift that most of the calls allow, or `current` if that's nearly as good.
-pub fn best_shift(leeways: [Leeway], current: Micros) -> Micros {
+// Returns the shift for the calls that `caller` waited for on one machine.
+//
+// That's the machine's `usual` shift, unless one of them would then start outside its caller, as
+// happens when a clock has drifted or been reset. One that only ends late is taken for a timeout.
+pub fn shift_after_drift(caller: Span, calls: [Span], usual: Micros) -> Micros {
+  if calls.all(call => caller.start <= call.start + usual <= caller.end) { return usual }
+  best_shift(calls.map(call => Leeway.between(caller, call)), usual)
+}
+
+// Returns the shift that most of the calls allow, or `current` if that's nearly as good. Of those
+// that are equally good, it's one that's in the fewest of `overlaps`.
+pub fn best_shift(leeways: [Leeway], current: Micros, overlaps: [Leeway] = []) -> Micros {
   // Calls that agree aren't moved.
   claim if leeways.all(leeway => leeway.low <= current <= leeway.high) { result == current }
 
   fitting = leeways.count(leeway => leeway.allows(current))
   if fitting == leeways.size { return current }
 
-  (common, votes) = most_allowed(leeways, current)
+  (best, votes) = Coverage(leeways).most_covered()
   if not is_enough_to_move(votes - fitting, leeways.size) { return current }
 
   // The middle assumes that the network is as quick one way as the other. But a call that's only
   // just out of place shouldn't be sent to the middle of a long caller, so the move is at most
   // twice what's needed.
-  margin = min((common.high - common.low) / 2, common.distance_from(current))
-  if current < common.low { common.low + margin } else { common.high - margin }
+  nearest = best.min_by(run => run.distance_from(current)) else panic("a call fits somewhere")
+  least = nearest.distance_from(current)
+  margin = min((nearest.high - nearest.low) / 2, least)
+  middle = if current < nearest.low { nearest.low + margin } else { nearest.high - margin }
+  if not overlaps.any(overlap => overlap.allows(middle)) { return middle }
+
+  reach = Leeway { low: current - 2 * least, high: current + 2 * least }
+  least_overlapping(best.filter_map(run => run.within(reach)), overlaps, middle, current)
 }
 
-// Returns the shifts that the most leeways share, and how many share them. A tie goes to the shifts
-// that are nearest to `current`.
-fn most_allowed(leeways: [Leeway], current: Micros) -> (Leeway, Int) {
-  lows = leeways.map(leeway => leeway.low).sorted()
-  highs = leeways.map(leeway => leeway.high).sorted()
-  var best = leeways[0], best_votes = 0, ended = 0
-  for at, low in lows {
-    while highs[ended] < low { ended += 1 }
-    common = Leeway { low, high: highs[ended] }
+// Of the shifts in `choices` that are in the fewest of `overlaps`, returns the nearest to `middle`,
+// and in a tie the nearer to `current`.
+fn least_overlapping(
+  choices: [Leeway],
+  overlaps: [Leeway],
+  middle: Micros,
+  current: Micros,
+) -> Micros {
+  // Any other shift could come nearer to the middle without entering an overlap.
+  candidates = [middle]
+    + choices.flat_map(choice => [choice.low, choice.high])
+    + overlaps.flat_map(overlap => [overlap.low - 1, overlap.high + 1])
+
+  (allowed, overlapped) = (Coverage(choices), Coverage(overlaps))
+  candidates
+      .filter(shift => allowed.count(shift) > 0)
+      .min_by(shift => (overlapped.count(shift), (shift - middle).abs(), (shift - current).abs()))
+    else panic("the middle is among the choices")
+}
+
+// The ends of some leeways, each in order, for counting how many of them have a shift.
+type Coverage { lows: List<Micros>, highs: List<Micros> }
+
+fn Coverage.new(leeways: [Leeway]) -> Coverage {
+  Coverage {
+    lows: leeways.map(leeway => leeway.low).sorted(),
+    highs: leeways.map(leeway => leeway.high).sorted(),
+  }
+}
+
+fn Coverage.count(self, shift: Micros) -> Int {
+  @lows.partition_point(low => low <= shift) - @highs.partition_point(high => high < shift)
+}
+
+// Returns each run of shifts that the most leeways share, in order, and how many share it.
+fn Coverage.most_covered(self) -> (List<Leeway>, Int) {
+  var best = List<Leeway>(), best_votes = 0, ended = 0
+  for at, low in @lows {
+    while @highs[ended] < low { ended += 1 }
     votes = at + 1 - ended
-    if (votes, -common.distance_from(current)) > (best_votes, -best.distance_from(current)) {
-      (best, best_votes) = (common, votes)
+    if votes > best_votes {
+      best.clear()
+      best_votes = votes
     }
+
+    if votes == best_votes { best.push(Leeway { low, high: @highs[ended] }) }
   }
 
   (best, best_votes)

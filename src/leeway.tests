@@ -31,6 +31,27 @@ test "a rare timeout doesn't move a clock" {
   expect best_shift(List.filled(18, leeway(-50, 50)) + [timeout], 0) == -40
 }
 
+test "of the shifts that fit, the nearest to the middle with the fewest overlaps is used" {
+  fits = [leeway(400, 500)]
+  expect best_shift(fits, 0, [leeway(420, 460)]) == 461
+  expect best_shift(fits, 0, [leeway(0, 900), leeway(430, 900)]) == 429
+  expect best_shift(fits, 0, [leeway(0, 900)]) == 450
+}
+
+test "a tie between two shifts that clear an overlap goes to the smaller move" {
+  expect best_shift([leeway(400, 500)], 0, [leeway(440, 460)]) == 439
+  expect best_shift([leeway(-500, -400)], 0, [leeway(-460, -440)]) == -439
+}
+
+test "an overlap can choose between runs that fit equally well, within twice the least move" {
+  expect best_shift([leeway(100, 110), leeway(-300, -200)], 0, [leeway(90, 120)]) == -200
+  expect best_shift([leeway(100, 110), leeway(-300, -201)], 0, [leeway(90, 120)]) == 105
+}
+
+test "an overlap is no reason to move" {
+  expect best_shift([leeway(-50, 50)], 0, [leeway(-5, 5)]) == 0
+}
+
 test "a move fits as many calls as any shift could" (
   drawn: List<(Instant, Instant)>,
   from: Instant,

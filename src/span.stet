@@ -8,3 +8,5 @@ pub type Micros = i128
 pub data Span { start: Micros, end: Micros } where start <= end
 
 pub fn Span.length(self) -> Micros { @end - @start }
+
+pub fn Span.plus(self, shift: Micros) -> Span { Span { start: @start + shift, end: @end + shift } }
