@@ -53,6 +53,9 @@
   calls don't count. Calls that only touch don't overlap, and nor does one that took no time.
 - A sibling whose clock isn't set yet counts as recorded if its calls to and from the clocks that
   are set give no reason to move it. If they do, or it has none, it's left out.
+- Overlaps are judged by a sample once a clock takes about 100,000 comparisons of a call with a
+  sibling. The second bad clock gets half as many, the third a third, and so on. The order of the
+  records doesn't change the sample.
 - If a call still starts outside its caller, as after a clock drifts, that caller's calls to that
   machine are corrected again, together. One such start is enough, if the move makes more than a
   twentieth more of them fit, and the middle shift is used whatever it overlaps.

@@ -177,7 +177,7 @@ fn estimate(requests: [List<Call>], machines: [Machine]) -> List<Correction> {
   for rank, at in order { ranks[at] = rank }
 
   positions = Map.of(order, at => (machines[at].name, at))
-  var findings = List.filled(machines.size, Finding {})
+  var findings = List.filled(machines.size, Finding {}), suspects = 0
   var is_reached = List.filled(machines.size, false), reached = Heap<Size>()
   for first in order {
     if not replace(edit is_reached[first], true) {
@@ -187,9 +187,11 @@ fn estimate(requests: [List<Call>], machines: [Machine]) -> List<Correction> {
     while reached.pop((a, b) => ranks[a] < ranks[b]) is some(at) {
       var shift: Micros = 0
       if findings[at].is_suspect() {
+        suspects += 1
         overlaps = siblings.overlaps(
           requests,
           machines[at].places,
+          siblings.allowance_for(suspects),
           machine => findings[positions[machine]].known_shift(),
         )
         shift = best_shift(machines[at].leeways(findings), 0, overlaps)

@@ -43,6 +43,29 @@ def wide_request():
         yield f"r,o{call},lost{call},o{call},op,web-1,{call * 10},9"
 
 
+def crowded_request():
+    """One call makes 100,000 in turn, and after each, one to a machine whose clock is ahead."""
+    yield "r,top,,web,/crowded,web-1,0,1000004"
+    for call in range(100_000):
+        yield f"r,a{call},top,catalog,get,catalog-1,{call * 10},5"
+        yield f"r,b{call},top,pricing,get,pricing-1,{call * 10 + 5_000_005},5"
+
+
+def many_bad_clocks():
+    """One call makes 100,000, each to a machine of its own, and every other clock is ahead."""
+    yield "r,top,,web,/many,web-1,0,1000000"
+    for call in range(100_000):
+        yield f"r,c{call},top,s,op,m{call},{call * 10 + call % 2 * 5_000_000},9"
+
+
+def outage():
+    """In 100,000 requests, catalog's clock is ahead, and the page gives up on pricing."""
+    for request in range(100_000):
+        yield f"r{request},top,,web,/p,web-1,0,100000"
+        yield f"r{request},a,top,catalog,get,catalog-1,5001000,{50_000 - request % 2 * 4000}"
+        yield f"r{request},b,top,pricing,get,pricing-1,60000,80000"
+
+
 def wait_for(keyboard, text):
     """Spaces are ignored, since the program may skip over them by moving the cursor."""
     wanted, output = text.replace(" ", "").encode(), b""
@@ -102,4 +125,17 @@ explore(wide_request, [
     ("\r", "(own time) 100.0 ms 10%"),
     (END, "(parent missing)"),
     ("r\r" + END, "There's no record of its parent, lost99999"),
+])
+explore(crowded_request, [
+    ("", "200,001 calls in 1 request"),
+    ("\r", "catalog get 500.0 ms"),
+])
+explore(many_bad_clocks, [
+    ("", "100,001 calls in 1 request"),
+    ("c", "Corrected 50,000 of 100,001 clocks"),
+])
+explore(outage, [
+    ("", "300,000 calls in 100,000 requests"),
+    ("c", "Corrected 1 of 3 clocks"),
+    (LEFT + "\r", "catalog get 48.0 ms"),
 ])
