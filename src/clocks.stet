@@ -81,15 +81,36 @@ spec fn none_is_moved(calls: [Call]) -> Bool {
   every call in calls { call.shift == 0 }
 }
 
+spec fn no_start_is_outside(machines: [Machine]) -> Bool {
+  every machine in machines {
+    every crossing in machine.crossings { crossing.start.low <= 0 <= crossing.start.high }
+  }
+}
+
 // Goes down each tree, so that a caller has been corrected before its children are.
 fn shift_calls(edit calls: List<Call>, shifts: Map<Text, Micros>) {
   claim is_only_shifted(calls, old calls)
+  spec needs_no_move = all_start_inside(old calls) and every _, shift in shifts { shift == 0 }
+  claim if needs_no_move { none_is_moved(calls) }
 
   for top in tree.tops(calls) {
+    invariant is_only_shifted(calls, old calls)
+    invariant if needs_no_move { none_is_moved(calls) }
+
     calls[top].shift = shifts[calls[top].record.machine]
     for row in tree.outline(calls, top) {
+      invariant is_only_shifted(calls, old calls)
+      invariant if needs_no_move { none_is_moved(calls) }
+
       by_machine = calls[row.call].children.group_by(child => copy calls[child].record.machine)
+      prove every _, siblings in by_machine {
+        every child in siblings { calls[row.call].children.has(child) }
+      }
+
       for machine, siblings in by_machine {
+        invariant is_only_shifted(calls, old calls)
+        invariant if needs_no_move { none_is_moved(calls) }
+
         shift = shift_for(calls, calls[row.call], machine, siblings, shifts[machine])
         for child in siblings { calls[child].shift = shift }
       }
@@ -100,6 +121,12 @@ fn shift_calls(edit calls: List<Call>, shifts: Map<Text, Micros>) {
 // Returns the shift for the calls that `caller` made to one machine. They share a clock, so they
 // move together.
 fn shift_for(calls: [Call], caller: Call, machine: Str, siblings: [Size], usual: Micros) -> Micros {
+  claim if usual == 0 and caller.shift == 0 and every at in siblings {
+    at < calls.size and starts_inside(calls[at].record, caller.record)
+  } {
+    result == 0
+  }
+
   if machine == caller.record.machine { return caller.shift }
 
   awaited = siblings.filter(at => not calls[at].is_async()).map(at => calls[at].recorded_span())
@@ -109,6 +136,8 @@ fn shift_for(calls: [Call], caller: Call, machine: Str, siblings: [Size], usual:
 // Lists the machines, with the calls between them. An async call may run at any time after it was
 // made, so it's no evidence.
 fn survey(requests: [List<Call>]) -> List<Machine> {
+  claim if every calls in requests { all_start_inside(calls) } { no_start_is_outside(result) }
+
   var machines = List<Machine>(), positions = Map<Text, Size>()
   for request, calls in requests {
     hosts = calls.map(call => positions.get_or_insert_by(call.record.machine, () => {
@@ -172,6 +201,10 @@ fn Finding.known_shift(self) -> Micros? {
 // Takes the most trustworthy clock as right, and spreads out from it. Each step sets the best of
 // the neighboring clocks by those that are already set, so a bad clock is set late, by many.
 fn estimate(requests: [List<Call>], machines: [Machine]) -> List<Correction> {
+  claim if no_start_is_outside(machines) {
+    every correction in result { correction.shift == 0 }
+  }
+
   order = by_trust(machines)
   var ranks = List<Size>.filled(machines.size, 0)
   for rank, at in order { ranks[at] = rank }
