@@ -103,16 +103,16 @@ fn shift_calls(edit calls: List<Call>, shifts: Map<Text, Micros>) {
       invariant if needs_no_move { none_is_moved(calls) }
 
       by_machine = calls[row.call].children.group_by(child => copy calls[child].record.machine)
-      prove every _, siblings in by_machine {
-        every child in siblings { calls[row.call].children.has(child) }
+      prove every _, together in by_machine {
+        every child in together { calls[row.call].children.has(child) }
       }
 
-      for machine, siblings in by_machine {
+      for machine, together in by_machine {
         invariant is_only_shifted(calls, old calls)
         invariant if needs_no_move { none_is_moved(calls) }
 
-        shift = shift_for(calls, calls[row.call], machine, siblings, shifts[machine])
-        for child in siblings { calls[child].shift = shift }
+        shift = shift_for(calls, calls[row.call], machine, together, shifts[machine])
+        for child in together { calls[child].shift = shift }
       }
     }
   }
@@ -120,8 +120,8 @@ fn shift_calls(edit calls: List<Call>, shifts: Map<Text, Micros>) {
 
 // Returns the shift for the calls that `caller` made to one machine. They share a clock, so they
 // move together.
-fn shift_for(calls: [Call], caller: Call, machine: Str, siblings: [Size], usual: Micros) -> Micros {
-  claim if usual == 0 and caller.shift == 0 and every at in siblings {
+fn shift_for(calls: [Call], caller: Call, machine: Str, together: [Size], usual: Micros) -> Micros {
+  claim if usual == 0 and caller.shift == 0 and every at in together {
     at < calls.size and starts_inside(calls[at].record, caller.record)
   } {
     result == 0
@@ -129,7 +129,7 @@ fn shift_for(calls: [Call], caller: Call, machine: Str, siblings: [Size], usual:
 
   if machine == caller.record.machine { return caller.shift }
 
-  awaited = siblings.filter(at => not calls[at].is_async()).map(at => calls[at].recorded_span())
+  awaited = together.filter(at => not calls[at].is_async()).map(at => calls[at].recorded_span())
   leeway.shift_after_drift(caller.span(), awaited, usual)
 }
 
