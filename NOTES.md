@@ -9,6 +9,9 @@
 - **Is a call that starts after its caller ended a sign of a bad clock?** If it's on another
   machine and isn't marked `async`, the program says yes, and moves it inside its caller, where it
   may be charged. So a queue's consumers need that mark.
+- **Should timeouts count against a clock when choosing the one to trust?** They do, as calls that
+  are out of place. They never cause a move, but when two clocks really disagree, they can decide
+  which of the two is moved.
 - **How alike are "similarly shaped" requests?** Here they have the same first call and the same set
   of services, whatever the order, the timing and the number of calls to each.
 
@@ -59,7 +62,6 @@
 - If a call still starts outside its caller, as after a clock drifts, that caller's calls to that
   machine are corrected again, together. One such start is enough, if the move makes more than a
   twentieth more of them fit, and the middle shift is used whatever it overlaps.
-- "Out of place" counts the calls that didn't fit as recorded, including those that only ended late.
 - A call on the same machine as its caller always moves with it.
 
 ### The critical path

@@ -47,12 +47,31 @@ A group's **Services** are shown by how they differ from the page's usual ones, 
 the critical path for an average request, **Held up** is the share of requests that waited for it,
 and **Length** is how long one such call took, whether or not it mattered.
 
+## Clocks
+
+A machine's clock is corrected only if more than a twentieth of the calls that it's judged by start
+outside their callers. A call that just ends late is taken for a timeout. The correction fits as
+many calls as it can inside their callers, and then keeps as many as it can from overlapping their
+callers' calls to other machines. With very many calls, those overlaps are judged by a sample.
+
+Times alone can't always give the right answer:
+
+- A clock that's wrong by too little to start its calls outside their callers isn't noticed.
+- A correction can be off by as much as the room that the callers leave. That's likelier when a page
+  calls several machines whose clocks disagree with its own, since the first of them is corrected
+  without knowing when the others' calls ran.
+
+Either can take a call off the path, and show its time as the caller's own. If a caller's own time
+is surprisingly large, press `c` to see the clocks, and `r` to look at a request's timeline.
+
 ## What's proved
 
 - The pieces of a request's critical path add up exactly to its duration, and no instant is in two.
 - A call is only charged for time when it and the request were both running, by the corrected
   clocks. A call that's marked async is never charged, unless it's the request's main call.
 - Correcting the clocks changes no call's length, and no call's place in its tree.
+- If every call starts inside its caller, correcting the clocks moves no call, however many of them
+  end late. Async calls may start at any time.
 - Assembling a request keeps every record that it's given. Each call is either among the children
   of the parent that it names, or is the main call, or is listed beside that as a stray.
 - A request passes the filter exactly when it's for the page and in the range. Each one that passes
@@ -61,12 +80,16 @@ and **Length** is how long one such call took, whether or not it mattered.
 ## What's only tested
 
 - That the path goes through the right calls. It's compared with a slow model, instant by instant.
-- That the clock corrections are good ones, and that records which agree aren't moved.
-- Reading the files, sorting records into requests, dropping copies, finding parents, cutting
-  loops, choosing a request's main call and page, and working out the range for "the slowest 10%".
+- When a clock is corrected if some calls do start outside, and how far. For a page with one bad
+  clock, that's compared with a slow model that tries every shift.
+- That a clock which is far out takes no call off the path, if the calls were made in turn and
+  it's the only bad one.
+- Reading the files, sorting records into requests, dropping copies, finding parents, giving a call
+  no children but its own, cutting loops, choosing a request's main call and page, and working out
+  the range for "the slowest 10%".
 - That a group's requests are alike.
 - Totaling the pieces for each call and group, so that each level's rows add up to the opened call.
 - The screens, including that every call can be seen on them.
 
 A script runs the built program on a million calls, which load in a second or two, and on requests
-that are 100,000 calls deep and 200,000 wide.
+that are 100,000 calls deep and 200,000 wide, with up to 100,000 bad clocks.
