@@ -59,10 +59,12 @@ Times alone can't always give the right answer:
 - A clock that's wrong by too little to start its calls outside their callers isn't noticed.
 - A correction can be off by as much as the room that the callers leave. That's likelier when a page
   calls several machines whose clocks disagree with its own, since the first of them is corrected
-  without knowing when the others' calls ran.
+  without knowing when the others' calls ran. One bad clock is enough, if it's the page's own.
+- When a clock is corrected, its calls that timed out are fitted inside their callers too, if
+  they're short enough. So a few timeouts can pull all of that machine's calls too early.
 
-Either can take a call off the path, and show its time as the caller's own. If a caller's own time
-is surprisingly large, press `c` to see the clocks, and `r` to look at a request's timeline.
+Any of these can take a call off the path, and show its time as the caller's own. If a caller's own
+time is surprisingly large, press `c` to see the clocks, and `r` to look at a request's timeline.
 
 ## What's proved
 
@@ -82,8 +84,10 @@ is surprisingly large, press `c` to see the clocks, and `r` to look at a request
 - That the path goes through the right calls. It's compared with a slow model, instant by instant.
 - When a clock is corrected if some calls do start outside, and how far. For a page with one bad
   clock, that's compared with a slow model that tries every shift.
-- That a clock which is far out takes no call off the path, if the calls were made in turn and
-  it's the only bad one.
+- That a clock which is far out takes no call off the path, but only where a page makes its calls
+  in turn, they make none of their own, none times out, and the one bad clock isn't the page's.
+  **With a timeout, or with the page's own clock wrong, a call can be lost from the path,** as
+  [Clocks](#clocks) explains. There's a test that shows each.
 - Reading the files, sorting records into requests, dropping copies, finding parents, giving a call
   no children but its own, cutting loops, choosing a request's main call and page, and working out
   the range for "the slowest 10%".

@@ -237,6 +237,25 @@ test "a call isn't moved more than twice the least to clear its sibling" {
   expect first_level([early]) == "own 70.0 ms, catalog 30.0 ms"
 }
 
+// The next two show where the clock rules give the wrong answer, as README.md warns. In truth the
+// page waited 50 ms for the catalog, and then for pricing.
+test "if the page's own clock is the bad one, a correction can hide a call" {
+  request: Text = "web - 5000000 5100000 @web, catalog web 1000 51000 @catalog, "
+    + "pricing web 52000 98000 @pricing"
+
+  // Every clock is as far out of place as the others, so the caller's is taken as right.
+  expect corrected([request]) == ["catalog 5.02 s behind", "pricing 4.98 s behind"]
+  expect first_level([request]) == "own 50.0 ms, catalog 50.0 ms"
+}
+
+test "timeouts on a bad clock can pull its calls onto the one before them" {
+  on_time = page(["catalog 1 51", "pricing 5052 5098"])
+  timed_out = page(["catalog 1 51", "pricing 5052 5130"])
+  ten = List.filled(9, on_time) + [timed_out]
+  expect corrected(ten) == ["pricing 5.04 s ahead"]
+  expect first_level(ten) == "own 50.8 ms, pricing 49.2 ms"
+}
+
 test "the title counts the records that were copies" {
   expect screen_after("", ["web - 0 9, web - 0 9"])[0]
     .ends_with("1 call in 1 request (1 copy ignored)")
