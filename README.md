@@ -78,6 +78,8 @@ time is surprisingly large, press `c` to see the clocks, and `r` to look at a re
   of the parent that it names, or is the main call, or is listed beside that as a stray.
 - A request passes the filter exactly when it's for the page and in the range. Each one that passes
   is in one group, and no other request is in any.
+- Two requests that pass are in the same group exactly when they have the same page, the same first
+  call and the same set of services.
 
 ## What's only tested
 
@@ -91,7 +93,6 @@ time is surprisingly large, press `c` to see the clocks, and `r` to look at a re
 - Reading the files, sorting records into requests, dropping copies, finding parents, giving a call
   no children but its own, cutting loops, choosing a request's main call and page, and working out
   the range for "the slowest 10%".
-- That a group's requests are alike.
 - Totaling the pieces for each call and group, so that each level's rows add up to the opened call.
 - The screens, including that every call can be seen on them.
 

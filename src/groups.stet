@@ -40,9 +40,32 @@ pub fn find(requests: [Request], chosen: [Size]) -> List<Group> {
     }
   }
 
+  // Two chosen requests are in the same group exactly when they're alike.
+  claim every group in result {
+    every a in group.members {
+      every b in chosen { group.members.has(b) == are_alike(requests[a], requests[b]) }
+    }
+  }
+
   var groups = by_shape(requests, chosen).map(members => summarize(requests, members))
   groups.sort_by(group => -group.total)
   groups
+}
+
+// They have the same first call and the same page, and they reach the same services.
+pub spec fn are_alike(a: Request, b: Request) -> Bool {
+  (first, second) = (a.calls[a.main], b.calls[b.main])
+  first.record.service == second.record.service
+    and first.record.operation == second.record.operation
+    and a.page() == b.page()
+    and reaches_all_of(a, b)
+    and reaches_all_of(b, a)
+}
+
+spec fn reaches_all_of(a: Request, b: Request) -> Bool {
+  every wanted in b.calls {
+    any call in a.calls { call.record.service == wanted.record.service }
+  }
 }
 
 fn by_shape(requests: [Request], chosen: [Size]) -> List<List<Size>> {
@@ -60,9 +83,31 @@ fn by_shape(requests: [Request], chosen: [Size]) -> List<List<Size>> {
     }
   }
 
+  claim every members in result {
+    every a in members {
+      every b in chosen { members.has(b) == are_alike(requests[a], requests[b]) }
+    }
+  }
+
   // The proof needs a key that's only looked up, and not built inside `group_by`.
   shapes = requests.map(request => shape_of(request))
+  prove every a in 0..requests.size {
+    every b in 0..requests.size {
+      (shapes[a] == shapes[b]) == are_alike(requests[a], requests[b])
+    }
+  } by {
+    shapes_match_if_alike(requests[a], requests[b])
+  }
+
   chosen.group_by(at => shapes[at]).values()
+}
+
+proof fn shapes_match_if_alike(a: Request, b: Request) {
+  claim (shape_of(a) == shape_of(b)) == are_alike(a, b)
+
+  if reaches_all_of(a, b) and reaches_all_of(b, a) {
+    same_members_sorted(a.services, b.services, (x, y) => x < y)
+  }
 }
 
 fn summarize(requests: [Request], members: [Size]) -> Group {

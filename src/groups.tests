@@ -45,12 +45,12 @@ test "each chosen request is in one group, with all that are like it" (
   for a in chosen {
     for b in chosen {
       is_together = groups.any(group => group.members.has(a) and group.members.has(b))
-      expect is_together == are_alike(requests[a], requests[b])
+      expect is_together == model_alike(requests[a], requests[b])
     }
   }
 }
 
-fn are_alike(a: Request, b: Request) -> Bool {
+fn model_alike(a: Request, b: Request) -> Bool {
   (first, second) = (a.calls[a.main], b.calls[b.main])
   first.record.service == second.record.service
     and first.record.operation == second.record.operation

@@ -25,6 +25,14 @@ pub type Request {
   // A call that has no parent to be listed under is listed by itself.
   claim every at, call in @calls { call.link is :under(_) or at == @main or @strays.has(at) }
 
+  // The services are those of its calls, each once and in order.
+  claim every call in @calls { @services.has(call.record.service) }
+  claim every service in @services {
+    any call in @calls { call.record.service == service }
+  }
+
+  claim @services.strictly_sorted((a, b) => a < b)
+
 // The main call is the longest root. If there's no root, the longest tree stands in for it.
 pub fn Request.new(take calls: List<Call>) -> Request {
   claim result.calls == old calls
