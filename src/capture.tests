@@ -86,6 +86,15 @@ test "the order of the records doesn't matter" (messy: List<Messy>) {
   records = messy.map(call => call.record())
   (forward, backward) = (Capture(records), Capture(records.reversed()))
   expect forward.corrections == backward.corrections
-  expect forward.requests.map(request => (request.calls, request.path))
-    == backward.requests.map(request => (request.calls, request.path))
+  expect forward.requests.map(request => request.path)
+    == backward.requests.map(request => request.path)
+
+  expect calls_of(forward) == calls_of(backward)
+}
+
+// A Call has no `==`, since its rank is only for proofs. These are all of its other fields.
+fn calls_of(capture: Capture) -> List<List<(Record, tree.Link, List<Size>, i128)>> {
+  capture.requests.map(request => {
+    request.calls.map(call => (call.record, call.link, call.children, call.shift))
+  })
 }

@@ -58,6 +58,7 @@ pub spec fn is_only_shifted(after: [Call], before: [Call]) -> Bool {
     call.record == before[at].record
       and call.link == before[at].link
       and call.children == before[at].children
+      and call.rank.value == before[at].rank.value
   }
 }
 

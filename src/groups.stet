@@ -54,6 +54,7 @@ pub fn find(requests: [Request], chosen: [Size]) -> List<Group> {
 
 // They have the same first call and the same page, and they reach the same services.
 pub spec fn are_alike(a: Request, b: Request) -> Bool {
+  opaque
   (first, second) = (a.calls[a.main], b.calls[b.main])
   first.record.service == second.record.service
     and first.record.operation == second.record.operation
@@ -99,7 +100,11 @@ fn by_shape(requests: [Request], chosen: [Size]) -> List<List<Size>> {
     shapes_match_if_alike(requests[a], requests[b])
   }
 
-  chosen.group_by(at => shapes[at]).values()
+  grouped = chosen.group_by(at => shapes[at])
+
+  // Each chosen position has now been looked up, which the claims' own lookups rely on.
+  prove every at in chosen { at < requests.size }
+  grouped.values()
 }
 
 proof fn shapes_match_if_alike(a: Request, b: Request) {

@@ -14,6 +14,7 @@ pub type Request {
   pub readonly services: List<Text>,  // Each service that it reached, in order of name.
 }
   claim @main < @calls.size
+  claim tree.is_forest(@calls)
 
   // The pieces of the path add up exactly to the request's duration, and no instant is in two.
   claim @path.sum(piece => piece.span.end - piece.span.start) == @calls[@main].record.duration_us
@@ -35,7 +36,9 @@ pub type Request {
 
 // The main call is the longest root. If there's no root, the longest tree stands in for it.
 pub fn Request.new(take calls: List<Call>) -> Request {
-  claim result.calls == old calls
+  proved require tree.is_forest(calls)
+
+  claim identical(result.calls, old calls)
 
   tops = tree.tops(calls)
   main = tops.max_by(top => (calls[top].link is :root, calls[top].record.duration_us))

@@ -14,6 +14,25 @@ pub data Call {
   link: Link,
   children: List<Size> = [],
   shift: Micros = 0,  // What's added to its recorded times to correct its machine's clock.
+  rank: ProofOnly<Rank>,
+}
+
+// A call's rank is above its parent's, which is how a proof knows that no loop is left.
+pub spec data Rank { value: Int }
+
+// The links and the lists of children agree, and each call's parents lead up to the top of a tree.
+pub spec fn is_forest(calls: [Call]) -> Bool {
+  opaque
+  every at, call in calls {
+    call.rank.value >= 0
+      and (if call.link is :under(parent) {
+        parent < calls.size
+          and calls[parent].rank.value < call.rank.value
+          and calls[parent].children.has(at)
+      })
+      and call.children.all_distinct(child => child)
+      and every child in call.children { child < calls.size and calls[child].link == :under(at) }
+  }
 }
 
 // When the call ran, by its machine's clock.
@@ -46,31 +65,35 @@ pub fn assemble(take records: List<Record>) -> List<Call> {
   claim result.size == (old records).size
   claim every at, call in result { call.record == (old records)[at] }
 
-  // A call is only put under the parent that it names, and is then among that call's children.
-  claim every at, call in result {
-    if call.link is :under(parent) {
-      parent < result.size
-        and call.record.parent == result[parent].record.id
-        and result[parent].children.has(at)
-    }
-  }
+  claim every call in result { call.shift == 0 }
+  claim is_forest(result)
+  claim every at, call in result { is_linked_as_named(old records, at, call.link) }
 
   var links = find_links(records)
-  cut_loops(edit links)
+  ranks = cut_loops(edit links)
 
   var calls = List<Call>()
   for at, record in take records {
     invariant calls.size == at
     invariant every done, call in calls {
-      call.record == (old records)[done] and call.link == links[done]
+      call.record == (old records)[done]
+        and call.link == links[done]
+        and call.rank.value == ranks[done].value
+        and call.shift == 0
+        and call.children.is_empty()
     }
 
-    calls.push(Call { record, link: links[at] })
+    calls.push(Call { record, link: links[at], rank: proof_only(ranks[at]) })
   }
 
   for at, link in links {
     invariant every done in 0..at {
       if links[done] is :under(parent) { calls[parent].children.has(done) }
+    }
+
+    invariant every parent, call in calls {
+      call.children.all_distinct(child => child)
+        and every child in call.children { child < at and links[child] == :under(parent) }
     }
 
     if link is :under(parent) { calls[parent].children.push(at) }
@@ -79,17 +102,33 @@ pub fn assemble(take records: List<Record>) -> List<Call> {
   calls
 }
 
+// A call is put under the first record that has the id it names, unless a loop was cut there.
+pub spec fn is_linked_as_named(records: [Record], at: Size, link: Link) -> Bool {
+  named = records[at].parent
+  match link {
+    :root => named is none
+    :parent_missing => named is not none and every record in records { named != record.id }
+    :in_loop => any record in records { named == record.id }
+    :under(parent) => parent < records.size
+      and named == records[parent].id
+      and every earlier in 0..parent { named != records[earlier].id }
+  }
+}
+
 // If several records have the same id, the first of them gets the children.
 fn find_links(records: [Record]) -> List<Link> {
   claim result.size == records.size
-  claim every at, link in result {
-    if link is :under(parent) {
-      parent < records.size and records[at].parent == records[parent].id
-    }
-  }
+  claim every at, link in result { is_linked_as_named(records, at, link) }
 
   var positions = Map<Text, Size>()
   for at, record in records {
+    invariant every done in 0..at { positions.has(records[done].id) }
+    invariant every id, first in positions {
+      first < at
+        and records[first].id == id
+        and every earlier in 0..first { records[earlier].id != id }
+    }
+
     if not positions.has(record.id) { positions[record.id] = at }
   }
 
@@ -100,20 +139,91 @@ fn find_links(records: [Record]) -> List<Link> {
 }
 
 // Climbs from each call toward its root, and stops at a call that an earlier climb has passed. A
-// climb that meets its own trail has found a loop.
-fn cut_loops(edit links: List<Link>) {
-  claim links.size == (old links).size
-  claim every at, link in links { link == (old links)[at] or link is :in_loop }
+// climb that meets its own trail has found a loop. Returns each call's rank.
+fn cut_loops(edit links: List<Link>) -> ProofOnly<List<Rank>> {
+  proved require every link in links {
+    if link is :under(parent) { parent < links.size }
+  }
+
+  claim is_only_cut(links, old links) and result.size == links.size
+  claim every at, link in links {
+    result[at].value >= 0 and if link is :under(parent) { result[parent].value < result[at].value }
+  }
 
   var climbed_from = List<Size?>.filled(links.size, none)
+  spec var ranks = links.map(_ => Rank { value: 0 })
   for first in 0..links.size {
+    invariant is_only_cut(links, old links)
+    invariant every done in 0..first {
+      climbed_from[done] is not none or links[done] is not :under(_)
+    }
+
+    invariant every mark in climbed_from {
+      if mark is some(climb) { climb < first }
+    }
+
+    invariant climbs_are_ranked(links, climbed_from, ranks, none)
+
     var at = first
     while climbed_from[at] is none and links[at] is :under(parent) {
+      invariant at < links.size and is_only_cut(links, old links)
+      invariant every done in 0..=first {
+        climbed_from[done] is not none or links[done] is not :under(_) or done == at
+      }
+
+      invariant every mark in climbed_from {
+        if mark is some(climb) { climb <= first }
+      }
+
+      invariant climbs_are_ranked(links, climbed_from, ranks, some((first, at)))
+
       climbed_from[at] = first
-      if climbed_from[parent] == first { links[parent] = :in_loop }
+
+      // The whole trail is lifted above the next call. If it's cut there, that call drops to 0.
+      spec ranks = lifted(ranks, climbed_from, first, ranks[parent].value + 1)
+      if climbed_from[parent] == first {
+        links[parent] = :in_loop
+        spec ranks = ranks.with_item_at(parent, Rank { value: 0 })
+      }
+
       at = parent
     }
   }
+
+  proof_only(ranks)
+}
+
+spec fn is_only_cut(after: [Link], before: [Link]) -> Bool {
+  after.size == before.size and every at, link in after {
+    link == before[at] or (link is :in_loop and before[at] is :under(_))
+  }
+}
+
+// Each call that has been climbed from is ranked above its parent, which is a top, or was climbed
+// from no later, or is where the `current` climb has got to.
+spec fn climbs_are_ranked(
+  links: [Link],
+  climbed_from: [Size?],
+  ranks: [Rank],
+  current: (Size, Size)?,
+) -> Bool {
+  climbed_from.size == links.size and ranks.size == links.size and every at, link in links {
+    ranks[at].value >= 0
+      and if link is :under(parent) and climbed_from[at] is some(climb) {
+        parent < links.size
+          and ranks[parent].value < ranks[at].value
+          and match climbed_from[parent] {
+            some(other) => other <= climb
+            none => links[parent] is not :under(_) or current == some((climb, parent))
+          }
+      }
+  }
+}
+
+spec fn lifted(ranks: [Rank], climbed_from: [Size?], climb: Size, height: Int) -> List<Rank> {
+  range_list(0, ranks.size).map(at => Rank {
+    value: ranks[at].value + if climbed_from.get(at) == some(some(climb)) { height } else { 0 },
+  })
 }
 
 // Returns the position of the call at the top of each tree.

@@ -32,3 +32,31 @@ test "every call is in exactly one tree" (messy: List<Messy>) {
   listed = tops(calls).flat_map(top => outline(calls, top)).map(row => row.call)
   expect listed.sorted() == List.filled_by(messy.size, at => at)
 }
+
+// A slow model. Returns the first record with the id that this one names as its parent.
+fn named_parent(messy: [Messy], at: Size) -> Size? {
+  messy.find_where(other => other.id == messy[at].parent)
+}
+
+// Returns the calls in the loop that this one is part of, which is empty if it's in none.
+fn loop_through(messy: [Messy], first: Size) -> List<Size> {
+  var trail: List<Size> = [first]
+  while trail.size <= messy.size and named_parent(messy, trail[trail.size - 1]) is some(parent) {
+    if parent == first { return trail }
+    trail.push(parent)
+  }
+
+  []
+}
+
+test "each loop is cut in one place, and nothing else is cut" (messy: List<Messy>) {
+  calls = assemble(messy.map(each_one => each_one.record()))
+  for at, call in calls {
+    members = loop_through(messy, at)
+    if members.is_empty() {
+      expect call.link is not :in_loop
+    } else {
+      expect members.count(member => calls[member].link is :in_loop) == 1
+    }
+  }
+}
