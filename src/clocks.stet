@@ -99,7 +99,7 @@ fn shift_calls(edit calls: List<Call>, shifts: Map<Text, Micros>) {
     invariant if needs_no_move { none_is_moved(calls) }
 
     calls[top].shift = shifts[calls[top].record.machine]
-    for row in tree.outline(calls, top) {
+    for row in tree.outline(calls, [top]) {
       invariant is_only_shifted(calls, old calls)
       invariant if needs_no_move { none_is_moved(calls) }
 

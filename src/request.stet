@@ -25,6 +25,8 @@ pub type Request {
 
   // A call that has no parent to be listed under is listed by itself.
   claim every at, call in @calls { call.link is :under(_) or at == @main or @strays.has(at) }
+  claim @calls[@main].link is not :under(_) and not @strays.has(@main)
+  claim tree.are_tops(@calls, @strays)
 
   // The services are those of its calls, each once and in order.
   claim every call in @calls { @services.has(call.record.service) }
@@ -65,7 +67,14 @@ pub fn Request.page(self) -> Str {
 
 // Lists every call: the main tree, and then each stray one.
 pub fn Request.outline(self) -> List<OutlineRow> {
-  tree.outline(@calls, @main) + @strays.flat_map(top => tree.outline(@calls, top))
+  claim @is_outlined_by(result)
+
+  tree.outline(@calls, [@main] + @strays)
+}
+
+// Each call is listed once, after its parent.
+pub spec fn Request.is_outlined_by(self, rows: [OutlineRow]) -> Bool {
+  tree.is_top_down(@calls, rows) and every at in 0..@calls.size { tree.is_listed(rows, at) }
 }
 
 // Returns the request's critical path, and then the path through each stray tree. Those are no part

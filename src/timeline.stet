@@ -12,12 +12,15 @@ pub data Timeline {
 }
 
 pub fn Timeline.new(requests: [Request], at: Size) -> Timeline {
+  // Each of the request's calls has one row.
+  claim result.request == at and requests[at].is_outlined_by(result.rows)
+
   request = requests[at]
   var pieces = List.filled(request.calls.size, List<Span>())
   for piece in request.path { pieces[piece.call].push(piece.span) }
 
   var is_stray = List.filled(request.calls.size, true)
-  for row in tree.outline(request.calls, request.main) { is_stray[row.call] = false }
+  for row in tree.outline(request.calls, [request.main]) { is_stray[row.call] = false }
 
   Timeline { request: at, rows: request.outline(), charges: request.charges(), pieces, is_stray }
 }

@@ -229,6 +229,7 @@ spec fn lifted(ranks: [Rank], climbed_from: [Size?], climb: Size, height: Int) -
 // Returns the position of the call at the top of each tree.
 pub fn tops(calls: [Call]) -> List<Size> {
   claim every at, call in calls { result.has(at) == (call.link is not :under(_)) }
+  claim are_tops(calls, result)
 
   var found = List<Size>()
   for at, call in calls {
@@ -240,15 +241,97 @@ pub fn tops(calls: [Call]) -> List<Size> {
 
 pub data OutlineRow { call: Size, depth: Size }
 
-// Lists the tree below `top`. Each call comes before its children, which are in order of starting.
-pub fn outline(calls: [Call], top: Size) -> List<OutlineRow> {
-  var rows = List<OutlineRow>(), pending: List<OutlineRow> = [OutlineRow { call: top, depth: 0 }]
+// Lists the tree below each of `tops` in turn. Each call comes before its children, which are in
+// order of starting.
+pub fn outline(calls: [Call], tops: [Size]) -> List<OutlineRow> {
+  spec is_sound = is_forest(calls) and are_tops(calls, tops)
+  claim if is_sound { is_top_down(calls, result) }
+
+  // Given all of the tops, it lists all of the calls.
+  claim if is_sound and every at, call in calls { call.link is :under(_) or tops.has(at) } {
+    every at in 0..calls.size { is_listed(result, at) }
+  }
+
+  var rows = List<OutlineRow>(), pending = List<OutlineRow>()
+  for top in reverse tops { pending.push(OutlineRow { call: top, depth: 0 }) }
   while pending.pop() is some(row) {
+    invariant if is_sound { is_top_down(calls, rows) }
+    invariant if is_sound { pending.all_distinct(next => next.call) }
+    invariant if is_sound {
+      every next in pending {
+        next.call < calls.size
+          and not is_listed(rows, next.call)
+          and if calls[next.call].link is :under(parent) { is_listed(rows, parent) }
+      }
+    }
+
+    invariant every top in tops { is_listed(rows, top) or is_listed(pending, top) }
+    invariant if is_sound {
+      every done in rows {
+        every child in calls[done.call].children {
+          is_listed(rows, child) or is_listed(pending, child)
+        }
+      }
+    }
+
     rows.push(row)
-    for child in reverse calls[row.call].children.sorted_by(at => calls[at].span().start) {
+    children = calls[row.call].children.sorted_by(at => calls[at].span().start)
+    spec before = pending
+    for left, child in reverse children {
+      invariant pending.size == before.size + children.size - left
+      invariant every at, next in pending {
+        next.call
+          == if at < before.size {
+            before[at].call
+          } else {
+            children[children.size - 1 - (at - before.size)]
+          }
+      }
+
       pending.push(OutlineRow { call: child, depth: row.depth + 1 })
     }
   }
 
+  prove if is_sound and every at, call in calls { call.link is :under(_) or tops.has(at) } {
+    every at in 0..calls.size { is_listed(rows, at) }
+  } by {
+    prove every at in 0..calls.size { is_listed(rows, at) } by {
+      listed_from_above(calls, rows, at)
+    }
+  }
+
   rows
+}
+
+pub spec fn are_tops(calls: [Call], tops: [Size]) -> Bool {
+  tops.all_distinct(top => top)
+    and every top in tops { top < calls.size and calls[top].link is not :under(_) }
+}
+
+pub spec fn is_listed(rows: [OutlineRow], call: Int) -> Bool {
+  any row in rows { row.call == call }
+}
+
+// No call is listed twice, and none before its parent.
+pub spec fn is_top_down(calls: [Call], rows: [OutlineRow]) -> Bool {
+  rows.all_distinct(row => row.call) and every at, row in rows {
+    row.call < calls.size
+      and if calls[row.call].link is :under(parent) {
+        any earlier in 0..at { rows[earlier].call == parent }
+      }
+  }
+}
+
+// Rows that have every top, and the children of each of their calls, have every call.
+proof fn listed_from_above(calls: [Call], rows: [OutlineRow], at: Size) {
+  require is_forest(calls), at < calls.size
+  require every top, call in calls { call.link is :under(_) or is_listed(rows, top) }
+  require every row in rows {
+    row.call < calls.size and every child in calls[row.call].children { is_listed(rows, child) }
+  }
+
+  decreases calls[at].rank.value
+  claim is_listed(rows, at)
+
+  if calls[at].link is :under(parent) { listed_from_above(calls, rows, parent) }
 }

@@ -3,7 +3,7 @@ import ./samples { Messy }
 // Draws every tree, with a dot for each level of depth.
 fn drawn(text: Str) -> Text {
   calls = assemble(samples.request("r", text))
-  rows = tops(calls).flat_map(top => outline(calls, top))
+  rows = outline(calls, tops(calls))
   rows.map(row => ".".repeat(row.depth) + calls[row.call].record.id).join(" ")
 }
 
@@ -29,7 +29,7 @@ test "calls with the same id are both kept, and the first gets the children" {
 
 test "every call is in exactly one tree" (messy: List<Messy>) {
   calls = assemble(messy.map(each_one => each_one.record()))
-  listed = tops(calls).flat_map(top => outline(calls, top)).map(row => row.call)
+  listed = outline(calls, tops(calls)).map(row => row.call)
   expect listed.sorted() == List.filled_by(messy.size, at => at)
 }
 
