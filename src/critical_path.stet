@@ -24,7 +24,7 @@ type Caller {
 
 fn Caller.new(calls: [Call], call: Size, window: Span) -> Caller {
   claim result.call == call and result.window == window
-  claim every child in result.children { is_candidate(calls, window, child) }
+  claim every child in result.children { is_candidate(calls, call, window, child) }
 
   var children = List<Child>()
   for at in calls[call].children {
@@ -62,6 +62,8 @@ fn Caller.last_awaited(self, moment: Micros) -> Child? {
 
 // Returns the pieces of the critical path through the tree below `top`, from the last to the first.
 pub fn find(calls: [Call], top: Size) -> List<Piece> {
+  proved require tree.is_forest(calls)
+
   // The pieces add up exactly to the duration.
   claim result.sum(piece => piece.span.end - piece.span.start) == calls[top].record.duration_us
 
@@ -82,7 +84,7 @@ pub fn find(calls: [Call], top: Size) -> List<Piece> {
     }
 
     invariant every open in callers {
-      every child in open.children { is_candidate(calls, open.window, child) }
+      every child in open.children { is_candidate(calls, open.call, open.window, child) }
     }
 
     invariant every outer in 0..callers.size {
@@ -93,12 +95,19 @@ pub fn find(calls: [Call], top: Size) -> List<Piece> {
 
     if caller.last_awaited(moment) is some(Child { call, span }) {
       window = Span { start: max(span.start, caller.window.start), end: min(span.end, moment) }
-      charge(edit pieces, caller.call, Span { start: window.end, end: moment })
+      proof may_charge_part(calls, top, caller.call, caller.window, window)
+      prove tree.parent_of(calls, call) == caller.call
+      prove may_charge(calls, top, call, window)
+      own = Span { start: window.end, end: moment }
+      proof may_charge_part(calls, top, caller.call, caller.window, own)
+      charge(edit pieces, caller.call, own)
       moment = window.end
       callers.push(caller)
       callers.push(Caller(calls, call, window))
     } else {
-      charge(edit pieces, caller.call, Span { start: caller.window.start, end: moment })
+      own = Span { start: caller.window.start, end: moment }
+      proof may_charge_part(calls, top, caller.call, caller.window, own)
+      charge(edit pieces, caller.call, own)
       moment = caller.window.start
     }
   }
@@ -117,17 +126,31 @@ pub spec fn are_apart(pieces: [Piece]) -> Bool {
   }
 }
 
-// A call is only charged while both it and the top call were running, and never if it's async.
+// A call is only charged while it was running and its caller was waiting for it. The same goes for
+// that caller, and so on up to the top call. Nobody waits for an async call, or for a stray.
 pub spec fn may_charge(calls: [Call], top: Size, call: Size, span: Span) -> Bool {
-  top < calls.size
-    and call < calls.size
-    and is_running(calls[top], span)
-    and is_running(calls[call], span)
-    and (call == top or calls[call].record.is_async != true)
+  decreases tree.rank_of(calls, call)
+
+  if call >= calls.size or not is_running(calls[call], span) { return false }
+  if call == top { return true }
+  caller = tree.parent_of(calls, call) else return false
+  calls[call].record.is_async != true and may_charge(calls, top, caller, span)
 }
 
-spec fn is_candidate(calls: [Call], window: Span, child: Child) -> Bool {
+proof fn may_charge_part(calls: [Call], top: Size, call: Size, whole: Span, part: Span) {
+  require may_charge(calls, top, call, whole), whole.start <= part.start, part.end <= whole.end
+  decreases tree.rank_of(calls, call)
+  claim may_charge(calls, top, call, part)
+
+  if call != top and tree.parent_of(calls, call) is some(caller) {
+    may_charge_part(calls, top, caller, whole, part)
+  }
+}
+
+spec fn is_candidate(calls: [Call], caller: Size, window: Span, child: Child) -> Bool {
   child.call < calls.size
+    and caller < calls.size
+    and calls[caller].children.has(child.call)
     and is_running(calls[child.call], child.span)
     and calls[child.call].record.is_async != true
     and window.start < child.span.end

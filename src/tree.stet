@@ -35,6 +35,17 @@ pub spec fn is_forest(calls: [Call]) -> Bool {
   }
 }
 
+// In a forest, this is just the call's link. Testing the ranks lets a spec recurse up the tree.
+pub spec fn parent_of(calls: [Call], at: Int) -> Size? {
+  call = calls.get(at) else return none
+  :under(parent) = call.link else return none
+  if parent < calls.size and rank_of(calls, parent) < rank_of(calls, at) { parent } else { none }
+}
+
+pub spec fn rank_of(calls: [Call], at: Int) -> Int {
+  if calls.get(at) is some(call) { max(call.rank.value, 0) } else { 0 }
+}
+
 // When the call ran, by its machine's clock.
 pub fn Call.recorded_span(self) -> Span {
   start = i128(@record.start_us)
