@@ -24,10 +24,17 @@ type Caller {
 
 fn Caller.new(calls: [Call], call: Size, window: Span) -> Caller {
   claim result.call == call and result.window == window
-  claim every child in result.children { is_candidate(calls, call, window, child) }
+  claim has_candidates(calls, result)
 
   var children = List<Child>()
-  for at in calls[call].children {
+  for position, at in calls[call].children {
+    invariant every child in children { is_candidate(calls, call, window, child) }
+    invariant every done in 0..position {
+      if runs_during(calls, calls[call].children[done], window) {
+        any child in children { child.call == calls[call].children[done] }
+      }
+    }
+
     span = calls[at].span()
     if not calls[at].is_async() and max(span.start, window.start) < min(span.end, window.end) {
       children.push(Child { call: at, span })
@@ -41,7 +48,16 @@ fn Caller.new(calls: [Call], call: Size, window: Span) -> Caller {
 
 // Returns the child that the caller had last been waiting for when it went on at `moment`.
 fn Caller.last_awaited(self, moment: Micros) -> Child? {
+  proved require are_in_order_of_ending(@children)
+
   claim if result is some(child) { @children.has(child) }
+
+  // It passes over no child that had ended later, nor one that the caller gave up on.
+  claim every other in @children {
+    if other.span.end <= moment or moment == @window.end {
+      result is some(child) and other.span.end <= child.span.end
+    }
+  }
 
   // A child that's still running at the very end is one that the caller gave up on.
   if moment == @window.end { return @children.last() }
@@ -69,6 +85,7 @@ pub fn find(calls: [Call], top: Size) -> List<Piece> {
 
   claim are_apart(result)
   claim every piece in result { may_charge(calls, top, piece.call, piece.span) }
+  claim every piece in result { is_own_time(calls, piece.call, piece.span) }
 
   whole = calls[top].span()
   var pieces = List<Piece>(), moment = whole.end
@@ -83,8 +100,14 @@ pub fn find(calls: [Call], top: Size) -> List<Piece> {
         and open.window.start <= moment <= open.window.end
     }
 
-    invariant every open in callers {
-      every child in open.children { is_candidate(calls, open.call, open.window, child) }
+    invariant every piece in pieces { is_own_time(calls, piece.call, piece.span) }
+    invariant every open in callers { has_candidates(calls, open) }
+    invariant every at, open in callers {
+      goes_on_at(
+        calls,
+        open,
+        if at + 1 < callers.size { callers[at + 1].window.start } else { moment },
+      )
     }
 
     invariant every outer in 0..callers.size {
@@ -147,16 +170,69 @@ proof fn may_charge_part(calls: [Call], top: Size, call: Size, whole: Span, part
   }
 }
 
+// A call's own time never hides a child that it was waiting for. If a child was running then, the
+// call went on to start another at the end of that time, while the first was still running.
+pub spec fn is_own_time(calls: [Call], call: Size, span: Span) -> Bool {
+  call < calls.size and every child in calls[call].children {
+    if runs_during(calls, child, span) {
+      span.end < end_of(calls[child]) and starts_a_call_at(calls, call, span.end)
+    }
+  }
+}
+
+// The call isn't async, and shares an instant with the span.
+spec fn runs_during(calls: [Call], call: Size, span: Span) -> Bool {
+  call < calls.size
+    and calls[call].record.is_async != true
+    and max(start_of(calls[call]), span.start) < min(end_of(calls[call]), span.end)
+}
+
+spec fn starts_a_call_at(calls: [Call], caller: Size, moment: Int) -> Bool {
+  caller < calls.size and any child in calls[caller].children {
+    child < calls.size
+      and calls[child].record.is_async != true
+      and start_of(calls[child]) == moment
+      and moment < end_of(calls[child])
+  }
+}
+
+// Working backward, a caller is only taken up at an end of its window, or where it made a call.
+spec fn goes_on_at(calls: [Call], caller: Caller, moment: Int) -> Bool {
+  moment == caller.window.start
+    or moment == caller.window.end
+    or starts_a_call_at(calls, caller.call, moment)
+}
+
+// The caller lists just those of its children that ran during its window.
+spec fn has_candidates(calls: [Call], caller: Caller) -> Bool {
+  caller.call < calls.size
+    and are_in_order_of_ending(caller.children)
+    and (every child in caller.children { is_candidate(calls, caller.call, caller.window, child) })
+    and every at in calls[caller.call].children {
+      if runs_during(calls, at, caller.window) {
+        any child in caller.children { child.call == at }
+      }
+    }
+}
+
+spec fn are_in_order_of_ending(children: [Child]) -> Bool {
+  every later in 0..children.size {
+    every earlier in 0..later { children[earlier].span.end <= children[later].span.end }
+  }
+}
+
 spec fn is_candidate(calls: [Call], caller: Size, window: Span, child: Child) -> Bool {
-  child.call < calls.size
-    and caller < calls.size
+  caller < calls.size
     and calls[caller].children.has(child.call)
-    and is_running(calls[child.call], child.span)
-    and calls[child.call].record.is_async != true
-    and window.start < child.span.end
+    and runs_during(calls, child.call, window)
+    and child.span.start == start_of(calls[child.call])
+    and child.span.end == end_of(calls[child.call])
 }
 
 spec fn is_running(call: Call, span: Span) -> Bool {
-  start = call.record.start_us + call.shift
-  start <= span.start and span.end <= start + call.record.duration_us
+  start_of(call) <= span.start and span.end <= end_of(call)
 }
+
+spec fn start_of(call: Call) -> Int { call.record.start_us + call.shift }
+
+spec fn end_of(call: Call) -> Int { start_of(call) + call.record.duration_us }

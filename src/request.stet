@@ -21,6 +21,7 @@ pub type Request {
   claim critical_path.are_apart(@path)
   claim every piece in @path {
     critical_path.may_charge(@calls, @main, piece.call, piece.span)
+      and critical_path.is_own_time(@calls, piece.call, piece.span)
   }
 
   // A call that has no parent to be listed under is listed by itself.
