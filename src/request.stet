@@ -1,6 +1,8 @@
 // One request: its calls, and its critical path.
+part proofs/request
+
 import ./critical_path { Piece }
-import ./span { Micros }
+import ./span { Micros, Span }
 import ./tree { Call, OutlineRow }
 
 // The page of a request whose first call has no record.
@@ -81,7 +83,16 @@ pub spec fn Request.is_outlined_by(self, rows: [OutlineRow]) -> Bool {
 // Returns the request's critical path, and then the path through each stray tree. Those are no part
 // of the request's duration, but they say what each stray call waited for.
 pub fn Request.all_pieces(self) -> List<Piece> {
-  @path + @strays.flat_map(top => critical_path.find(@calls, top))
+  claim every piece in result { piece.call < @calls.size }
+  claim every at in 0..@calls.size {
+    if tree.is_within(@calls, at, @main) { own_time(result, at) == own_time(@path, at) }
+  }
+
+  claim time_within(@calls, result, @main) == @calls[@main].record.duration_us
+
+  others = @strays.flat_map(top => critical_path.find(@calls, top))
+  proof strays_add_nothing(self, others)
+  @path + others
 }
 
 // A call's time on the path through its tree. `total` includes its children's, and `own` doesn't.
@@ -89,14 +100,65 @@ pub data Charge { own: Micros = 0, total: Micros = 0 }
 
 // Returns a charge for each call.
 pub fn Request.charges(self) -> List<Charge> {
+  claim are_totaled(@calls, result)
+  claim result[@main].total == @calls[@main].record.duration_us
+  claim every at, charge in result {
+    if tree.is_within(@calls, at, @main) { charge.own == own_time(@path, at) }
+  }
+
+  pieces = @all_pieces()
   var charges = List.filled(@calls.size, Charge {})
-  for piece in @all_pieces() { charges[piece.call].own += piece.span.length() }
+  for done, piece in pieces {
+    invariant charges.size == @calls.size
+    invariant every at, charge in charges {
+      charge.own == own_time(pieces[..done], at) and charge.total == 0
+    }
+
+    charges[piece.call].own += piece.span.length()
+  }
 
   // Backward, each call comes after all of its children.
-  for row in reverse @outline() {
+  rows = @outline()
+  for left, row in reverse rows {
+    invariant charges.size == @calls.size
+    invariant every at, charge in charges { charge.own == own_time(pieces, at) }
+    invariant every at, charge in charges {
+      charge.total == time_so_far(@calls, pieces, rows[left..], at)
+    }
+
+    proof adding_a_row(self, pieces, rows, left)
     charges[row.call].total += charges[row.call].own
     if @calls[row.call].link is :under(parent) { charges[parent].total += charges[row.call].total }
   }
 
+  prove every at, charge in charges { charge.total == time_within(@calls, pieces, at) }
+  proof times_are_totaled(@calls, pieces, charges)
   charges
+}
+
+// Each call's time on the path is its own time and its children's.
+pub spec fn are_totaled(calls: [Call], charges: [Charge]) -> Bool {
+  charges.size == calls.size and every at, charge in charges {
+    0 <= charge.own <= charge.total
+      and charge.total == charge.own + total_of(charges, calls[at].children)
+  }
+}
+
+pub spec fn total_of(charges: [Charge], calls: [Size]) -> Int {
+  calls.sum(at => if at < charges.size { charges[at].total } else { 0 })
+}
+
+pub spec fn own_time(pieces: [Piece], call: Int) -> Int {
+  claim result >= 0
+
+  pieces.sum(piece => if piece.call == call { piece.span.end - piece.span.start } else { 0 })
+}
+
+// The time that's charged to a call, or to any call below it.
+pub spec fn time_within(calls: [Call], pieces: [Piece], call: Int) -> Int {
+  claim result >= own_time(pieces, call)
+
+  pieces.sum(piece => {
+    if tree.is_within(calls, piece.call, call) { piece.span.end - piece.span.start } else { 0 }
+  })
 }

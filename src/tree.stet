@@ -46,6 +46,24 @@ pub spec fn rank_of(calls: [Call], at: Int) -> Int {
   if calls.get(at) is some(call) { max(call.rank.value, 0) } else { 0 }
 }
 
+// The call is `above`, or is somewhere below it.
+pub spec fn is_within(calls: [Call], at: Int, above: Int) -> Bool {
+  decreases rank_of(calls, at)
+  claim if result { at == above or rank_of(calls, above) < rank_of(calls, at) }
+
+  at == above or (parent_of(calls, at) is some(parent) and is_within(calls, parent, above))
+}
+
+// Whatever is below a call is within just one of its children.
+pub proof fn is_within_one_child(calls: [Call], at: Size, above: Size) {
+  require is_forest(calls), above < calls.size
+  decreases rank_of(calls, at)
+  claim calls[above].children.count(child => is_within(calls, at, child))
+    == if at != above and is_within(calls, at, above) { 1 } else { 0 }
+
+  if parent_of(calls, at) is some(parent) { is_within_one_child(calls, parent, above) }
+}
+
 // When the call ran, by its machine's clock.
 pub fn Call.recorded_span(self) -> Span {
   start = i128(@record.start_us)
