@@ -1,8 +1,10 @@
 // Merges a group's requests into one tree, in which each level can be ranked by its time on the
 // critical path. Calls are merged if the same chain of operations led to them.
-import ./request { Request }
+part proofs/profile
+
+import ./request { Charge, Request, are_totaled, total_of_calls }
 import ./span { Micros }
-import ./tree { Label, Link }
+import ./tree { Call, Label, Link, OutlineRow }
 
 pub data Node {
   label: Label,
@@ -17,16 +19,66 @@ pub data Node {
 }
 
 // The first node has the requests' main calls, and the strays are the tops of their other trees.
-pub data Profile { nodes: List<Node>, strays: List<Size> }
+pub type Profile { pub readonly nodes: List<Node>, pub readonly strays: List<Size> }
+  claim are_joined(@nodes, @strays)
+
+  // Each node's time on the path is its own time and its children's.
+  claim every at in 0..@nodes.size { unexplained(@nodes, at) == 0 }
+
+// Each node but the first is a stray, or a child of an earlier node.
+spec fn are_joined(nodes: [Node], strays: [Size]) -> Bool {
+  nodes.size > 0 and (every stray in strays { stray < nodes.size }) and every at, node in nodes {
+    0 <= node.own <= node.total
+      and node.children.all_distinct(child => child)
+      and (every child in node.children { child < nodes.size and nodes[child].link == :under(at) })
+      and if node.link is :under(parent) {
+        parent < at and nodes[parent].children.has(at)
+      } else {
+        at == 0 or strays.has(at)
+      }
+  }
+}
+
+// The part of a node's time on the path that's neither its own nor its children's.
+spec fn unexplained(nodes: [Node], at: Int) -> Int {
+  node = nodes.get(at) else return 0
+  node.total - node.own - total_of(nodes, node.children)
+}
+
+spec fn total_of(nodes: [Node], children: [Size]) -> Int {
+  children.sum(at => if at < nodes.size { nodes[at].total } else { 0 })
+}
 
 // `members` are the positions of one group's requests, so their main calls have the same label.
 pub fn Profile.new(requests: [Request], members: [Size]) -> Profile {
   require members.size > 0
 
+  // The first node has all of the requests' time, and every call is counted in one node.
+  claim result.nodes[0].total == members.sum(at => duration_of(requests, at))
+  claim result.nodes.sum(node => node.calls) == members.sum(at => call_count_of(requests, at))
+
   main_call = requests[members[0]].main_call()
   var merger = Merger { nodes: [Node { label: main_call.label(), link: main_call.link }] }
-  for at in members { merger.add(requests[at]) }
+  for done, at in members {
+    invariant every node in 0..merger.nodes.size { unexplained(merger.nodes, node) == 0 }
+    invariant merger.nodes[0].total == members[..done].sum(member => duration_of(requests, member))
+    invariant merger.nodes.sum(node => node.calls)
+      == members[..done].sum(member => call_count_of(requests, member))
+
+    merger.add(requests[at])
+  }
+
   Profile { nodes: take merger.nodes, strays: take merger.strays }
+}
+
+pub spec fn duration_of(requests: [Request], at: Size) -> Int {
+  request = requests.get(at) else return 0
+  request.calls[request.main].record.duration_us
+}
+
+pub spec fn call_count_of(requests: [Request], at: Size) -> Int {
+  request = requests.get(at) else return 0
+  request.calls.size
 }
 
 type Merger {
@@ -34,36 +86,114 @@ type Merger {
   strays: List<Size> = [],
   positions: Map<(Link, Label), Size> = Map(),  // This has every node but the first.
 }
+  claim are_joined(@nodes, @strays)
+  claim every key, at in @positions {
+    0 < at < @nodes.size and @nodes[at].link == key.0 and @nodes[at].label == key.1
+  }
+
+// The nodes that one request has reached so far, and those of them that held it up.
+type Reached { seen: Set<Size> = Set(), on_path: Set<Size> = Set() }
 
 fn Merger.add(edit self, request: Request) {
+  proved require every at in 0..@nodes.size { unexplained(@nodes, at) == 0 }
+
+  claim every at in 0..@nodes.size { unexplained(@nodes, at) == 0 }
+  claim @nodes[0].total == (old @nodes)[0].total + request.calls[request.main].record.duration_us
+  claim @nodes.sum(node => node.calls) == (old @nodes).sum(node => node.calls) + request.calls.size
+
   charges = request.charges()
-  var node_of = List<Size>.filled(request.calls.size, 0)
-  var seen = Set<Size>(), on_path = Set<Size>()
-  for row in request.outline() {
+  rows = request.outline()
+  var node_of = List<Size>.filled(request.calls.size, 0), reached = Reached {}
+
+  // A call that has been merged owes its node the time of its children that are still to come.
+  spec var debts = request.calls.map(_ => Debt { node: 0, time: 0 })
+  for done, row in rows {
+    invariant node_of.size == request.calls.size and debts.size == request.calls.size
+    invariant every at, debt in debts { debt.node == node_of[at] and debt.node < @nodes.size }
+    invariant every at, debt in debts {
+      debt.time == still_owed(request, charges, rows[..done], at)
+    }
+
+    invariant every at in 0..@nodes.size { unexplained(@nodes, at) == owed_to(debts, at) }
+    invariant @nodes[0].total
+      == (old @nodes)[0].total
+        + if tree.is_listed(rows[..done], request.main) { charges[request.main].total } else { 0 }
+    invariant @nodes.sum(node => node.calls) == (old @nodes).sum(node => node.calls) + done
+    invariant node_of[request.main] == 0
+
+    proof merging_a_row(request, charges, rows, done)
     call = request.calls[row.call]
+    spec size = @nodes.size
     if row.call != request.main {
       link = if call.link is :under(parent) { Link.under(node_of[parent]) } else { call.link }
       node_of[row.call] = @find_or_add(link, call.label())
     }
 
+    prove every at in size..@nodes.size { owed_to(debts, at) == 0 }
+    prove every at in 0..@nodes.size { unexplained(@nodes, at) == owed_to(debts, at) }
     (at, charge) = (node_of[row.call], charges[row.call])
-    edit node = @nodes[at]
-    node.calls += 1
-    node.length += call.record.duration_us
-    node.own += charge.own
-    node.total += charge.total
-    if seen.add(at) { node.seen_in += 1 }
-    if charge.total > 0 and on_path.add(at) { node.on_path_in += 1 }
+    @count(at, call, charge, edit reached)
+    spec before = debts
+    spec debts = after_merging(debts, row.call, call.link, at, charge)
+    proof debts_change(before, row.call, call.link, at, charge, @nodes.size)
+  }
+
+  proof all_is_merged(request, charges, rows)
+  prove every debt in debts { debt.time == 0 }
+  prove every at in 0..@nodes.size { owed_to(debts, at) == 0 }
+}
+
+// Adds one call to a node.
+fn Merger.count(edit self, at: Size, call: Call, charge: Charge, edit reached: Reached) {
+  proved require at < @nodes.size and 0 <= charge.own <= charge.total
+
+  claim @nodes.size == (old @nodes).size
+  claim @nodes.sum(node => node.calls) == (old @nodes).sum(node => node.calls) + 1
+  claim @nodes[0].total == (old @nodes)[0].total + if at == 0 { charge.total } else { 0 }
+  claim every other in 0..@nodes.size {
+    unexplained(@nodes, other)
+      == unexplained(old @nodes, other)
+        + (if other == at { charge.total - charge.own } else { 0 })
+        - (if (old @nodes)[at].link == :under(other) { charge.total } else { 0 })
+  }
+
+  edit node = @nodes[at]
+  node.calls += 1
+  node.length += call.record.duration_us
+  node.own += charge.own
+  node.total += charge.total
+  if reached.seen.add(at) { node.seen_in += 1 }
+  if charge.total > 0 and reached.on_path.add(at) { node.on_path_in += 1 }
+
+  prove every parent in old @nodes {
+    total_of(@nodes, parent.children)
+      == total_of(old @nodes, parent.children)
+        + if parent.children.has(at) { charge.total } else { 0 }
+  } by {
+    one_total_grows(old @nodes, @nodes, parent.children, at, charge.total)
   }
 }
 
 fn Merger.find_or_add(edit self, link: Link, label: Label) -> Size {
+  proved require if link is :under(parent) { parent < @nodes.size }
+
+  claim 0 < result < @nodes.size and @nodes[result].link == link and @nodes[result].label == label
+  claim @nodes.size >= (old @nodes).size and @nodes[0].total == (old @nodes)[0].total
+  claim @nodes.sum(node => node.calls) == (old @nodes).sum(node => node.calls)
+  claim every at in 0..@nodes.size { unexplained(@nodes, at) == unexplained(old @nodes, at) }
+
   if @positions.get((link, label)) is some(at) { return at }
 
   at = @nodes.size
   @positions[(link, label)] = at
   @nodes.push(Node { label, link })
   if link is :under(parent) { @nodes[parent].children.push(at) } else { @strays.push(at) }
+  prove every node in old @nodes {
+    total_of(@nodes, node.children) == total_of(old @nodes, node.children)
+  } by {
+    one_total_grows(old @nodes, @nodes, node.children, at, 0)
+  }
+
   at
 }
 

@@ -140,11 +140,11 @@ pub fn Request.charges(self) -> List<Charge> {
 pub spec fn are_totaled(calls: [Call], charges: [Charge]) -> Bool {
   charges.size == calls.size and every at, charge in charges {
     0 <= charge.own <= charge.total
-      and charge.total == charge.own + total_of(charges, calls[at].children)
+      and charge.total == charge.own + total_of_calls(charges, calls[at].children)
   }
 }
 
-pub spec fn total_of(charges: [Charge], calls: [Size]) -> Int {
+pub spec fn total_of_calls(charges: [Charge], calls: [Size]) -> Int {
   calls.sum(at => if at < charges.size { charges[at].total } else { 0 })
 }
 

@@ -90,11 +90,11 @@ proof fn times_are_totaled(calls: [Call], pieces: [Piece], charges: [Charge]) {
   claim are_totaled(calls, charges)
 
   prove every at, charge in charges {
-    charge.total == charge.own + total_of(charges, calls[at].children)
+    charge.total == charge.own + total_of_calls(charges, calls[at].children)
   } by {
     time_within_splits(calls, pieces, at)
     prove every child in calls[at].children { child < charges.size }
-    prove total_of(charges, calls[at].children)
+    prove total_of_calls(charges, calls[at].children)
       == calls[at].children.sum(child => time_within(calls, pieces, child))
   }
 }
