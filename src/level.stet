@@ -1,7 +1,8 @@
 // One level of a group: an opened call, and what its time on the critical path went to.
 import ./groups { Group }
-import ./profile { Node, Profile, Row }
+import ./profile { Node, Profile, Row, duration_of, time_of }
 import ./request { Request }
+import ./span { Micros }
 
 pub type Level {
   pub readonly group: Frozen<Group>,
@@ -10,8 +11,15 @@ pub type Level {
   pub readonly rows: List<Row>,
   pub readonly shows_off_path: Bool,
 }
+  // The rows add up to the opened call, and leave out none of its children but those she has
+  // hidden.
+  claim @trail.size > 0 and @profile.is_level(@trail[@trail.size - 1], @shows_off_path, @rows)
 
 pub fn Level.first(requests: [Request], group: Group) -> Level {
+  // It opens on the main call, whose time is all of the requests' time.
+  claim result.trail == [0]
+  claim result.opened().total == group.members.sum(at => duration_of(requests, at))
+
   profile = Profile(requests, group.members)
   Level {
     group: Frozen.of(group),
@@ -39,8 +47,25 @@ pub fn Level.node_of(self, row: Row) -> read Node {
   }
 }
 
+// Returns the time that a row shows, if it shows any.
+pub fn Level.time_on_path(self, row: Row) -> Micros? {
+  claim (result else 0) == time_of(@profile.nodes, @trail[@trail.size - 1], row)
+
+  match row {
+    :own => @opened().own
+    :awaited(at) => @profile.nodes[at].total
+    :off_path(_) | :stray(_) => none
+  }
+}
+
 // Returns the level below a row, or none if nothing is below it.
 pub fn Level.below(self, row: Row) -> Level? {
+  // Any call that made others can be opened.
+  claim if row is :awaited(at) | :off_path(at) | :stray(at)
+      and @profile.nodes[at].children.size > 0 {
+    result is some(level) and identical(level.profile, @profile) and level.trail.last() == at
+  }
+
   if @node_of(row).children.is_empty() { return none }
 
   match row {
@@ -50,7 +75,12 @@ pub fn Level.below(self, row: Row) -> Level? {
   }
 }
 
-pub fn Level.with_off_path_toggled(self) -> Level { @at(@trail, not @shows_off_path) }
+pub fn Level.with_off_path_toggled(self) -> Level {
+  claim result.shows_off_path != @shows_off_path
+  claim identical(result.profile, @profile) and result.trail == @trail
+
+  @at(@trail, not @shows_off_path)
+}
 
 pub fn Level.off_path_count(self) -> Size {
   @opened().children.count(child => @profile.nodes[child].total == 0)

@@ -203,16 +203,54 @@ pub type Row =
   | off_path(Size)  // A child that held nothing up.
   | stray(Size)     // The top of a tree that isn't joined to the main call.
 
+// The rows' times add up to the opened node's. Each child has a row, unless it's hidden for holding
+// nothing up, and the first level has a row for each stray.
+pub spec fn Profile.is_level(self, opened: Size, shows_off_path: Bool, rows: [Row]) -> Bool {
+  node = @nodes.get(opened) else return false
+  rows.sum(row => time_of(@nodes, opened, row)) == node.total
+    and (every child in node.children {
+      child < @nodes.size
+        and if @nodes[child].total > 0 {
+          rows.has(:awaited(child))
+        } else {
+          rows.has(:off_path(child)) == shows_off_path
+        }
+    })
+    and (opened != 0 or every stray in @strays { rows.has(:stray(stray)) })
+}
+
+pub spec fn time_of(nodes: [Node], opened: Size, row: Row) -> Int {
+  match row {
+    :own => nodes.get(opened)?.own else 0
+    :awaited(child) => nodes.get(child)?.total else 0
+    :off_path(_) | :stray(_) => 0
+  }
+}
+
 // Lists what a node's time on the path went to, with the most first. Strays are always listed on
 // the first level, since nothing says whether they were waited for.
 pub fn Profile.level(self, at: Size, shows_off_path: Bool) -> List<Row> {
+  claim @is_level(at, shows_off_path, result)
+
   node = @nodes[at]
   children = node.children.sorted_by(child => (-@nodes[child].total, -@nodes[child].length))
   var rows = children.filter(child => @nodes[child].total > 0).map(child => Row.awaited(child))
+  prove children.sum(child => @nodes[child].total) == total_of(@nodes, node.children)
+  prove rows.sum(row => time_of(@nodes, at, row)) == children.sum(child => @nodes[child].total)
+  prove unexplained(@nodes, at) == 0
   rows.insert(children.count(child => @nodes[child].total > node.own), :own)
 
   if shows_off_path {
-    for child in children {
+    for done, child in children {
+      invariant rows.sum(row => time_of(@nodes, at, row)) == node.total
+      invariant every other in children {
+        if @nodes[other].total > 0 { rows.has(:awaited(other)) }
+      }
+
+      invariant every other in children[..done] {
+        if @nodes[other].total == 0 { rows.has(:off_path(other)) }
+      }
+
       if @nodes[child].total == 0 { rows.push(:off_path(child)) }
     }
   }

@@ -61,12 +61,7 @@ fn per_request(level: Level, total: Micros) -> Text { units.time(total / level.t
 fn cell(level: Level, row: Row, column: Size) {
   node = level.node_of(row)
   whole = level.opened().total
-  on_path: Micros? = match row {
-    :own => node.own
-    :awaited(_) => node.total
-    :off_path(_) | :stray(_) => none
-  }
-
+  on_path = level.time_on_path(row)
   style = match row {
     :own | :awaited(_) => Style {}
     :off_path(_) => look.faint
