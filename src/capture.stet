@@ -15,19 +15,52 @@ pub data Capture {
 
 // The result doesn't depend on the order of the records.
 pub fn Capture.new(take records: List<Record>) -> Capture {
+  // Each record is in a request, exactly as it was loaded.
+  claim every record in old records {
+    any request in result.requests { has_record(request.calls, record) }
+  }
+
+  // Each request has all of the records with its id, once each, and no others.
+  claim every request in result.requests { is_one_request(request.calls, old records) }
+  claim result.requests.all_distinct(request => id_of(request.calls))
+
+  claim result.call_count == result.requests.sum(request => request.calls.size)
+  claim result.call_count + result.duplicates == (old records).size
+
   record_count = records.size
-  var by_request = Map<Text, List<Record>>()
-  for record in take records { by_request.get_or_insert(record.request, []).push(record) }
-
-  var trees = List<List<Call>>()
-  for _, edit found in by_request { trees.push(tree.assemble(distinct(replace(edit found, [])))) }
-
+  var trees = assemble_each(records)
   call_count = trees.sum(calls => calls.size)
+  spec assembled = trees
   corrections =
     clocks.adjust(edit trees).sorted_by(clock => (-clock.shift.abs(), clock.machine[..]))
 
+  prove every at, calls in trees {
+    is_one_request(calls, old records) and id_of(calls) == id_of(assembled[at])
+  } by {
+    shifting_keeps_records(calls, assembled[at], old records)
+  }
+
+  prove every record in old records {
+    any calls in trees { has_record(calls, record) }
+  }
+
+  prove trees.map(calls => calls.size) == assembled.map(calls => calls.size)
+
+  spec adjusted = trees
   var requests = List<Request>()
-  for calls in take trees { requests.push(Request(calls)) }
+  for at, calls in take trees {
+    invariant requests.size == at
+    invariant every done, request in requests { identical(request.calls, adjusted[done]) }
+    invariant requests.sum(request => request.calls.size) == adjusted[..at].sum(done => done.size)
+
+    requests.push(Request(calls))
+  }
+
+  prove requests.all_distinct(request => id_of(request.calls))
+  prove every record in old records {
+    any request in requests { has_record(request.calls, record) }
+  }
+
   requests.sort_by(request => (-request.duration(), request.id()))
   Capture {
     pages: pages.survey(requests),
@@ -38,15 +71,112 @@ pub fn Capture.new(take records: List<Record>) -> Capture {
   }
 }
 
+pub spec fn has_record(calls: [Call], record: Record) -> Bool {
+  any call in calls { call.record == record }
+}
+
+spec fn id_of(calls: [Call]) -> Text? { calls.first()?.record.request }
+
+// The calls are the loaded records of one request, less copies, each under the parent it names.
+spec fn is_one_request(calls: [Call], loaded: [Record]) -> Bool {
+  opaque
+  calls.size > 0
+    and calls.all_distinct(call => call.record)
+    and (every call in calls {
+      loaded.has(call.record) and call.record.request == id_of(calls)
+    })
+    and (every record in loaded {
+      if record.request == id_of(calls) { has_record(calls, record) }
+    })
+    and every at, call in calls {
+      tree.is_linked_as_named(calls.map(other => other.record), at, call.link)
+    }
+}
+
+proof fn shifting_keeps_records(after: [Call], before: [Call], loaded: [Record]) {
+  require clocks.is_only_shifted(after, before), is_one_request(before, loaded)
+  claim is_one_request(after, loaded) and id_of(after) == id_of(before)
+  claim every record in loaded { has_record(after, record) == has_record(before, record) }
+
+  prove identical(after.map(other => other.record), before.map(other => other.record))
+}
+
+// Returns the calls of each request.
+fn assemble_each(take records: List<Record>) -> List<List<Call>> {
+  claim every record in old records {
+    any calls in result { has_record(calls, record) }
+  }
+
+  claim every calls in result { is_one_request(calls, old records) and tree.is_forest(calls) }
+  claim result.all_distinct(calls => id_of(calls))
+
+  gathered = gather(records).into_list()
+  spec all = gathered
+  var trees = List<List<Call>>()
+  for at, (_, found) in take gathered {
+    invariant trees.size == at
+    invariant every done, calls in trees {
+      is_one_request(calls, old records) and tree.is_forest(calls) and id_of(calls) == all[done].0
+    }
+
+    spec given = found
+    kept = distinct(found)
+    spec assembled = kept
+    calls = tree.assemble(kept)
+    prove identical(calls.map(other => other.record), assembled)
+    prove every record in assembled { (old records).has(record) and record.request == all[at].0 }
+    prove every record in old records {
+      if record.request == all[at].0 { given.has(record) and has_record(calls, record) }
+    }
+
+    prove calls.size > 0 and id_of(calls) == all[at].0
+    prove is_one_request(calls, old records)
+    trees.push(calls)
+  }
+
+  prove every record in old records {
+    any calls in trees { id_of(calls) == record.request }
+  }
+
+  trees
+}
+
+fn gather(take records: List<Record>) -> Map<Text, List<Record>> {
+  claim every record in old records { result.has(record.request) }
+  claim every id, found in result {
+    found.size > 0 and found == (old records).filter(record => record.request == id)
+  }
+
+  var by_request = Map<Text, List<Record>>()
+  for at, record in take records {
+    invariant every done in (old records)[..at] { by_request.has(done.request) }
+    invariant every id, found in by_request {
+      found.size > 0 and found == (old records)[..at].filter(done => done.request == id)
+    }
+
+    by_request.get_or_insert(record.request, []).push(record)
+  }
+
+  by_request
+}
+
 // Returns one of each record, in order of starting.
 fn distinct(take records: List<Record>) -> List<Record> {
+  claim every record in old records { result.has(record) }
+  claim every record in result { (old records).has(record) }
+  claim if every a in old records {
+    every b in old records { a.request == b.request }
+  } {
+    result.all_distinct(record => record)
+  }
+
   records.sort_with((a, b) => sort_key(a) < sort_key(b))
   records.dedup()
   records
 }
 
 // Every field but the request is in the key, so that copies end up side by side.
-fn sort_key(record: Record) -> (Int, Str, Int, Str, Str, Str, Str, Int) {
+fn sort_key(record: Record) -> (Int, Str, Int, (Bool, Str), Str, Str, Str, Int) {
   async_rank = match record.is_async {
     none => 0
     some(false) => 1
@@ -57,7 +187,7 @@ fn sort_key(record: Record) -> (Int, Str, Int, Str, Str, Str, Str, Int) {
     record.start_us,
     record.id,
     record.duration_us,
-    record.parent else "",
+    (record.parent is not none, record.parent else ""),
     record.service,
     record.operation,
     record.machine,

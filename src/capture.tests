@@ -60,6 +60,12 @@ test "a record that was loaded twice counts once" {
   expect capture.call_count == 3 and capture.duplicates == 1
 }
 
+// The CSV reader turns a blank parent into none, but the prover found that this didn't rely on it.
+test "a copy counts once even if a record with a blank parent comes between" {
+  root = samples.request("r", "web - 0 9")[0]
+  expect Capture([root, Record { ..root, parent: "" }, root]).duplicates == 1
+}
+
 test "the most extreme times don't overflow" {
   var records = samples.request("r", "a - 0 1 @x, b a 0 1 @y, c b 0 1 @z")
   for at, edit record in records {
