@@ -27,10 +27,22 @@ pub fn Capture.new(take records: List<Record>) -> Capture {
   claim result.call_count == result.requests.sum(request => request.calls.size)
   claim result.call_count + result.duplicates == (old records).size
 
+  // If every call starts inside its caller, no call is moved, however many of them end late.
+  spec needs_no_move = all_start_inside(old records)
+  claim if needs_no_move {
+    every request in result.requests { clocks.none_is_moved(request.calls) }
+  }
+
   record_count = records.size
   var trees = assemble_each(records)
   call_count = trees.sum(calls => calls.size)
   spec assembled = trees
+  prove every calls in trees {
+    if needs_no_move { clocks.all_start_inside(calls) }
+  } by {
+    trees_start_inside(calls, old records)
+  }
+
   corrections =
     clocks.adjust(edit trees).sorted_by(clock => (-clock.shift.abs(), clock.machine[..]))
 
@@ -93,6 +105,31 @@ spec fn is_one_request(calls: [Call], loaded: [Record]) -> Bool {
     }
 }
 
+spec fn all_start_inside(records: [Record]) -> Bool {
+  opaque
+  every call in records {
+    every caller in records {
+      if call.request == caller.request and call.parent == caller.id {
+        clocks.starts_inside(call, caller)
+      }
+    }
+  }
+}
+
+proof fn trees_start_inside(calls: [Call], loaded: [Record]) {
+  require all_start_inside(loaded), is_one_request(calls, loaded)
+  require tree.is_forest(calls), clocks.none_is_moved(calls)
+  claim clocks.all_start_inside(calls)
+
+  prove every call in calls {
+    if call.link is :under(parent) {
+      parent < calls.size
+        and call.record.parent == calls[parent].record.id
+        and clocks.starts_inside(call.record, calls[parent].record)
+    }
+  }
+}
+
 proof fn shifting_keeps_records(after: [Call], before: [Call], loaded: [Record]) {
   require clocks.is_only_shifted(after, before), is_one_request(before, loaded)
   claim is_one_request(after, loaded) and id_of(after) == id_of(before)
@@ -108,13 +145,14 @@ fn assemble_each(take records: List<Record>) -> List<List<Call>> {
   }
 
   claim every calls in result { is_one_request(calls, old records) and tree.is_forest(calls) }
+  claim every calls in result { clocks.none_is_moved(calls) }
   claim result.all_distinct(calls => id_of(calls))
 
   gathered = gather(records).into_list()
   spec all = gathered
   var trees = List<List<Call>>()
   for at, (_, found) in take gathered {
-    invariant trees.size == at
+    invariant trees.size == at and every calls in trees { clocks.none_is_moved(calls) }
     invariant every done, calls in trees {
       is_one_request(calls, old records) and tree.is_forest(calls) and id_of(calls) == all[done].0
     }

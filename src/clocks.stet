@@ -63,7 +63,7 @@ pub spec fn is_only_shifted(after: [Call], before: [Call]) -> Bool {
 }
 
 // The calls are as they were recorded, and each one that was waited for starts inside its caller.
-spec fn all_start_inside(calls: [Call]) -> Bool {
+pub spec fn all_start_inside(calls: [Call]) -> Bool {
   none_is_moved(calls) and every call in calls {
     every child in call.children {
       child < calls.size and starts_inside(calls[child].record, call.record)
@@ -74,11 +74,11 @@ spec fn all_start_inside(calls: [Call]) -> Bool {
   }
 }
 
-spec fn starts_inside(call: Record, caller: Record) -> Bool {
+pub spec fn starts_inside(call: Record, caller: Record) -> Bool {
   call.is_async == true or 0 <= call.start_us - caller.start_us <= caller.duration_us
 }
 
-spec fn none_is_moved(calls: [Call]) -> Bool {
+pub spec fn none_is_moved(calls: [Call]) -> Bool {
   every call in calls { call.shift == 0 }
 }
 
