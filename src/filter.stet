@@ -35,8 +35,8 @@ pub fn Filter.apply(self, requests: [Request]) -> Selection {
     result.chosen.has(at) == passes(request, @page, result.range)
   }
 
-  claim if @durations is :within(range) { result.range == range }
-  claim if @durations is :all { result.range.low == 0 and result.range.high is none }
+  claim every at in result.chosen { at < requests.size }
+  claim @has_range(requests, result.range)
 
   page_durations = requests
     .filter_map(request => {
@@ -44,6 +44,7 @@ pub fn Filter.apply(self, requests: [Request]) -> Selection {
     })
     .sorted()
 
+  prove is_permutation(page_durations, durations_of(requests, @page))
   range = @durations.range(page_durations)
   var chosen = List<Size>()
   for at, request in requests {
@@ -57,7 +58,32 @@ pub fn Filter.apply(self, requests: [Request]) -> Selection {
   Selection { page_durations, range, chosen }
 }
 
-spec fn passes(request: Request, page: Text?, range: Range) -> Bool {
+// The range is the one that the filter asks for.
+pub spec fn Filter.has_range(self, requests: [Request], range: Range) -> Bool {
+  match @durations {
+    :all => range.low == 0 and range.high is none
+    :within(wanted) => range == wanted
+    :slowest(percent) => {
+      range.high is none and is_cut_at(durations_of(requests, @page), percent, range.low)
+    }
+  }
+}
+
+// At least this share of the times reach `low`, and only those that tie with it take them past
+// that.
+spec fn is_cut_at(times: [Micros], percent: Int, low: Int) -> Bool {
+  share = times.size * percent
+  times.count(time => time >= low) * 100 >= share
+    and (share == 0 or times.count(time => time > low) * 100 < share)
+}
+
+spec fn durations_of(requests: [Request], page: Text?) -> List<Micros> {
+  requests
+    .filter(request => page is none or page == request.page())
+    .map(request => i128(request.calls[request.main].record.duration_us))
+}
+
+pub spec fn passes(request: Request, page: Text?, range: Range) -> Bool {
   duration = request.calls[request.main].record.duration_us
   (page is none or page == request.page())
     and range.low <= duration
@@ -67,15 +93,33 @@ spec fn passes(request: Request, page: Text?, range: Range) -> Bool {
 fn Filter.admits_page(self, request: Request) -> Bool { @page is none or @page == request.page() }
 
 fn Durations.range(self, shortest_first: [Micros]) -> Range {
+  proved require shortest_first.is_sorted()
+
+  claim if self is :slowest(percent) { is_cut_at(shortest_first, percent, result.low) }
+
   match self {
     :all => Range {}
     :within(range) => range
     :slowest(_) if shortest_first.is_empty() => Range {}
     :slowest(percent) => {
       count = (shortest_first.size * percent).ceil_div(100)
+      proof counts_around(shortest_first, shortest_first.size - count)
       Range { low: shortest_first[shortest_first.size - count] }
     }
   }
+}
+
+proof fn counts_around(times: [Micros], at: Int) {
+  require 0 <= at < times.size
+  require every later in 0..times.size {
+    every earlier in 0..later { times[earlier] <= times[later] }
+  }
+
+  claim times.count(time => time >= times[at]) >= times.size - at
+  claim times.count(time => time > times[at]) < times.size - at
+
+  prove times[at..].count(time => time >= times[at]) == times.size - at
+  prove times[..at + 1].count(time => time > times[at]) == 0
 }
 
 // Steps through ever smaller shares of the slowest requests, and then back to all of them.

@@ -31,6 +31,16 @@ pub type Request {
   claim @calls[@main].link is not :under(_) and not @strays.has(@main)
   claim tree.are_tops(@calls, @strays)
 
+  // The main call is the longest root. If there's no root, the longest tree stands in for it.
+  claim every call in @calls {
+    is_longer = call.record.duration_us > @calls[@main].record.duration_us
+    if @calls[@main].link is :root {
+      not (call.link is :root and is_longer)
+    } else {
+      call.link is :under(_) or (call.link is not :root and not is_longer)
+    }
+  }
+
   // The services are those of its calls, each once and in order.
   claim every call in @calls { @services.has(call.record.service) }
   claim every service in @services {
@@ -39,7 +49,6 @@ pub type Request {
 
   claim @services.strictly_sorted((a, b) => a < b)
 
-// The main call is the longest root. If there's no root, the longest tree stands in for it.
 pub fn Request.new(take calls: List<Call>) -> Request {
   proved require tree.is_forest(calls)
 
@@ -65,6 +74,12 @@ pub fn Request.id(self) -> Str { @calls[@main].record.request }
 pub fn Request.duration(self) -> Micros { @calls[@main].record.duration_us }
 
 pub fn Request.page(self) -> Str {
+  claim if @calls.any(call => call.link is :root) {
+    result == @calls[@main].record.operation
+  } else {
+    result == "(unknown page)"
+  }
+
   if @calls[@main].link is :root { @calls[@main].record.operation } else { unknown_page }
 }
 
