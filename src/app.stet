@@ -2,9 +2,10 @@
 //
 // The state is copied at every key, so whatever grows with the capture is Frozen.
 import ./capture { Capture }
-import ./filter { BadRange, Filter, Selection }
-import ./groups { Group }
+import ./filter { BadRange, Filter, Range, Selection, passes }
+import ./groups { Group, are_alike }
 import ./level { Level }
+import ./request { Request }
 import ./timeline { Timeline }
 
 pub type Screen = groups(List<Group>) | level(Level) | requests(Group) | timeline(Timeline) | clocks
@@ -22,8 +23,50 @@ pub type App {
   pub prompt: Prompt? = none,
   earlier: List<Visit> = [],  // The screens that she came through, to go back to.
 }
+  // The screen that she's on is right for her filter, and so is each one that she can go back to.
+  claim @filter.has_range(@capture.requests, @selection.range)
+  claim is_right(@current.screen, @capture.requests, @filter.page, @selection.range)
+  claim every visit in @earlier {
+    is_right(visit.screen, @capture.requests, @filter.page, @selection.range)
+  }
 
-pub fn App.new(take capture: Capture) -> App { App.at_groups(Frozen.of(capture), Filter {}) }
+spec fn is_right(screen: Screen, requests: [Request], page: Text?, range: Range) -> Bool {
+  match screen {
+    :groups(groups) => are_grouped(requests, page, range, groups)
+    :level(level) => level.profile.has_all_of(requests, level.group.members)
+    :timeline(timeline) =>
+      requests.get(timeline.request) is some(request) and request.is_outlined_by(timeline.rows)
+    :requests(_) | :clocks => true
+  }
+}
+
+// Each request that passes is listed once, with just those that are like it. No other is listed.
+spec fn are_grouped(requests: [Request], page: Text?, range: Range, listed: [Group]) -> Bool {
+  opaque
+  (every at, request in requests {
+    passes(request, page, range) == any group in listed { group.members.has(at) }
+  })
+    and (every a, group in listed {
+      group.members.all_distinct(at => at) and every b, other in listed {
+        a == b or every at in group.members { not other.members.has(at) }
+      }
+    })
+    and every group in listed {
+      every a in group.members {
+        a < requests.size and every b, request in requests {
+          group.members.has(b) == (passes(request, page, range) and are_alike(requests[a], request))
+        }
+      }
+    }
+}
+
+pub fn App.new(take capture: Capture) -> App {
+  // She starts on the groups of all the requests.
+  claim identical(result.capture.value, old capture) and result.filter == Filter {}
+  claim result.current.screen.value is :groups(_)
+
+  App.at_groups(Frozen.of(capture), Filter {})
+}
 
 fn App.at_groups(take capture: Frozen<Capture>, take filter: Filter) -> App {
   selection = filter.apply(capture.requests)
@@ -37,7 +80,12 @@ fn App.at_groups(take capture: Frozen<Capture>, take filter: Filter) -> App {
 }
 
 // Starts again from the list of groups, with another filter.
-pub fn App.narrow(edit self, take filter: Filter) { self = App.at_groups(@capture, filter) }
+pub fn App.narrow(edit self, take filter: Filter) {
+  claim identical(@capture, old @capture) and @filter == old filter
+  claim @current.screen.value is :groups(_)
+
+  self = App.at_groups(@capture, filter)
+}
 
 // The dialog starts on the page that's in force. Its first row is for all pages.
 pub fn App.ask_for_page(edit self) {
@@ -48,11 +96,26 @@ pub fn App.ask_for_page(edit self) {
 pub fn App.select(edit self, row: Size) { @current.selected = row }
 
 fn App.go_to(edit self, take screen: Screen) {
+  proved require is_right(screen, @capture.requests, @filter.page, @selection.range)
+
   @earlier.push(replace(edit @current, Visit { screen: Frozen.of(screen) }))
 }
 
 // Opens the selected row, if there's anything in it.
 pub fn App.open(edit self) {
+  // A group opens on its own first level, and a request on its own timeline.
+  claim if (old @current).screen.value is :groups(groups)
+      and groups.get(old @current.selected) is some(group) {
+    @current.screen.value is :level(level)
+      and level.trail == [0]
+      and level.group.members == group.members
+  }
+
+  claim if (old @current).screen.value is :requests(group) {
+    @current.screen.value is :timeline(timeline)
+      and group.members.get(old @current.selected) == timeline.request
+  }
+
   row = @current.selected
   next: Screen? = match @current.screen.value {
     :groups(groups) =>

@@ -36,6 +36,7 @@ pub fn Filter.apply(self, requests: [Request]) -> Selection {
   }
 
   claim every at in result.chosen { at < requests.size }
+  claim result.chosen.all_distinct(at => at)
   claim @has_range(requests, result.range)
 
   page_durations = requests
@@ -51,6 +52,7 @@ pub fn Filter.apply(self, requests: [Request]) -> Selection {
     // The claim holds for the requests that have been looked at.
     invariant every done in 0..at { chosen.has(done) == passes(requests[done], @page, range) }
     invariant every done in chosen { done < at }
+    invariant chosen.all_distinct(done => done)
 
     if @admits_page(request) and range.has(request.duration()) { chosen.push(at) }
   }

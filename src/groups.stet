@@ -40,6 +40,10 @@ pub fn find(requests: [Request], chosen: [Size]) -> List<Group> {
     }
   }
 
+  claim if chosen.all_distinct(at => at) {
+    every group in result { group.members.all_distinct(at => at) }
+  }
+
   // Two chosen requests are in the same group exactly when they're alike.
   claim every group in result {
     every a in group.members {
@@ -88,6 +92,10 @@ fn by_shape(requests: [Request], chosen: [Size]) -> List<List<Size>> {
     every a in members {
       every b in chosen { members.has(b) == are_alike(requests[a], requests[b]) }
     }
+  }
+
+  claim if chosen.all_distinct(at => at) {
+    every members in result { members.all_distinct(at => at) }
   }
 
   // The proof needs a key that's only looked up, and not built inside `group_by`.

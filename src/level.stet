@@ -1,6 +1,6 @@
 // One level of a group: an opened call, and what its time on the critical path went to.
 import ./groups { Group }
-import ./profile { Node, Profile, Row, duration_of, time_of }
+import ./profile { Node, Profile, Row, time_of }
 import ./request { Request }
 import ./span { Micros }
 
@@ -17,8 +17,8 @@ pub type Level {
 
 pub fn Level.first(requests: [Request], group: Group) -> Level {
   // It opens on the main call, whose time is all of the requests' time.
-  claim result.trail == [0]
-  claim result.opened().total == group.members.sum(at => duration_of(requests, at))
+  claim result.trail == [0] and result.group.members == group.members
+  claim result.profile.has_all_of(requests, group.members)
 
   profile = Profile(requests, group.members)
   Level {

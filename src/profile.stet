@@ -53,9 +53,7 @@ spec fn total_of(nodes: [Node], children: [Size]) -> Int {
 pub fn Profile.new(requests: [Request], members: [Size]) -> Profile {
   require members.size > 0
 
-  // The first node has all of the requests' time, and every call is counted in one node.
-  claim result.nodes[0].total == members.sum(at => duration_of(requests, at))
-  claim result.nodes.sum(node => node.calls) == members.sum(at => call_count_of(requests, at))
+  claim result.has_all_of(requests, members)
 
   main_call = requests[members[0]].main_call()
   var merger = Merger { nodes: [Node { label: main_call.label(), link: main_call.link }] }
@@ -71,12 +69,18 @@ pub fn Profile.new(requests: [Request], members: [Size]) -> Profile {
   Profile { nodes: take merger.nodes, strays: take merger.strays }
 }
 
-pub spec fn duration_of(requests: [Request], at: Size) -> Int {
+// The first node has all of these requests' time, and the nodes count as many calls as they have.
+pub spec fn Profile.has_all_of(self, requests: [Request], members: [Size]) -> Bool {
+  @nodes[0].total == members.sum(at => duration_of(requests, at))
+    and @nodes.sum(node => node.calls) == members.sum(at => call_count_of(requests, at))
+}
+
+spec fn duration_of(requests: [Request], at: Size) -> Int {
   request = requests.get(at) else return 0
   request.calls[request.main].record.duration_us
 }
 
-pub spec fn call_count_of(requests: [Request], at: Size) -> Int {
+spec fn call_count_of(requests: [Request], at: Size) -> Int {
   request = requests.get(at) else return 0
   request.calls.size
 }
