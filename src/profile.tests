@@ -1,4 +1,5 @@
 import ./capture { Capture }
+import ./critical_path
 import ./groups
 import ./samples { Messy }
 
@@ -69,5 +70,84 @@ test "every level adds up, and every call can be reached" (messy: List<Messy>) {
     }
 
     expect reached == group.members.sum(at => requests[at].calls.size)
+  }
+}
+
+// A slow model, which works from the pieces of the paths and climbs from each call to its top.
+//
+// A chain has the labels from the top of a tree down to a call. It begins with why that's a top, or
+// with none if it's the main call.
+data Chain { stray: Link?, labels: List<Label> }
+
+data Figures {
+  calls: Int = 0,
+  length: Micros = 0,
+  own: Micros = 0,
+  total: Micros = 0,
+  seen_in: Set<Size> = Set(),
+  on_path_in: Set<Size> = Set(),
+}
+
+fn chain_of(request: Request, at: Size) -> Chain {
+  call = request.calls[at]
+  above = match call.link {
+    :under(parent) => chain_of(request, parent)
+    else => Chain { stray: if at == request.main { none } else { call.link }, labels: [] }
+  }
+
+  Chain { ..above, labels: above.labels + [call.label()] }
+}
+
+fn model_figures(requests: [Request], members: [Size]) -> Map<Chain, Figures> {
+  var found = Map<Chain, Figures>()
+  for member in members {
+    request = requests[member]
+    for at, call in request.calls {
+      edit figures = found.get_or_insert(chain_of(request, at), Figures {})
+      figures.calls += 1
+      figures.length += call.record.duration_us
+      figures.seen_in.add(member)
+    }
+
+    for piece in request.path
+        + request.strays.flat_map(top => critical_path.find(request.calls, top)) {
+      var chain = chain_of(request, piece.call)
+      found[chain].own += piece.span.length()
+      while not chain.labels.is_empty() {
+        found[chain].total += piece.span.length()
+        found[chain].on_path_in.add(member)
+        _ = chain.labels.pop()
+      }
+    }
+  }
+
+  found
+}
+
+fn Profile.chain_to(self, at: Size) -> Chain {
+  node = @nodes[at]
+  above = match node.link {
+    :under(parent) => @chain_to(parent)
+    else => Chain { stray: if at == 0 { none } else { node.link }, labels: [] }
+  }
+
+  Chain { ..above, labels: above.labels + [node.label] }
+}
+
+// Messy requests are seldom alike, so each of these gets the same main call, which is the longest.
+test "each call's time goes to the row that a model names" (messy: List<Messy>) {
+  requests = Capture(
+    samples.requests(List.filled(3, "c0 - 0 100"[..])) + messy.map(call => call.record())
+  ).requests
+
+  members = List<Size>.filled_by(requests.size, at => at)
+  (profile, model) = (Profile(requests, members), model_figures(requests, members))
+  expect Set.of(List.filled_by(profile.nodes.size, at => profile.chain_to(at))).size == model.size
+  expect profile.nodes.size == model.size
+  for at, node in profile.nodes {
+    figures = model[profile.chain_to(at)]
+    expect (node.calls, node.length) == (figures.calls, figures.length)
+    expect (node.own, node.total) == (figures.own, figures.total)
+    expect (node.seen_in, node.on_path_in) == (figures.seen_in.size, figures.on_path_in.size)
   }
 }

@@ -312,6 +312,62 @@ test "every call is on its request's timeline" (first: samples.Messy, rest: List
   expect seen == capture.call_count
 }
 
+// Returns the number before the first "µs" on a line.
+fn micros_on(line: Str) -> Int {
+  line.cut_text(" µs").0.words().last()?.to_int() else panic("there's no time in {line}")
+}
+
+// Checks the level that these keys lead to, and opens each row that's marked as having more.
+// Returns the service of each call that has a row on those levels.
+fn walk_levels(capture: Capture, keys: Str, opened: Int?) -> List<Text> {
+  var app = App(capture), session = ui.Session.new((140, 30))
+  session.send_keys(keys)
+  frame = session.render((edit provider) => with ui.View = edit provider { show(edit app) })
+  lines = frame.text().lines().map(line => line.words().list().join(" "))
+  rows = lines[5..lines.find_where(line => line.is_empty()) else panic("the rows fit")]
+
+  // A row that has no share shows no time on the path, but only a length.
+  whole = micros_on(lines[3])
+  expect rows.filter(row => row.contains("%")).sum(row => micros_on(row)) == whole
+  expect opened is none or opened == whole
+
+  var found = List<Text>()
+  for at, row in rows {
+    if row.words().first_where(word => word.starts_with("call")) is some(name) { found.push(name) }
+    if row.starts_with("›") {
+      time: Int? = if row.contains("%") {
+        micros_on(row)
+      } else if row.contains("(") {
+        none
+      } else {
+        0
+      }
+
+      found.append(walk_levels(capture, keys + down.repeat(at) + "\r", time))
+    }
+  }
+
+  found
+}
+
+// With one request, times under a millisecond and a service for each call, nothing is averaged,
+// rounded or merged.
+test "on the screens, each level adds up, and every call can be opened down to" (
+  first: samples.Messy,
+  rest: List<samples.Messy>,
+) {
+  var records = [first.record()] + rest.first_items(11).map(call => call.record())
+  for at, edit record in records {
+    record.request = "r"
+    record.service = "call{at}"
+  }
+
+  capture = Capture(records)
+  main = capture.requests[0].main_call().record
+  found = walk_levels(capture, "\ra", main.duration_us) + [Text(main.service)]
+  expect found.sorted() == records.map(record => Text(record.service)).sorted()
+}
+
 test "a trail that's too long keeps its end" {
   (long, longer) = ("a".repeat(20), "b".repeat(20))
   shown = screen_after("\r\r", ["{long} - 0 90, {longer} {long} 0 90, db {longer} 1 2"])
