@@ -75,6 +75,48 @@ test "a call opens on the next level, and going back keeps the selection" {
   expect screen_after("\r\r\x1b") == screen_after("\r")
 }
 
+// One group, in which only three requests call a from the page. It calls db twice in the first,
+// once without waiting in the second, and never in the third.
+const uneven = [
+  "web - 0 400, a web 0 200, db1 a 0 80, db2 a 100 160",
+  "web - 0 300, a web 0 100, db a 10 70 async",
+  "web - 0 200, db web 0 40, a web 100 200",
+  "web - 0 100, db web 0 20, a db 0 8",
+]
+
+// Leaves out the bars.
+fn figures_after(keys: Str, requests: [Str]) -> List<Text> {
+  screen_after(keys, requests).map(row => {
+    row.words().filter(word => not word.chars.all(char => char is '█'..='▏')).join(" ")
+  })
+}
+
+test "On path and Held up are over all of the group's requests, and Length is for one call" {
+  expect figures_after("\r", uneven)[2..7] == [
+    "250 µs on the path (100% of the answer), on average over 4 requests",
+    "Call On path Share Held up Length",
+    "(own time) 135 µs 54%",
+    "› a a 100 µs 40% 75% 133 µs",
+    "› db db 15 µs 6% 50% 30 µs",
+  ]
+
+  expect figures_after("\r" + down + "\r" + down, uneven)[2..7] == [
+    "100 µs on the path (40% of the answer), on average over 4 requests",
+    "Call On path Share Held up Length",
+    "(own time) 65 µs 65%",
+    "db db 35 µs 35% 25% 66 µs",
+    "db db: 3 calls in 2 requests. It held up 1, by 140 µs on average.",
+  ]
+}
+
+test "a keeps the selection on its row, or goes to the first if that's hidden" {
+  expect screen_after("\r" + down + "aa") == screen_after("\r" + down)
+
+  on_ads = "\ra" + down.repeat(3)
+  expect screen_after(on_ads).has("ads ads: 1 call in 1 request. It held up none.")
+  expect screen_after(on_ads + "a") == screen_after("\r")
+}
+
 test "a call whose parent is missing is listed, and can be opened" {
   cart = down + down + "\r"
   expect screen_after(cart).has("› (parent missing) tax tax - 600 µs")
@@ -108,6 +150,37 @@ test "a timeline says how far a call was moved" {
   expect screen_after("r\r" + down.repeat(3))
     .join(" ")
     .contains("db db (db) on x, from 1.0 ms. Moved 500.0 ms earlier to correct the clock.")
+
+  expect screen_after("r\r" + down, ["web - 1000 1100, db web 0 100 @x"])
+    .join(" ")
+    .contains("Moved 1.0 ms later")
+}
+
+test "a timeline gives a call's own time, unless it's a stray" {
+  expect screen_after("r\r" + down + down).join(" ").contains("Own time on the path: 2.0 ms.")
+  expect not screen_after(down + down + "r\r" + down + down).join(" ").contains("Own time")
+}
+
+test "a timeline picks out one call in each column, and never a stray" (
+  first: samples.Messy,
+  rest: List<samples.Messy>,
+) {
+  var records = [first.record()] + rest.first_items(15).map(call => call.record())
+  for edit record in records { record.request = "r" }
+
+  var app = App(Capture(records)), session = ui.Session.new((140, 30))
+  session.send_keys("r\r")
+  frame = session.render((edit provider) => with ui.View = edit provider { show(edit app) })
+  lines = frame.text().lines()
+  rows = lines[4..4 + app.capture.call_count].map(line => line.char_list())
+
+  // The bars run from the legend, in the row of titles, to all but the last two columns.
+  left_edge = lines[3].char_list().find('█') else panic("there's a legend")
+  expected = if app.capture.requests[0].duration() == 0 { 0 } else { 1 }
+  for column in left_edge..138 { expect rows.count(row => row.get(column) == '█') == expected }
+
+  first_stray = lines[5..].find_where(line => line.trim_start().starts_with("("))
+  if first_stray is some(at) { expect not rows[at + 1..].any(row => row.has('█')) }
 }
 
 test "a timeline shows a call whose parent is missing, and doesn't charge it" {
@@ -151,6 +224,14 @@ test "s steps through the slowest requests" {
   expect filter_after("s") == "All pages · slowest 50%, 4.0 ms or more · 2 requests"
   expect filter_after("ssss") == "All pages · slowest 1%, 10.0 ms or more · 1 request"
   expect filter_after("sssss") == filter_after("")
+}
+
+test "narrowing by page keeps the durations, and narrowing by duration keeps the page" {
+  home = "p" + down + "\r"
+  expect filter_after(each(home + "d3ms-4ms\r", "d3ms-4ms\r" + home))
+    == "home · 3.0 ms to 4.0 ms · 1 request"
+  expect filter_after(each(home + "s", "s" + home))
+    == "home · slowest 50%, 4.0 ms or more · 2 requests"
 }
 
 test "when nothing matches, it says so and there's nothing to open" {
