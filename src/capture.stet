@@ -120,14 +120,6 @@ proof fn trees_start_inside(calls: [Call], loaded: [Record]) {
   require all_start_inside(loaded), is_one_request(calls, loaded)
   require tree.is_forest(calls), clocks.none_is_moved(calls)
   claim clocks.all_start_inside(calls)
-
-  prove every call in calls {
-    if call.link is :under(parent) {
-      parent < calls.size
-        and call.record.parent == calls[parent].record.id
-        and clocks.starts_inside(call.record, calls[parent].record)
-    }
-  }
 }
 
 proof fn shifting_keeps_records(after: [Call], before: [Call], loaded: [Record]) {

@@ -28,7 +28,6 @@ fn Caller.new(calls: [Call], call: Size, window: Span) -> Caller {
 
   var children = List<Child>()
   for position, at in calls[call].children {
-    invariant every child in children { is_candidate(calls, call, window, child) }
     invariant every done in 0..position {
       if runs_during(calls, calls[call].children[done], window) {
         any child in children { child.call == calls[call].children[done] }

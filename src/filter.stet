@@ -51,8 +51,6 @@ pub fn Filter.apply(self, requests: [Request]) -> Selection {
   for at, request in requests {
     // The claim holds for the requests that have been looked at.
     invariant every done in 0..at { chosen.has(done) == passes(requests[done], @page, range) }
-    invariant every done in chosen { done < at }
-    invariant chosen.all_distinct(done => done)
 
     if @admits_page(request) and range.has(request.duration()) { chosen.push(at) }
   }
@@ -119,9 +117,6 @@ proof fn counts_around(times: [Micros], at: Int) {
 
   claim times.count(time => time >= times[at]) >= times.size - at
   claim times.count(time => time > times[at]) < times.size - at
-
-  prove times[at..].count(time => time >= times[at]) == times.size - at
-  prove times[..at + 1].count(time => time > times[at]) == 0
 }
 
 // Steps through ever smaller shares of the slowest requests, and then back to all of them.

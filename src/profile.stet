@@ -58,7 +58,6 @@ pub fn Profile.new(requests: [Request], members: [Size]) -> Profile {
   main_call = requests[members[0]].main_call()
   var merger = Merger { nodes: [Node { label: main_call.label(), link: main_call.link }] }
   for done, at in members {
-    invariant every node in 0..merger.nodes.size { unexplained(merger.nodes, node) == 0 }
     invariant merger.nodes[0].total == members[..done].sum(member => duration_of(requests, member))
     invariant merger.nodes.sum(node => node.calls)
       == members[..done].sum(member => call_count_of(requests, member))
@@ -122,18 +121,15 @@ fn Merger.add(edit self, request: Request) {
     invariant @nodes[0].total
       == (old @nodes)[0].total
         + if tree.is_listed(rows[..done], request.main) { charges[request.main].total } else { 0 }
-    invariant @nodes.sum(node => node.calls) == (old @nodes).sum(node => node.calls) + done
     invariant node_of[request.main] == 0
 
     proof merging_a_row(request, charges, rows, done)
     call = request.calls[row.call]
-    spec size = @nodes.size
     if row.call != request.main {
       link = if call.link is :under(parent) { Link.under(node_of[parent]) } else { call.link }
       node_of[row.call] = @find_or_add(link, call.label())
     }
 
-    prove every at in size..@nodes.size { owed_to(debts, at) == 0 }
     prove every at in 0..@nodes.size { unexplained(@nodes, at) == owed_to(debts, at) }
     (at, charge) = (node_of[row.call], charges[row.call])
     @count(at, call, charge, edit reached)
@@ -144,7 +140,6 @@ fn Merger.add(edit self, request: Request) {
 
   proof all_is_merged(request, charges, rows)
   prove every debt in debts { debt.time == 0 }
-  prove every at in 0..@nodes.size { owed_to(debts, at) == 0 }
 }
 
 // Adds one call to a node.
@@ -194,8 +189,6 @@ fn Merger.find_or_add(edit self, link: Link, label: Label) -> Size {
   if link is :under(parent) { @nodes[parent].children.push(at) } else { @strays.push(at) }
   prove every node in old @nodes {
     total_of(@nodes, node.children) == total_of(old @nodes, node.children)
-  } by {
-    one_total_grows(old @nodes, @nodes, node.children, at, 0)
   }
 
   at
@@ -247,9 +240,6 @@ pub fn Profile.level(self, at: Size, shows_off_path: Bool) -> List<Row> {
   if shows_off_path {
     for done, child in children {
       invariant rows.sum(row => time_of(@nodes, at, row)) == node.total
-      invariant every other in children {
-        if @nodes[other].total > 0 { rows.has(:awaited(other)) }
-      }
 
       invariant every other in children[..done] {
         if @nodes[other].total == 0 { rows.has(:off_path(other)) }

@@ -124,7 +124,6 @@ pub fn Request.charges(self) -> List<Charge> {
   pieces = @all_pieces()
   var charges = List.filled(@calls.size, Charge {})
   for done, piece in pieces {
-    invariant charges.size == @calls.size
     invariant every at, charge in charges {
       charge.own == own_time(pieces[..done], at) and charge.total == 0
     }
@@ -135,8 +134,6 @@ pub fn Request.charges(self) -> List<Charge> {
   // Backward, each call comes after all of its children.
   rows = @outline()
   for left, row in reverse rows {
-    invariant charges.size == @calls.size
-    invariant every at, charge in charges { charge.own == own_time(pieces, at) }
     invariant every at, charge in charges {
       charge.total == time_so_far(@calls, pieces, rows[left..], at)
     }

@@ -151,13 +151,6 @@ fn find_links(records: [Record]) -> List<Link> {
 
   var positions = Map<Text, Size>()
   for at, record in records {
-    invariant every done in 0..at { positions.has(records[done].id) }
-    invariant every id, first in positions {
-      first < at
-        and records[first].id == id
-        and every earlier in 0..first { records[earlier].id != id }
-    }
-
     if not positions.has(record.id) { positions[record.id] = at }
   }
 
@@ -182,20 +175,8 @@ fn cut_loops(edit links: List<Link>) -> ProofOnly<List<Rank>> {
   var climbed_from = List<Size?>.filled(links.size, none)
   spec var ranks = links.map(_ => Rank { value: 0 })
   for first in 0..links.size {
-    invariant is_only_cut(links, old links)
-    invariant every done in 0..first {
-      climbed_from[done] is not none or links[done] is not :under(_)
-    }
-
-    invariant every mark in climbed_from {
-      if mark is some(climb) { climb < first }
-    }
-
-    invariant climbs_are_ranked(links, climbed_from, ranks, none)
-
     var at = first
     while climbed_from[at] is none and links[at] is :under(parent) {
-      invariant at < links.size and is_only_cut(links, old links)
       invariant every done in 0..=first {
         climbed_from[done] is not none or links[done] is not :under(_) or done == at
       }

@@ -76,19 +76,8 @@ proof fn merging_a_row(request: Request, charges: [Charge], rows: [OutlineRow], 
       }
   }
 
-  prove every at in 0..calls.size {
-    tree.is_listed(after, at) == (at == call or tree.is_listed(before, at))
-  }
+  prove every child in calls[call].children { not tree.is_listed(after, child) }
 
-  prove not tree.is_listed(before, call)
-  prove if calls[call].link is :under(parent) { tree.is_listed(before, parent) }
-  prove every child in calls[call].children { not tree.is_listed(after, child) } by {
-    prove calls[child].link == :under(call)
-    prove every at in 0..=done { rows[at].call != child }
-  }
-
-  prove time_to_come(charges, after, calls[call].children)
-    == total_of_calls(charges, calls[call].children)
   prove every parent in calls {
     time_to_come(charges, after, parent.children)
       == time_to_come(charges, before, parent.children)
@@ -124,9 +113,6 @@ proof fn all_is_merged(request: Request, charges: [Charge], rows: [OutlineRow]) 
 
   pigeonhole_in_range(rows, row => row.call, 0, request.calls.size)
   pigeonhole(range_list(0, request.calls.size), at => at, rows.map(row => Int(row.call)))
-  prove every call in request.calls { time_to_come(charges, rows, call.children) == 0 } by {
-    prove every child in call.children { tree.is_listed(rows, child) }
-  }
 }
 
 proof fn one_total_grows(before: [Node], after: [Node], children: [Size], at: Size, more: Int) {

@@ -43,42 +43,16 @@ proof fn adding_a_row(request: Request, pieces: [Piece], rows: [OutlineRow], lef
     tree.is_listed(after, at) == (at == call or tree.is_listed(before, at))
   }
 
-  prove not tree.is_listed(before, call)
-  prove if calls[call].link is :under(parent) { not tree.is_listed(after, parent) }
   prove every child in calls[call].children { tree.is_listed(before, child) } by {
     prove tree.is_listed(rows, child)
-    prove calls[child].link == :under(call)
-    prove every at in 0..=left { rows[at].call != child }
   }
 
   time_within_splits(calls, pieces, call)
-  prove time_of_done(calls, pieces, before, calls[call].children)
-    == calls[call].children.sum(child => time_within(calls, pieces, child))
   prove every parent in calls {
     time_of_done(calls, pieces, after, parent.children)
       == time_of_done(calls, pieces, before, parent.children)
         + if parent.children.has(call) { time_within(calls, pieces, call) } else { 0 }
-  } by {
-    one_more_done(calls, pieces, before, after, call, parent.children)
   }
-}
-
-proof fn one_more_done(
-  calls: [Call],
-  pieces: [Piece],
-  before: [OutlineRow],
-  after: [OutlineRow],
-  call: Size,
-  children: [Size],
-) {
-  require children.all_distinct(child => child), not tree.is_listed(before, call)
-  require every at in children {
-    tree.is_listed(after, at) == (at == call or tree.is_listed(before, at))
-  }
-
-  claim time_of_done(calls, pieces, after, children)
-    == time_of_done(calls, pieces, before, children)
-      + if children.has(call) { time_within(calls, pieces, call) } else { 0 }
 }
 
 proof fn times_are_totaled(calls: [Call], pieces: [Piece], charges: [Charge]) {
@@ -93,9 +67,6 @@ proof fn times_are_totaled(calls: [Call], pieces: [Piece], charges: [Charge]) {
     charge.total == charge.own + total_of_calls(charges, calls[at].children)
   } by {
     time_within_splits(calls, pieces, at)
-    prove every child in calls[at].children { child < charges.size }
-    prove total_of_calls(charges, calls[at].children)
-      == calls[at].children.sum(child => time_within(calls, pieces, child))
   }
 }
 
@@ -110,13 +81,6 @@ proof fn time_within_splits(calls: [Call], pieces: [Piece], call: Size) {
     time_within_splits(calls, rest, call)
     tree.is_within_one_child(calls, last.call, call)
     one_more_piece(calls, rest, last, calls[call].children)
-    one_more_piece(calls, rest, last, [call])
-    prove pieces == rest + [last]
-    prove time_within(calls, pieces, call)
-      == time_within(calls, rest, call)
-        + if tree.is_within(calls, last.call, call) { last.span.end - last.span.start } else { 0 }
-    prove own_time(pieces, call)
-      == own_time(rest, call) + if last.call == call { last.span.end - last.span.start } else { 0 }
   }
 }
 
@@ -128,9 +92,6 @@ proof fn one_more_piece(calls: [Call], pieces: [Piece], next: Piece, children: [
 
   if children.last() is some(last) {
     one_more_piece(calls, pieces, next, children[..children.size - 1])
-    prove time_within(calls, pieces + [next], last)
-      == time_within(calls, pieces, last)
-        + if tree.is_within(calls, next.call, last) { next.span.end - next.span.start } else { 0 }
   }
 }
 
@@ -158,10 +119,6 @@ proof fn strays_add_nothing(request: Request, others: [Piece]) {
     }
   } by {
     charged_in_one_tree(calls, top, main, piece.call, piece.span)
-  }
-
-  prove every piece in request.path { tree.is_within(calls, piece.call, main) } by {
-    charged_in_one_tree(calls, main, main, piece.call, piece.span)
   }
 }
 
