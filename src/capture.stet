@@ -1,4 +1,6 @@
 // Everything that was loaded, assembled into requests.
+part proofs/capture
+
 import ./clocks { Correction }
 import ./pages { Page }
 import ./records { Record }
@@ -83,7 +85,7 @@ pub fn Capture.new(take records: List<Record>) -> Capture {
   }
 }
 
-pub spec fn has_record(calls: [Call], record: Record) -> Bool {
+spec fn has_record(calls: [Call], record: Record) -> Bool {
   any call in calls { call.record == record }
 }
 
@@ -105,6 +107,7 @@ spec fn is_one_request(calls: [Call], loaded: [Record]) -> Bool {
     }
 }
 
+// Each call that isn't async starts inside any record that it names as its parent.
 spec fn all_start_inside(records: [Record]) -> Bool {
   opaque
   every call in records {
@@ -114,20 +117,6 @@ spec fn all_start_inside(records: [Record]) -> Bool {
       }
     }
   }
-}
-
-proof fn trees_start_inside(calls: [Call], loaded: [Record]) {
-  require all_start_inside(loaded), is_one_request(calls, loaded)
-  require tree.is_forest(calls), clocks.none_is_moved(calls)
-  claim clocks.all_start_inside(calls)
-}
-
-proof fn shifting_keeps_records(after: [Call], before: [Call], loaded: [Record]) {
-  require clocks.is_only_shifted(after, before), is_one_request(before, loaded)
-  claim is_one_request(after, loaded) and id_of(after) == id_of(before)
-  claim every record in loaded { has_record(after, record) == has_record(before, record) }
-
-  prove identical(after.map(other => other.record), before.map(other => other.record))
 }
 
 // Returns the calls of each request.
@@ -171,6 +160,7 @@ fn assemble_each(take records: List<Record>) -> List<List<Call>> {
   trees
 }
 
+// Sorts the records by their request's id.
 fn gather(take records: List<Record>) -> Map<Text, List<Record>> {
   claim every record in old records { result.has(record.request) }
   claim every id, found in result {

@@ -1,5 +1,7 @@
 // Assembles one request's records into trees. The trees are held in one list, and calls refer to
 // each other by their positions in it, so that nothing has to recurse however deep they are.
+part proofs/tree
+
 import ./records { Record }
 import ./span { Micros, Span }
 
@@ -19,50 +21,6 @@ pub data Call {
 
 // A call's rank is above its parent's, which is how a proof knows that no loop is left.
 pub spec data Rank { value: Int }
-
-// The links and the lists of children agree, and each call's parents lead up to the top of a tree.
-pub spec fn is_forest(calls: [Call]) -> Bool {
-  opaque
-  every at, call in calls {
-    call.rank.value >= 0
-      and (if call.link is :under(parent) {
-        parent < calls.size
-          and calls[parent].rank.value < call.rank.value
-          and calls[parent].children.has(at)
-      })
-      and call.children.all_distinct(child => child)
-      and every child in call.children { child < calls.size and calls[child].link == :under(at) }
-  }
-}
-
-// In a forest, this is just the call's link. Testing the ranks lets a spec recurse up the tree.
-pub spec fn parent_of(calls: [Call], at: Int) -> Size? {
-  call = calls.get(at) else return none
-  :under(parent) = call.link else return none
-  if parent < calls.size and rank_of(calls, parent) < rank_of(calls, at) { parent } else { none }
-}
-
-pub spec fn rank_of(calls: [Call], at: Int) -> Int {
-  if calls.get(at) is some(call) { max(call.rank.value, 0) } else { 0 }
-}
-
-// The call is `above`, or is somewhere below it.
-pub spec fn is_within(calls: [Call], at: Int, above: Int) -> Bool {
-  decreases rank_of(calls, at)
-  claim if result { at == above or rank_of(calls, above) < rank_of(calls, at) }
-
-  at == above or (parent_of(calls, at) is some(parent) and is_within(calls, parent, above))
-}
-
-// Whatever is below a call is within just one of its children.
-pub proof fn is_within_one_child(calls: [Call], at: Size, above: Size) {
-  require is_forest(calls), above < calls.size
-  decreases rank_of(calls, at)
-  claim calls[above].children.count(child => is_within(calls, at, child))
-    == if at != above and is_within(calls, at, above) { 1 } else { 0 }
-
-  if parent_of(calls, at) is some(parent) { is_within_one_child(calls, parent, above) }
-}
 
 // When the call ran, by its machine's clock.
 pub fn Call.recorded_span(self) -> Span {
@@ -93,8 +51,9 @@ pub fn Call.is_async(self) -> Bool { @record.is_async == true }
 pub fn assemble(take records: List<Record>) -> List<Call> {
   claim result.size == (old records).size
   claim every at, call in result { call.record == (old records)[at] }
-
   claim every call in result { call.shift == 0 }
+
+  // The calls form trees, in which each is under the parent that it names.
   claim is_forest(result)
   claim every at, call in result { is_linked_as_named(old records, at, call.link) }
 
@@ -203,39 +162,6 @@ fn cut_loops(edit links: List<Link>) -> ProofOnly<List<Rank>> {
   proof_only(ranks)
 }
 
-spec fn is_only_cut(after: [Link], before: [Link]) -> Bool {
-  after.size == before.size and every at, link in after {
-    link == before[at] or (link is :in_loop and before[at] is :under(_))
-  }
-}
-
-// Each call that has been climbed from is ranked above its parent, which is a top, or was climbed
-// from no later, or is where the `current` climb has got to.
-spec fn climbs_are_ranked(
-  links: [Link],
-  climbed_from: [Size?],
-  ranks: [Rank],
-  current: (Size, Size)?,
-) -> Bool {
-  climbed_from.size == links.size and ranks.size == links.size and every at, link in links {
-    ranks[at].value >= 0
-      and if link is :under(parent) and climbed_from[at] is some(climb) {
-        parent < links.size
-          and ranks[parent].value < ranks[at].value
-          and match climbed_from[parent] {
-            some(other) => other <= climb
-            none => links[parent] is not :under(_) or current == some((climb, parent))
-          }
-      }
-  }
-}
-
-spec fn lifted(ranks: [Rank], climbed_from: [Size?], climb: Size, height: Int) -> List<Rank> {
-  range_list(0, ranks.size).map(at => Rank {
-    value: ranks[at].value + if climbed_from.get(at) == some(some(climb)) { height } else { 0 },
-  })
-}
-
 // Returns the position of the call at the top of each tree.
 pub fn tops(calls: [Call]) -> List<Size> {
   claim every at, call in calls { result.has(at) == (call.link is not :under(_)) }
@@ -332,16 +258,36 @@ pub spec fn is_top_down(calls: [Call], rows: [OutlineRow]) -> Bool {
   }
 }
 
-// Rows that have every top, and the children of each of their calls, have every call.
-proof fn listed_from_above(calls: [Call], rows: [OutlineRow], at: Size) {
-  require is_forest(calls), at < calls.size
-  require every top, call in calls { call.link is :under(_) or is_listed(rows, top) }
-  require every row in rows {
-    row.call < calls.size and every child in calls[row.call].children { is_listed(rows, child) }
+// The links and the lists of children agree, and each call's parents lead up to the top of a tree.
+pub spec fn is_forest(calls: [Call]) -> Bool {
+  opaque
+  every at, call in calls {
+    call.rank.value >= 0
+      and (if call.link is :under(parent) {
+        parent < calls.size
+          and calls[parent].rank.value < call.rank.value
+          and calls[parent].children.has(at)
+      })
+      and call.children.all_distinct(child => child)
+      and every child in call.children { child < calls.size and calls[child].link == :under(at) }
   }
+}
 
-  decreases calls[at].rank.value
-  claim is_listed(rows, at)
+// In a forest, this is just the call's link. Testing the ranks lets a spec recurse up the tree.
+pub spec fn parent_of(calls: [Call], at: Int) -> Size? {
+  call = calls.get(at) else return none
+  :under(parent) = call.link else return none
+  if parent < calls.size and rank_of(calls, parent) < rank_of(calls, at) { parent } else { none }
+}
 
-  if calls[at].link is :under(parent) { listed_from_above(calls, rows, parent) }
+pub spec fn rank_of(calls: [Call], at: Int) -> Int {
+  if calls.get(at) is some(call) { max(call.rank.value, 0) } else { 0 }
+}
+
+// The call is `above`, or is somewhere below it.
+pub spec fn is_within(calls: [Call], at: Int, above: Int) -> Bool {
+  decreases rank_of(calls, at)
+  claim if result { at == above or rank_of(calls, above) < rank_of(calls, at) }
+
+  at == above or (parent_of(calls, at) is some(parent) and is_within(calls, parent, above))
 }
