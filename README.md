@@ -68,33 +68,60 @@ time is surprisingly large, press `c` to see the clocks, and `r` to look at a re
 
 ## What's proved
 
-- The pieces of a request's critical path add up exactly to its duration, and no instant is in two.
-- A call is only charged for time when it and the request were both running, by the corrected
-  clocks. A call that's marked async is never charged, unless it's the request's main call.
-- Correcting the clocks changes no call's length, and no call's place in its tree.
+The proofs start from the records once they've been read, and stop at the rows and times that the
+screens are given to draw. They go by the corrected clocks, and don't say that those are right.
+
+**Loading**
+- Each record is in the request that it names, unchanged, and exact copies count once. No request
+  has any other call. So correcting the clocks changes no call's length.
+- A request's calls form trees. Each call is under a record with the id that it names as its parent,
+  unless it names none, that record is missing or its link was cut. No loop is left.
+- The main call is the longest root, and gives the page its name. With no root, it's the longest top
+  of a tree. Every other top is a stray.
 - If every call starts inside its caller, correcting the clocks moves no call, however many of them
   end late. Async calls may start at any time.
-- Assembling a request keeps every record that it's given. Each call is either among the children
-  of the parent that it names, or is the main call, or is listed beside that as a stray.
-- A request passes the filter exactly when it's for the page and in the range. Each one that passes
-  is in one group, and no other request is in any.
-- Two requests that pass are in the same group exactly when they have the same page, the same first
-  call and the same set of services.
+
+**The critical path**
+- Its pieces add up exactly to the request's duration, and no instant is in two.
+- A call is only charged while it and every caller above it, up to the main call, were running, and
+  only if none of them but the main call is async. So a stray is never charged to the request.
+- A call's own time never hides a child that it was waiting for. If a child that isn't async was
+  running during that time, the call went on to start another before that child had ended.
+
+**Groups, levels and timelines**
+- A request passes the filter exactly when it's for the page and in the range. "The slowest 10%" is
+  that share of the page's requests, rounded up, along with any that tie.
+- Each request that passes is listed once, in one group, and no other request is in any. Two share a
+  group exactly when they have the same page, the same first call and the same set of services.
+- Each level's rows add up exactly to the opened call, and the first level's add up to the durations
+  of the group's requests. That's before they're averaged and rounded for display.
+- Once its calls are merged, a group counts as many as its requests have. Each merged call has a row
+  under its caller, at least when `a` shows them all, or on the first level if it's a stray. Any
+  that made calls has a level of its own.
+- A request's timeline has exactly one row for each of its calls.
+
+It isn't proved that the program always finishes, or never panics. Positions in lists and overflow
+are checked as it runs, wherever the compiler can't rule out a fault.
 
 ## What's only tested
 
-- That the path goes through the right calls. It's compared with a slow model, instant by instant.
-- When a clock is corrected if some calls do start outside, and how far. For a page with one bad
-  clock, that's compared with a slow model that tries every shift.
+- Which call is on the path when several overlap, including ties and the allowance of a twentieth.
+  It's compared with a slow model, instant by instant.
+- When a clock is corrected if some calls do start outside, and how far. For a page whose own clock
+  is right, and which calls one machine with a bad one, that's compared with a slow model that tries
+  every shift.
 - That a clock which is far out takes no call off the path, but only where a page makes its calls
   in turn, they make none of their own, none times out, and the one bad clock isn't the page's.
   **With a timeout, or with the page's own clock wrong, a call can be lost from the path,** as
   [Clocks](#clocks) explains. There's a test that shows each.
-- Reading the files, sorting records into requests, dropping copies, finding parents, giving a call
-  no children but its own, cutting loops, choosing a request's main call and page, and working out
-  the range for "the slowest 10%".
-- Totaling the pieces for each call and group, so that each level's rows add up to the opened call.
-- The screens, including that every call can be seen on them.
+- Reading the files, that the order of the records doesn't matter, and that of several records with
+  one id, it's the first to start that gets the children.
+- That a link is only cut in a real loop, and once in each. It's compared with a slow model.
+- That each call, and its time, is merged into the right row of a level, and the totals behind
+  **Held up** and **Length**. Those are compared with a slow model too.
+- The order of groups and rows, and a group's median, share of the time and "Waited most for".
+- The keys, and drawing the screens. One test opens every level of a generated request by its keys,
+  and checks that the times on each screen add up and that every call is seen.
 
 A script runs the built program on a million calls, which load in a second or two, and on requests
 that are 100,000 calls deep and 200,000 wide, with up to 100,000 bad clocks.
