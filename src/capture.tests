@@ -55,6 +55,21 @@ test "a request with no root is kept, under an unknown page" {
   expect request.strays.size == 1
 }
 
+test "an async call doesn't stand in for a lost root, if a call was waited for" {
+  request = only_request("item lost 0 50, track lost 60 900 async")
+  expect request.main_call().record.id == "item" and request.duration() == 50
+}
+
+test "an async root isn't the main call, if another root was waited for" {
+  request = only_request("web - 0 100, mail - 100 900 async")
+  expect request.page() == "web" and request.duration() == 100
+}
+
+test "an async call is the main one if there's no other choice" {
+  expect only_request("job - 0 90 async, db lost 1 5").page() == "job"
+  expect only_request("mail lost 0 5 async, track lost 0 9 async").duration() == 9
+}
+
 test "a record that was loaded twice counts once" {
   capture = Capture(samples.request("r", "web - 0 9, db web 1 2, db web 1 3, db web 1 2"))
   expect capture.call_count == 3 and capture.duplicates == 1
