@@ -31,6 +31,16 @@ pub type Request {
   claim @calls[@main].link is not :under(_) and not @strays.has(@main)
   claim tree.are_tops(@calls, @strays)
 
+  // An async call is never charged, unless it's the main call and every other root is async too.
+  // With no root, that goes for the top of every tree.
+  claim every piece in @path {
+    if @calls[piece.call].record.is_async == true {
+      piece.call == @main and every call in @calls {
+        if is_rival(call, @calls[@main]) { call.record.is_async == true }
+      }
+    }
+  }
+
   // The main call is the longest root. If there's no root, the longest tree stands in for it.
   claim every call in @calls {
     is_longer = call.record.duration_us > @calls[@main].record.duration_us
@@ -48,6 +58,11 @@ pub type Request {
   }
 
   claim @services.strictly_sorted((a, b) => a < b)
+
+// The call might have been the main one instead.
+spec fn is_rival(call: Call, main: Call) -> Bool {
+  if main.link is :root { call.link is :root } else { call.link is not :under(_) }
+}
 
 pub fn Request.new(take calls: List<Call>) -> Request {
   proved require tree.is_forest(calls)
