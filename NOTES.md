@@ -33,7 +33,8 @@
 - A record that's an exact copy of another counts once, and the title says how many were ignored.
 - Different records with one id are all kept, and the one that started first gets the children.
 - A request's main call is its longest root, and that call's length is the request's duration. With
-  no root, the longest top of a tree stands in, and the page is "(unknown page)".
+  no root, the longest top of a tree stands in, and the page is "(unknown page)". Either way, an
+  async call is only chosen if all of the choices are async.
 - Any other tree is a stray, marked "parent missing", "extra root" or "parents loop". It's listed on
   its group's first level and can be opened, but is never charged to the request. Its services count
   toward the request's group.

@@ -77,7 +77,8 @@ screens are given to draw. They go by the corrected clocks, and don't say that t
 - A request's calls form trees. Each call is under a record with the id that it names as its parent,
   unless it names none, that record is missing or its link was cut. No loop is left.
 - The main call is the longest root, and gives the page its name. With no root, it's the longest top
-  of a tree. Every other top is a stray.
+  of a tree. Either way, an async call is only chosen if all of the choices are async. Every other
+  top is a stray.
 - If every call starts inside its caller, correcting the clocks moves no call, however many of them
   end late. Async calls may start at any time.
 

@@ -41,13 +41,16 @@ pub type Request {
     }
   }
 
-  // The main call is the longest root. If there's no root, the longest tree stands in for it.
+  // The main call is a root if there's one. It's the longest, but an async one comes last.
+  claim @calls[@main].link is :root or every call in @calls { call.link is not :root }
   claim every call in @calls {
-    is_longer = call.record.duration_us > @calls[@main].record.duration_us
-    if @calls[@main].link is :root {
-      not (call.link is :root and is_longer)
-    } else {
-      call.link is :under(_) or (call.link is not :root and not is_longer)
+    main = @calls[@main]
+    if is_rival(call, main) {
+      if (call.record.is_async == true) == (main.record.is_async == true) {
+        call.record.duration_us <= main.record.duration_us
+      } else {
+        call.record.is_async == true
+      }
     }
   }
 
@@ -70,8 +73,9 @@ pub fn Request.new(take calls: List<Call>) -> Request {
   claim identical(result.calls, old calls)
 
   tops = tree.tops(calls)
-  main = tops.max_by(top => (calls[top].link is :root, calls[top].record.duration_us))
-    else panic("a request has a call, and every call is in a tree")
+  main = tops.max_by(top => {
+    (calls[top].link is :root, not calls[top].is_async(), calls[top].record.duration_us)
+  }) else panic("a request has a call, and every call is in a tree")
 
   Request {
     strays: tops.filter(top => top != main),
