@@ -52,6 +52,10 @@ test "a tie goes to the call that started first" {
   expect path("web - 0 100, b web 20 90, a web 10 90") == "web 10, a 80, web 10"
 }
 
+test "a tie goes to the call that started first, even if both overlap the next one slightly" {
+  expect path("web - 0 1000, a web 0 510, b web 300 510, c web 500 1000") == "a 500, c 500"
+}
+
 test "calls that take no time, or ran outside their caller, aren't charged" {
   expect path("web - 10 20, a web 15 15, early web 0 10, late web 20 30") == "web 10"
   expect path("web - 5 5, a web 0 9") == ""
