@@ -50,6 +50,11 @@ fn Caller.last_awaited(self, moment: Micros) -> Child? {
   proved require are_in_order_of_ending(@children)
 
   claim if result is some(child) { @children.has(child) }
+  claim if result is some(child) {
+    every other in @children {
+      if other.span.end == child.span.end { child.span.start <= other.span.start }
+    }
+  }
 
   // It passes over no child that had ended later, nor one that the caller gave up on.
   claim every other in @children {
@@ -85,6 +90,7 @@ pub fn find(calls: [Call], top: Size) -> List<Piece> {
   claim are_apart(result)
   claim every piece in result { may_charge(calls, top, piece.call, piece.span) }
   claim every piece in result { is_own_time(calls, piece.call, piece.span) }
+  claim every piece in result { wins_ties(calls, top, piece.call) }
 
   whole = calls[top].span()
   var pieces = List<Piece>(), moment = whole.end
@@ -100,6 +106,8 @@ pub fn find(calls: [Call], top: Size) -> List<Piece> {
     }
 
     invariant every piece in pieces { is_own_time(calls, piece.call, piece.span) }
+    invariant every piece in pieces { wins_ties(calls, top, piece.call) }
+    invariant every open in callers { wins_ties(calls, top, open.call) }
     invariant every open in callers { has_candidates(calls, open) }
     invariant every at, open in callers {
       goes_on_at(
@@ -179,6 +187,22 @@ pub spec fn is_own_time(calls: [Call], call: Size, span: Span) -> Bool {
   }
 }
 
+// Of children that end together, only one that started first is on the path. That goes for the call
+// and for each caller above it.
+pub spec fn wins_ties(calls: [Call], top: Size, call: Size) -> Bool {
+  decreases tree.rank_of(calls, call)
+
+  if call == top { return true }
+  caller = tree.parent_of(calls, call) else return false
+  wins_ties(calls, top, caller) and every other in calls[caller].children {
+    if other < calls.size
+        and calls[other].record.is_async != true
+        and end_of(calls[other]) == end_of(calls[call]) {
+      start_of(calls[call]) <= start_of(calls[other])
+    }
+  }
+}
+
 // The call isn't async, and shares an instant with the span.
 spec fn runs_during(calls: [Call], call: Size, span: Span) -> Bool {
   call < calls.size
@@ -214,9 +238,13 @@ spec fn has_candidates(calls: [Call], caller: Caller) -> Bool {
     }
 }
 
+// Of two that end together, the one that started first comes last.
 spec fn are_in_order_of_ending(children: [Child]) -> Bool {
   every later in 0..children.size {
-    every earlier in 0..later { children[earlier].span.end <= children[later].span.end }
+    every earlier in 0..later {
+      (a, b) = (children[earlier].span, children[later].span)
+      a.end < b.end or (a.end == b.end and b.start <= a.start)
+    }
   }
 }
 

@@ -1,5 +1,5 @@
 import ./records { Record }
-import ./samples { Messy }
+import ./samples { Few, Messy, Several }
 import ./tree
 
 // Returns the path below the first call, from its first piece to its last.
@@ -74,7 +74,7 @@ fn model_awaited(calls: [Call], caller: Size, from: Int, to: Int, moment: Int) -
     if moment == to or end <= moment {
       ranked.push((moment - end, false, start, -at, at))
     } else if (end - moment) * 20 <= length and end - moment < moment - from {
-      ranked.push((end - moment, true, -start, at, at))
+      ranked.push((end - moment, true, start, -at, at))
     }
   }
 
@@ -120,4 +120,19 @@ test "the model also agrees when callers are busy" (messy: List<Messy>) {
   }
 
   expect_as_modeled(tree.assemble(records))
+}
+
+// Messy calls seldom overlap by as little as a twentieth. These start and end near a few instants.
+data Near { start: Several, length: Few, lateness: Few }
+
+test "the model also agrees when calls end together, or just after others start" (
+  near: List<Near>,
+) {
+  var text = "c0 - 0 250"
+  for at, call in near.first_items(12) {
+    start = call.start * 20
+    text.add(", c{at + 1} c0 {start} {start + (call.length + 1) * 20 + call.lateness}")
+  }
+
+  expect_as_modeled(tree.assemble(samples.request("r", text)))
 }

@@ -24,6 +24,7 @@ pub type Request {
   claim every piece in @path {
     critical_path.may_charge(@calls, @main, piece.call, piece.span)
       and critical_path.is_own_time(@calls, piece.call, piece.span)
+      and critical_path.wins_ties(@calls, @main, piece.call)
   }
 
   // A call that has no parent to be listed under is listed by itself.
