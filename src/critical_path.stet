@@ -45,6 +45,11 @@ fn Caller.new(calls: [Call], call: Size, window: Span) -> Caller {
   Caller { call, window, children }
 }
 
+// Counts the children that had ended by `moment`.
+fn Caller.ended_by(self, moment: Micros) -> Size {
+  @children.partition_point(child => child.span.end <= moment)
+}
+
 // Returns the child that the caller had last been waiting for when it went on at `moment`.
 fn Caller.last_awaited(self, moment: Micros) -> Child? {
   proved require are_in_order_of_ending(@children)
@@ -68,13 +73,16 @@ fn Caller.last_awaited(self, moment: Micros) -> Child? {
 
   // One that's still running at any other time didn't keep the caller from making its next call,
   // unless the overlap is slight, and nothing else ended as near.
-  ended_count = @children.partition_point(child => child.span.end <= moment)
+  ended_count = @ended_by(moment)
   last_ended = @children[..ended_count].last()
   gap = moment - (last_ended?.span.end else @window.start)
   for child in @children[ended_count..] {
     overlap = child.span.end - moment
     if overlap >= gap { break }
-    if overlap <= child.span.length() / overlap_divisor { return child }
+    if overlap <= child.span.length() / overlap_divisor {
+      // Another may have ended with it, and started first.
+      return @children[@ended_by(child.span.end) - 1]
+    }
   }
 
   last_ended
