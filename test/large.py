@@ -13,6 +13,7 @@ import time
 HEADER = "request,id,parent,service,operation,machine,start_us,duration_us\n"
 ESCAPE_SEQUENCE = re.compile(rb"\x1b\[[0-9;?>]*[a-zA-Z]")
 END, LEFT, REDRAW = "\x1b[F", "\x1b[D", "\x0c"
+HOME, DOWN = "\x1b[H", "\x1b[B"
 PATIENCE_SECONDS = 120
 
 
@@ -75,7 +76,16 @@ def wait_for(keyboard, text):
         output += os.read(keyboard, 65536)
 
 
+def time_keys(keyboard, keys, text):
+    began = time.monotonic()
+    if keys:
+        os.write(keyboard, (keys + REDRAW).encode())
+    wait_for(keyboard, text)
+    return time.monotonic() - began
+
+
 def explore(rows, steps):
+    """Returns how many seconds each step took."""
     with open("calls.csv", "w") as file:
         file.write(HEADER)
         file.writelines(row + "\n" for row in rows())
@@ -85,13 +95,11 @@ def explore(rows, steps):
     command = [os.environ["PROGRAM"], "calls.csv"]
     program = subprocess.Popen(command, stdin=terminal, stdout=terminal, stderr=terminal)
     os.close(terminal)
+    seconds = []
     try:
         for keys, text in steps:
-            began = time.monotonic()
-            if keys:
-                os.write(keyboard, (keys + REDRAW).encode())
-            wait_for(keyboard, text)
-            print(f"{rows.__name__}: {keys!r} took {time.monotonic() - began:.2f} s")
+            seconds.append(time_keys(keyboard, keys, text))
+            print(f"{rows.__name__}: {keys!r} took {seconds[-1]:.2f} s")
 
         os.write(keyboard, b"q")
         try:
@@ -104,8 +112,10 @@ def explore(rows, steps):
         program.kill()
         os.remove("calls.csv")
 
+    return seconds
 
-explore(busy_site, [
+
+load, *_, choosing_a_page = explore(busy_site, [
     ("", "1,000,000 calls in 20,000 requests"),
     ("c", "Corrected 1 of 50 clocks"),
     (LEFT + "\r", "100% of the answer"),
@@ -113,7 +123,9 @@ explore(busy_site, [
     ("\r", "critical path"),
     (LEFT * 3 + "ss", "2,000 requests"),
     ("d71ms-72ms\r", "1,001 requests"),
+    ("p" + (DOWN + HOME) * 10 + DOWN + "\r", "201 requests"),
 ])
+assert choosing_a_page < load, "choosing a page took longer than loading"
 explore(deep_chain, [
     ("", "100,000 calls in 1 request"),
     ("c", "Corrected 99,999 of 100,000 clocks"),
