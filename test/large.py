@@ -14,6 +14,7 @@ HEADER = "request,id,parent,service,operation,machine,start_us,duration_us\n"
 ESCAPE_SEQUENCE = re.compile(rb"\x1b\[[0-9;?>]*[a-zA-Z]")
 END, LEFT, REDRAW = "\x1b[F", "\x1b[D", "\x0c"
 HOME, DOWN = "\x1b[H", "\x1b[B"
+WANDER = (DOWN + HOME) * 10  # These leave the first row selected.
 PATIENCE_SECONDS = 120
 
 
@@ -99,7 +100,7 @@ def explore(rows, steps):
     try:
         for keys, text in steps:
             seconds.append(time_keys(keyboard, keys, text))
-            print(f"{rows.__name__}: {keys!r} took {seconds[-1]:.2f} s")
+            print(f"{rows.__name__}: {text!r} took {seconds[-1]:.2f} s")
 
         os.write(keyboard, b"q")
         try:
@@ -115,17 +116,19 @@ def explore(rows, steps):
     return seconds
 
 
-load, *_, choosing_a_page = explore(busy_site, [
+# She wanders on every screen and in both dialogs, where no key should have to go through the calls.
+load, *steps = explore(busy_site, [
     ("", "1,000,000 calls in 20,000 requests"),
-    ("c", "Corrected 1 of 50 clocks"),
-    (LEFT + "\r", "100% of the answer"),
-    ("r", "requests for /page"),
-    ("\r", "critical path"),
-    (LEFT * 3 + "ss", "2,000 requests"),
-    ("d71ms-72ms\r", "1,001 requests"),
-    ("p" + (DOWN + HOME) * 10 + DOWN + "\r", "201 requests"),
+    (WANDER + "c", "Corrected 1 of 50 clocks"),
+    (WANDER + LEFT + "\r", "100% of the answer"),
+    (WANDER + "r", "requests for /page"),
+    (WANDER + "\r", "critical path"),
+    (WANDER + LEFT * 3 + "ss", "2,000 requests"),
+    ("d" + WANDER + "71ms-72ms\r", "1,001 requests"),
+    ("p" + WANDER + DOWN + "\r", "201 requests"),
 ])
-assert choosing_a_page < load, "choosing a page took longer than loading"
+assert max(steps) < load, "a few keys took longer than loading"
+
 explore(deep_chain, [
     ("", "100,000 calls in 1 request"),
     ("c", "Corrected 99,999 of 100,000 clocks"),
