@@ -16,16 +16,17 @@ const page_columns = [ui.TableColumn { title: "Page" }, look.number_column("Requ
 const most_page_rows = 12
 
 // The first row is for all of the pages.
+//
+// The dialog edits `app`, so reading the capture there through another name would copy all of it.
 fn choose_page(edit app: App, selected: Size) {
-  capture = app.capture
-  count = capture.pages.size + 1
+  count = app.capture.pages.size + 1
   ui.dialog("page", "Which page?", () => {
     height = ui.Length.fixed(min(count, most_page_rows) + 1)
     row = ui.table_list("pages", page_columns, count, selected, height: height, (at, column) => {
       (name, requests) = if at == 0 {
-        ("All pages", capture.requests.size)
+        ("All pages", app.capture.requests.size)
       } else {
-        (capture.pages.key_at(at - 1), capture.pages.value_at(at - 1).request_count)
+        (app.capture.pages.key_at(at - 1), app.capture.pages.value_at(at - 1).request_count)
       }
 
       if column == 0 { ui.label(name) } else { look.number(requests.with_commas()) }
@@ -33,7 +34,7 @@ fn choose_page(edit app: App, selected: Size) {
 
     app.prompt = :page(row)
     if ui.is_pressed(:enter, help: "choose") {
-      page: Text? = if row == 0 { none } else { capture.pages.key_at(row - 1) }
+      page: Text? = if row == 0 { none } else { app.capture.pages.key_at(row - 1) }
       app.narrow(Filter { ..app.filter, page })
     }
 
