@@ -342,6 +342,19 @@ test "the title counts the records that were copies" {
     .ends_with("1 call in 1 request (1 copy ignored)")
 }
 
+test "a long time keeps its unit, and a clock that was reset to 1970 says which way it's out" {
+  expect screen_after("", ["web - 0 1234567000"])[2].contains(" 1234.57 s ")
+  expect screen_after("c", ["web - 1800000000000000 1800000000000100, db web 0 100 @x"])[3]
+    == "x 1800000000.00 s behind 1 1"
+}
+
+test "the title gives way to the counts" {
+  requests = samples.requests(List.filled(1000, "web - 0 9"[..]))
+  var app = App(Capture(requests + requests)), session = ui.Session.new((80, 24))
+  text = session.render((edit provider) => with ui.View = edit provider { show(edit app) }).text()
+  expect text.contains("1,000 calls in 1,000 requests (1,000 copies ignored)")
+}
+
 test "the histogram spans all of the page's requests, whatever range is chosen" {
   expect whole_screen_after(each("", "d4ms\r"))[2..5]
     == ["█ █ █ █", "█ █ █ █", "2.0 ms durations, on a log scale 10.0 ms"]
