@@ -2,6 +2,7 @@
 import ./capture { Capture }
 import ./groups
 import ./samples
+import ./units
 
 // Two home pages, of which one missed the cache, and a cart page with a lost record. The ads are
 // the longest call of the slow home page, but they aren't what it waited for.
@@ -346,6 +347,19 @@ test "a long time keeps its unit, and a clock that was reset to 1970 says which 
   expect screen_after("", ["web - 0 1234567000"])[2].contains(" 1234.57 s ")
   expect screen_after("c", ["web - 1800000000000000 1800000000000100, db web 0 100 @x"])[3]
     == "x 1800000000.00 s behind 1 1"
+}
+
+type Digits = Int where 1 <= it <= 18
+
+test "every table shows a time of any size in full" (digits: Digits) {
+  length = 10.pow(digits) - 1
+  request = "web - 0 {length}, db web {2 * length} {3 * length} @x"
+  time = units.time(length)
+  expect figures_after("", [request])[2].starts_with("web the usual 2 1 {time} 100% ")
+  expect figures_after("\r", [request])[4] == "db db {time} 100% 100% {time}"
+  expect figures_after("r", [request])[3] == "r0 2 {time}"
+  expect figures_after("r\r", [request])[4] == "db db {time} {time}"
+  expect figures_after("c", [request])[3] == "x {units.time(2 * length)} ahead 1 1"
 }
 
 test "the title gives way to the counts" {
