@@ -86,8 +86,8 @@ fn title_bar(app: App) {
   repeats = app.capture.duplicates.with_noun("copy", "copies")
   note = if app.capture.duplicates > 0 { " ({repeats} ignored)" } else { "" }
   ui.row(gap: 2, () => {
-    ui.label("What the request waited for", style: look.heading)
-    ui.label("{calls} in {requests}{note}", style: look.faint, align: :right, width: :fill)
+    ui.label("What the request waited for", style: look.heading, width: :fill)
+    ui.label("{calls} in {requests}{note}", style: look.faint)
   })
 }
 

@@ -6,9 +6,9 @@ import ./look
 
 const columns = [
   ui.TableColumn { title: "Machine" },
-  ui.TableColumn { title: "Clock", width: :fixed(18) },
-  look.number_column("Calls", 9),
-  look.number_column("Out of place", 12),
+  ui.TableColumn { title: "Clock", width: :fit },
+  look.number_column("Calls"),
+  look.number_column("Out of place"),
 ]
 
 // Returns the selected row.

@@ -17,9 +17,9 @@ pub fn show(capture: Capture, groups: [Group], selected: Size) -> Size {
   columns = [
     ui.TableColumn { title: "Page", width: :at_most(20) },
     ui.TableColumn { title: "Services" },
-    look.number_column("Requests", 8),
-    look.number_column("Median", 8),
-    look.number_column("Time", 4),
+    look.number_column("Requests"),
+    look.number_column("Median"),
+    look.number_column("Time"),
     ui.TableColumn { title: "Waited most for" },
   ]
 
@@ -29,7 +29,7 @@ pub fn show(capture: Capture, groups: [Group], selected: Size) -> Size {
       0 => ui.label(group.shape.page)
       1 => ui.label(capture.pages[group.shape.page].contrast(group.shape.services))
       2 => look.number(group.members.size.with_commas())
-      3 => look.number(units.time(group.median))
+      3 => look.time(units.time(group.median))
       4 => look.number(units.percent(group.total, total))
       else => ui.label(bottleneck_text(group), style: look.critical)
     }

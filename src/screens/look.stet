@@ -10,11 +10,17 @@ pub const critical = Style { color: :yellow }
 pub const filter = Style { color: :cyan }
 pub const warning = Style { color: :magenta }
 
-pub fn number_column(title: Str, width: Size) -> ui.TableColumn {
-  ui.TableColumn { title, width: :fixed(width), align: :right }
+// It grows to fit, so that no figure is cut off.
+pub fn number_column(title: Str) -> ui.TableColumn {
+  ui.TableColumn { title, width: :fit, align: :right }
 }
 
 pub fn number(text: Str, style: Style = Style {}) { ui.label(text, style: style, align: :right) }
+
+// Any time under 1,000 s fits in this, so a column of them seldom has to grow.
+const time_width = 8
+
+pub fn time(text: Str, style: Style = Style {}) { number(text.pad_start(time_width), style) }
 
 // Says more about the selected row. Its height is fixed, so that the table above doesn't jump.
 pub fn details(rows: Size, children: fn()) {

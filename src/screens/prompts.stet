@@ -12,7 +12,7 @@ pub fn show(edit app: App) {
   }
 }
 
-const page_columns = [ui.TableColumn { title: "Page" }, look.number_column("Requests", 9)]
+const page_columns = [ui.TableColumn { title: "Page" }, look.number_column("Requests")]
 const most_page_rows = 12
 
 // The first row is for all of the pages.

@@ -9,11 +9,11 @@ import ./look
 
 const columns = [
   ui.TableColumn { title: "Call", width: :weighted(3) },
-  look.number_column("On path", 8),
-  look.number_column("Share", 5),
+  look.number_column("On path"),
+  look.number_column("Share"),
   ui.TableColumn { title: "", width: :weighted(1) },
-  look.number_column("Held up", 7),
-  look.number_column("Length", 8),
+  look.number_column("Held up"),
+  look.number_column("Length"),
 ]
 
 // Returns the selected row.
@@ -70,11 +70,11 @@ fn cell(level: Level, row: Row, column: Size) {
 
   match column {
     0 => ui.label(title(level, row), style: style)
-    1 => look.number(on_path.map(time => per_request(level, time)) else "-", style)
+    1 => look.time(on_path.map(time => per_request(level, time)) else "-", style)
     2 => look.number(on_path.map(time => units.percent(time, whole)) else "", style)
     3 => look.bar(on_path else 0, whole)
     4 if row is :awaited(_) => look.number(units.percent(node.on_path_in, level.top().seen_in))
-    5 if row is not :own => look.number(units.time(node.length / node.calls), style)
+    5 if row is not :own => look.time(units.time(node.length / node.calls), style)
     else => ui.label("")
   }
 }

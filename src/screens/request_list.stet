@@ -7,8 +7,8 @@ import ./look
 
 const columns = [
   ui.TableColumn { title: "Request", width: :at_most(36) },
-  look.number_column("Calls", 7),
-  look.number_column("Duration", 9),
+  look.number_column("Calls"),
+  look.number_column("Duration"),
   ui.TableColumn { title: "" },
 ]
 
@@ -23,7 +23,7 @@ pub fn show(requests: [Request], group: Group, selected: Size) -> Size {
     match column {
       0 => ui.label(request.id())
       1 => look.number(request.calls.size.with_commas())
-      2 => look.number(units.time(request.duration()))
+      2 => look.time(units.time(request.duration()))
       else => look.bar(request.duration(), slowest)
     }
   })

@@ -10,8 +10,8 @@ import ./look
 
 const columns = [
   ui.TableColumn { title: "Call" },
-  look.number_column("Length", 8),
-  look.number_column("On path", 8),
+  look.number_column("Length"),
+  look.number_column("On path"),
   ui.TableColumn { title: "█ critical path  ─ running" },
 ]
 
@@ -39,8 +39,8 @@ fn cell(request: Request, timeline: Timeline, row: OutlineRow, column: Size) {
   style = if is_stray { look.warning } else if total == 0 { look.faint } else { Style {} }
   match column {
     0 => ui.label(title(request, row), style: style)
-    1 => look.number(units.time(span.length()), style)
-    2 => look.number(if is_stray or total == 0 { "-" } else { units.time(total) }, style)
+    1 => look.time(units.time(span.length()), style)
+    2 => look.time(if is_stray or total == 0 { "-" } else { units.time(total) }, style)
     else => ui.canvas(height: :fixed(1), (edit frame) => {
       draw_bar(edit frame, request.main_call().span(), span, timeline.pieces[row.call], style)
     })
