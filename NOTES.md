@@ -5,13 +5,30 @@
   each call, which any tracer's export can be turned into.
 - **Did a caller wait for a call that outlived it?** Times alone can't tell a timeout from work that
   was left to run in the background. The program takes it for a timeout, and charges the call until
-  its caller ended, unless the record is marked `async`.
+  its caller ended, unless the record is marked `async`. So if a page gives up on a call halfway and
+  tries a fallback, the first call is charged throughout, and the fallback gets nothing.
 - **Is a call that starts after its caller ended a sign of a bad clock?** If it's on another
   machine and isn't marked `async`, the program says yes, and moves it inside its caller, where it
   may be charged. So a queue's consumers need that mark.
 - **Should timeouts count against a clock when choosing the one to trust?** They do, as calls that
   are out of place. They never cause a move, but when two clocks really disagree, they can decide
   which of the two is moved.
+- **Should timeouts choose how far a bad clock moves?** They do, and one in 100 requests was enough
+  to take a 50 ms call off the path in all of them. They can even choose the direction: with 6% of
+  a machine's calls starting 0.1 ms early and 12% timing out, all were moved 46 ms earlier still.
+  The alternative is to keep to the shifts that put the most starts inside, and let overlaps count
+  before ends.
+- **When the page's machine disagrees with every other, is it the one that's wrong?** If those make
+  no calls of their own, the page's clock is trusted and the rest are moved one by one, which can
+  hide a call. The alternative is to move the page's alone, if one shift fits them all.
+- **Should the list of clocks show the second correction?** It doesn't, so it can say "Corrected 0"
+  and "left alone" when a request's calls were moved. Only that request's timeline says so.
+- **How long is a request whose root was lost?** As long as its longest remaining tree, which may be
+  a fraction of the truth, so a filter for slow requests can miss it. The alternative is the time
+  from its first call's start to the end of the last that isn't async.
+- **Should the reader forgive, or refuse, near misses?** A column headed `Async` or ` async` is
+  ignored like any other, so its calls are charged. Two records that differ only in a blank and a
+  false `async` both count. A file that's cut short inside its last number loads with that number.
 - **How alike are "similarly shaped" requests?** Here they have the same first call and the same set
   of services, whatever the order, the timing and the number of calls to each.
 
@@ -69,7 +86,8 @@
 - A caller last waited for the child that ended last. Before that child started, it waited for the
   last one to have ended by then, and so on. The gaps are its own time.
 - A child that was still running when the next one started gets nothing, unless the overlap is at
-  most a twentieth of its length, and no other child ended as near.
+  most a twentieth of its length, and less than the time since another child ended or the caller
+  began. Of several such children, the first to end is charged.
 - Of two children that end together, the one that started first is charged.
 
 ### Screens

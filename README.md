@@ -25,7 +25,7 @@ page. The database's clock is 5 seconds ahead, and the tax call's parent is miss
 
 Times are whole microseconds. A request's first call has no `parent`, and its `operation` is the
 page. `async` marks a call that nobody waited for, and that column may be left out. Columns may be
-in any order, and others are ignored.
+in any order. Their names have to match exactly, and others are ignored.
 
 ## Keys
 
@@ -54,6 +54,9 @@ outside their callers. A call that just ends late is taken for a timeout. The co
 many calls as it can inside their callers, and then keeps as many as it can from overlapping their
 callers' calls to other machines. With very many calls, those overlaps are judged by a sample.
 
+If a call still starts outside its caller, that caller's calls to that machine are corrected again,
+in that request alone. Its timeline shows this, but the list of clocks doesn't.
+
 Times alone can't always give the right answer:
 
 - A clock that's wrong by too little to start its calls outside their callers isn't noticed.
@@ -61,7 +64,7 @@ Times alone can't always give the right answer:
   calls several machines whose clocks disagree with its own, since the first of them is corrected
   without knowing when the others' calls ran. One bad clock is enough, if it's the page's own.
 - When a clock is corrected, its calls that timed out are fitted inside their callers too, if
-  they're short enough. So a few timeouts can pull all of that machine's calls too early.
+  they're short enough. So even one timeout can pull all of that machine's calls too early.
 
 Any of these can take a call off the path, and show its time as the caller's own. If a caller's own
 time is surprisingly large, press `c` to see the clocks, and `r` to look at a request's timeline.
@@ -88,6 +91,7 @@ screens are given to draw. They go by the corrected clocks, and don't say that t
   only if none of them but the main call is async. So a stray is never charged to the request.
 - A call's own time never hides a child that it was waiting for. If a child that isn't async was
   running during that time, the call went on to start another before that child had ended.
+- If children that aren't async end together, none is on the path unless it started first.
 
 **Groups, levels and timelines**
 - A request passes the filter exactly when it's for the page and in the range. "The slowest 10%" is
@@ -106,8 +110,8 @@ are checked as it runs, wherever the compiler can't rule out a fault.
 
 ## What's only tested
 
-- Which call is on the path when several overlap, including ties and the allowance of a twentieth.
-  It's compared with a slow model, instant by instant.
+- The rest of which call is on the path when several overlap, including the allowance of a
+  twentieth. It's compared with a slow model, instant by instant.
 - When a clock is corrected if some calls do start outside, and how far. For a page whose own clock
   is right, and which calls one machine with a bad one, that's compared with a slow model that tries
   every shift.
@@ -125,4 +129,5 @@ are checked as it runs, wherever the compiler can't rule out a fault.
   and checks that the times on each screen add up and that every call is seen.
 
 A script runs the built program on a million calls, which load in a second or two, and on requests
-that are 100,000 calls deep and 200,000 wide, with up to 100,000 bad clocks.
+that are 100,000 calls deep and 200,000 wide, with up to 100,000 bad clocks. With the million,
+it checks that moving about on each screen takes less time than the load.
