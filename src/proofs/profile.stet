@@ -82,28 +82,7 @@ proof fn merging_a_row(request: Request, charges: [Charge], rows: [OutlineRow], 
     time_to_come(charges, after, parent.children)
       == time_to_come(charges, before, parent.children)
         - if parent.children.has(call) { charges[call].total } else { 0 }
-  } by {
-    one_less_to_come(charges, before, after, call, parent.children)
   }
-}
-
-proof fn one_less_to_come(
-  charges: [Charge],
-  before: [OutlineRow],
-  after: [OutlineRow],
-  call: Size,
-  children: [Size],
-) {
-  require children.all_distinct(child => child),
-    not tree.is_listed(before, call),
-    call < charges.size
-  require every at in children {
-    tree.is_listed(after, at) == (at == call or tree.is_listed(before, at))
-  }
-
-  claim time_to_come(charges, after, children)
-    == time_to_come(charges, before, children)
-      - if children.has(call) { charges[call].total } else { 0 }
 }
 
 proof fn all_is_merged(request: Request, charges: [Charge], rows: [OutlineRow]) {
