@@ -59,6 +59,46 @@ test "a damaged file is named, with its line" {
     and Log.lines == ["waited: cart.csv: duration_us: can't be negative, on line 2"]
 }
 
+// Makes these the files to load, as 0.csv, 1.csv and so on.
+fn give_files(texts: [Text]) {
+  Env.arguments = List.filled_by(texts.size, at => "{at}.csv")
+  for at, text in texts { Fs.files["{at}.csv"] = concat([text]) }
+}
+
+// Runs the program and presses these keys. Returns the screen, less its bars and runs of spaces.
+fn screen_after(keys: Str) -> Text {
+  run_as_written()
+  Stdin.after(1s, keys)
+  Stdin.after(2s, "q")
+  expect main() == 0
+  last_screen().words().filter(word => not word.chars.all(char => char is '█'..='▏')).join(" ")
+}
+
+// The page waits for the catalog, but not for the analytics. `extra` is one more column's heading.
+fn with_analytics(heading: Str, extra: Str? = none) -> Text {
+  (last_heading, last_cell) = if extra is some(name) { (",{name}", ",") } else { ("", "") }
+  """
+    {header.trim()},{heading}{last_heading}
+    r1,a,,web,/p,web-1,0,100000,{last_cell}
+    r1,b,a,catalog,get,web-1,1000,90000,{last_cell}
+    r1,c,a,analytics,track,web-1,2000,300000,true{last_cell}
+    """
+}
+
+test "a near miss for the async heading is refused, even beside the right one" {
+  run_as_written()
+  heading: Str = each("Async", "ASYNC", " async")
+  give_files([each(with_analytics(heading), with_analytics("async", heading))])
+  Stdin.after(1s, "q")
+  expect main() == 1
+  expect Log.lines == ["waited: 0.csv: the heading \"{heading}\" should be \"async\", on line 1"]
+}
+
+test "the async column is heeded, and one that only starts with that word is ignored" {
+  give_files([each(with_analytics("async"), with_analytics("async", "async_depth"))])
+  expect screen_after("\r").contains("catalog get 90.0 ms 90% 100% 90.0 ms (own time) 10.0 ms 10%")
+}
+
 test "a missing file is named" {
   _ = Fs.files.swap_remove("cart.csv")
   expect main() == 1 and Log.lines == [`waited: "cart.csv": no such file or folder`]
