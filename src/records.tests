@@ -43,3 +43,71 @@ test "a damaged row is refused, with its line and column" {
   expect problem(header + "r1,a,,web,/home,web-1,0,5\nr1,b,a,ca").contains("line 3")
   expect problem("request,id\n").starts_with("parent: ")
 }
+
+const full_header = "request,id,parent,service,operation,machine,start_us,duration_us,async"
+const full_row = "r1,b,a,mail,send,mail-1,5,7,true"
+
+type Column = Int where 0 <= it <= 8
+type Padding = Int where 0 <= it <= 4
+const paddings: List<Text> = ["", " ", "  ", "\t", "\u{a0}"]
+
+// A way to write a heading. Each bit of `capitals` is for one letter.
+data Spelling { capitals: u16, before: Padding, after: Padding }
+
+fn Spelling.of(self, name: Str) -> Text {
+  letters = List.filled_by(name.size, at => {
+    letter = name[at..at + 1]
+    if ((@capitals >> at) & 1) == 1 { letter.upper_ascii() } else { copy letter }
+  })
+
+  paddings[@before] + letters.join("") + paddings[@after]
+}
+
+// What an exporter may do to a file without changing what it says.
+data Layout { first: Column, has_mark: Bool, is_quoted: Bool, has_crlf: Bool }
+
+fn Layout.file(self, take headings: List<Text>, take cells: List<Text>) -> Text {
+  var text: Text = if @has_mark { "\u{feff}" } else { "" }
+  for row in [headings, cells] {
+    written = row.map(cell => if @is_quoted { "\"{cell}\"" } else { copy cell })
+    text.add((written[@first..] + written[..@first]).join(","))
+    text.add(if @has_crlf { "\r\n" } else { "\n" })
+  }
+
+  text
+}
+
+fn cells_of(line: Str) -> List<Text> { line.split(',').map(cell => copy cell) }
+
+test "however a heading is written, its column is either read or refused" (
+  spelling: Spelling,
+  layout: Layout,
+) {
+  for at, name in cells_of(full_header) {
+    var headings = cells_of(full_header)
+    headings[at] = spelling.of(name)
+    text = layout.file(headings, cells_of(full_row))
+    if headings[at] == name {
+      expect parse(text) == parse("{full_header}\n{full_row}")
+    } else {
+      expect problem(text).contains(name) and problem(text).ends_with(", on line 1")
+    }
+  }
+}
+
+test "an extra column is ignored, unless it's a near miss for async" (
+  spelling: Spelling,
+  layout: Layout,
+) {
+  for name in ["async", "async_depth", "is async", "a sync", "asyn", "service", ""] {
+    heading = spelling.of(name)
+    if cells_of(full_header).has(heading) { continue }  // The reader refuses a repeated heading.
+
+    text = layout.file([heading] + cells_of(full_header), cells_of("false,{full_row}"))
+    if name == "async" {
+      expect problem(text) == "the heading \"{heading}\" should be \"async\", on line 1"
+    } else {
+      expect parse(text) == parse("{full_header}\n{full_row}")
+    }
+  }
+}
