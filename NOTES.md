@@ -26,9 +26,8 @@
 - **How long is a request whose root was lost?** As long as its longest remaining tree, which may be
   a fraction of the truth, so a filter for slow requests can miss it. The alternative is the time
   from its first call's start to the end of the last that isn't async.
-- **Should the reader forgive, or refuse, near misses?** A column headed `Async` or ` async` is
-  ignored like any other, so its calls are charged. Two records that differ only in a blank and a
-  false `async` both count. A file that's cut short inside its last number loads with that number.
+- **Should the reader forgive, or refuse, near misses?** Two records that differ only in a blank and
+  a false `async` both count. A file that's cut short inside its last number loads with that number.
 - **How alike are "similarly shaped" requests?** Here they have the same first call and the same set
   of services, whatever the order, the timing and the number of calls to each.
 
@@ -47,6 +46,9 @@
 ### Records
 - A file that can't be read, a damaged row or a load with no calls stops the program with exit
   code 1. A damaged row is named by its file and line.
+- A heading that would be `async` in lower case and without the spaces around it is refused, even
+  beside an `async` column. Tabs and no-break spaces count as spaces. The message has the heading as
+  written, the right name and the header's line, which is 1 unless blank lines come first.
 - A record that's an exact copy of another counts once, and the title says how many were ignored.
 - Different records with one id are all kept, and the one that started first gets the children.
 - A request's main call is its longest root, and that call's length is the request's duration. With

@@ -25,7 +25,8 @@ page. The database's clock is 5 seconds ahead, and the tax call's parent is miss
 
 Times are whole microseconds. A request's first call has no `parent`, and its `operation` is the
 page. `async` marks a call that nobody waited for, and that column may be left out. Columns may be
-in any order. Their names have to match exactly, and others are ignored.
+in any order. Their names have to match exactly, and others are ignored. But a file is refused if a
+heading differs from `async` only by capitals or the spaces around it.
 
 ## Keys
 

@@ -1,5 +1,6 @@
 // The timed call records that an engineer loads, and the CSV that they come in.
 import csv
+import unicode
 
 pub type Name = Text where not it.is_empty(), "can't be blank"
 pub type Elapsed = Int where it >= 0, "can't be negative"
@@ -19,7 +20,29 @@ pub data Record {
 
 pub Record is csv.Csv { is_async as "async" }
 
+pub data NearMiss { heading: Text, line: Size }
+
+pub NearMiss is Shown {
+  fn text(self) -> Text {
+    "the heading \"{@heading}\" should be \"async\", on line {@line}"
+  }
+}
+
+// A near miss for any other heading leaves its column missing. But `async` may be left out, so its
+// marks would be lost without a word.
+fn refuse_near_miss(text: Str) {
+  var header = csv.reader(text, ',')
+  if not header.next() { return }
+
+  for heading in header.row {
+    if heading != "async" and unicode.trim(heading).lower_ascii() == "async" {
+      fail NearMiss { heading, line: header.line }
+    }
+  }
+}
+
 // Reads one file's text. Its columns may be in any order, and unknown ones are ignored.
 pub fn parse(text: Str) -> List<Record> {
+  refuse_near_miss(text)
   csv.decode<Record>(text, ',', csv.RecordOptions { allow_missing: ["async"] })
 }

@@ -44,6 +44,12 @@ test "a damaged row is refused, with its line and column" {
   expect problem("request,id\n").starts_with("parent: ")
 }
 
+test "a near miss is refused with no rows, and is named by the header's own line" {
+  expect problem("Async,{header}") == `the heading "Async" should be "async", on line 1`
+  expect problem("\n\nAsync,{header}").ends_with(", on line 3")
+  expect problem("") == "request: there's no column with this name, on line 1"
+}
+
 const full_header = "request,id,parent,service,operation,machine,start_us,duration_us,async"
 const full_row = "r1,b,a,mail,send,mail-1,5,7,true"
 
