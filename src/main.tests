@@ -99,6 +99,46 @@ test "the async column is heeded, and one that only starts with that word is ign
   expect screen_after("\r").contains("catalog get 90.0 ms 90% 100% 90.0 ms (own time) 10.0 ms 10%")
 }
 
+// The page calls the catalog, which calls its database.
+const chain: List<Text> = [
+  "r1,a,,web,/p,web-1,0,100000",
+  "r1,b,a,catalog,get,web-1,1000,90000",
+  "r1,c,b,db,select,web-1,2000,80000",
+]
+
+fn unmarked(rows: [Text]) -> Text { header + rows.join("\n") }
+
+fn marked(rows: [Text], mark: Str) -> Text {
+  "{header.trim()},async\n" + rows.map(row => "{row},{mark}\n").join("")
+}
+
+fn give_overlapping_files() {
+  (without, with_false) = (unmarked(chain), marked(chain, "false"))
+  if each(false, true) {
+    give_files([without, with_false])
+  } else {
+    give_files([with_false, without])
+  }
+}
+
+test "a record is a copy, though one file says false and the other has no async column" {
+  give_overlapping_files()
+  screen = screen_after("\r")
+  expect screen.contains("3 calls in 1 request (3 copies ignored)")
+  expect not screen.contains("extra root")
+}
+
+test "such a copy doesn't turn a child's time into its caller's own" {
+  give_overlapping_files()
+  expect screen_after("\r\r").contains("db select 80.0 ms 89% 100% 80.0 ms (own time) 10.0 ms 11%")
+}
+
+test "a true async makes a record different" {
+  give_files([unmarked(chain), marked(chain[2..], "true")])
+  screen = screen_after("")
+  expect screen.contains("4 calls in 1 request") and not screen.contains("ignored")
+}
+
 test "a missing file is named" {
   _ = Fs.files.swap_remove("cart.csv")
   expect main() == 1 and Log.lines == [`waited: "cart.csv": no such file or folder`]
