@@ -105,12 +105,48 @@ test "every record is kept, in its own request" (messy: List<Messy>) {
 
 test "the order of the records doesn't matter" (messy: List<Messy>) {
   records = messy.map(call => call.record())
-  (forward, backward) = (Capture(records), Capture(records.reversed()))
-  expect forward.corrections == backward.corrections
-  expect forward.requests.map(request => request.path)
-    == backward.requests.map(request => request.path)
+  expect_same_answers(Capture(records), Capture(records.reversed()))
+}
 
-  expect calls_of(forward) == calls_of(backward)
+// The ways that a file can say that a call isn't async.
+table Denial | cell: Str {
+  no_column  | ""
+  blank      | ""
+  lower      | "false"
+  upper      | "FALSE"
+  zero       | "0"
+}
+
+// Writes a call to a file of its own, and reads it back.
+fn exported(call: Messy, denial: Denial) -> List<Record> {
+  record = call.record()
+  var header = "request,id,parent,service,operation,machine,start_us,duration_us"
+  var row = "{record.request},{record.id},{record.parent else ""},{record.service},"
+    + "{record.operation},{record.machine},{record.start_us},{record.duration_us}"
+
+  if call.is_async == true or denial is not :no_column {
+    header.add(",async")
+    row.add(if call.is_async == true { ",true" } else { ",{denial.cell}" })
+  }
+
+  records.parse("{header}\n{row}")
+}
+
+test "loading calls twice changes no answer, however each file says that one isn't async" (
+  drawn: List<(Messy, Denial, Denial)>,
+) {
+  first = drawn.flat_map(((call, denial, _)) => exported(call, denial))
+  second = drawn.flat_map(((call, _, denial)) => exported(call, denial))
+  (once, twice) = (Capture(first), Capture(second + first))
+  expect twice.call_count == once.call_count
+  expect twice.duplicates == once.duplicates + drawn.size
+  expect_same_answers(twice, once)
+}
+
+fn expect_same_answers(a: Capture, b: Capture) {
+  expect a.corrections == b.corrections
+  expect a.requests.map(request => request.path) == b.requests.map(request => request.path)
+  expect calls_of(a) == calls_of(b)
 }
 
 // A Call has no `==`, since its rank is only for proofs. These are all of its other fields.
