@@ -26,8 +26,8 @@
 - **How long is a request whose root was lost?** As long as its longest remaining tree, which may be
   a fraction of the truth, so a filter for slow requests can miss it. The alternative is the time
   from its first call's start to the end of the last that isn't async.
-- **Should the reader forgive, or refuse, near misses?** Two records that differ only in a blank and
-  a false `async` both count. A file that's cut short inside its last number loads with that number.
+- **Should the reader forgive, or refuse, near misses?** A file that's cut short inside its last
+  number loads with that number.
 - **How alike are "similarly shaped" requests?** Here they have the same first call and the same set
   of services, whatever the order, the timing and the number of calls to each.
 
@@ -40,6 +40,8 @@
    call is moved, however many of them end late.
 5. No call disappears. I can still see one whose parent is missing.
 6. Every request that passes my filters is in exactly one group, and no other request is in any.
+7. Loading the same calls twice changes no answer, whichever way each file says that a call isn't
+   async.
 
 ## Other rules
 
@@ -50,6 +52,7 @@
   beside an `async` column. Tabs and no-break spaces count as spaces. The message has the heading as
   written, the right name and the header's line, which is 1 unless blank lines come first.
 - A record that's an exact copy of another counts once, and the title says how many were ignored.
+  A blank `async`, a false one and a missing column are all the same. A true one is different.
 - Different records with one id are all kept, and the one that started first gets the children.
 - A request's main call is its longest root, and that call's length is the request's duration. With
   no root, the longest top of a tree stands in, and the page is "(unknown page)". Either way, an

@@ -24,9 +24,11 @@ The ads and the analytics take the longest, but it was the catalog and then pric
 page. The database's clock is 5 seconds ahead, and the tax call's parent is missing.
 
 Times are whole microseconds. A request's first call has no `parent`, and its `operation` is the
-page. `async` marks a call that nobody waited for, and that column may be left out. Columns may be
-in any order. Their names have to match exactly, and others are ignored. But a file is refused if a
-heading differs from `async` only by capitals or the spaces around it.
+page. `async` marks a call that nobody waited for. Leaving it blank, or leaving that column out, is
+the same as `false`. Files may overlap, since copies of a record count once.
+
+Columns may be in any order. Their names have to match exactly, and others are ignored. But a file
+is refused if a heading differs from `async` only by capitals or the spaces around it.
 
 ## Keys
 
@@ -120,8 +122,10 @@ are checked as it runs, wherever the compiler can't rule out a fault.
   in turn, they make none of their own, none times out, and the one bad clock isn't the page's.
   **With a timeout, or with the page's own clock wrong, a call can be lost from the path,** as
   [Clocks](#clocks) explains. There's a test that shows each.
-- Reading the files, that the order of the records doesn't matter, and that of several records with
-  one id, it's the first to start that gets the children.
+- Reading the files, including that a blank `async`, a false one and a missing column give the same
+  record.
+- That neither the order of the records nor loading them twice changes a clock or a path, and that
+  of several records with one id, it's the first to start that gets the children.
 - That a link is only cut in a real loop, and once in each. It's compared with a slow model.
 - That each call, and its time, is merged into the right row of a level, and the totals behind
   **Held up** and **Length**. Those are compared with a slow model too.

@@ -196,13 +196,7 @@ fn distinct(take records: List<Record>) -> List<Record> {
 }
 
 // Every field but the request is in the key, so that copies end up side by side.
-fn sort_key(record: Record) -> (Int, Str, Int, (Bool, Str), Str, Str, Str, Int) {
-  async_rank = match record.is_async {
-    none => 0
-    some(false) => 1
-    some(true) => 2
-  }
-
+fn sort_key(record: Record) -> (Int, Str, Int, (Bool, Str), Str, Str, Str, Bool) {
   (
     record.start_us,
     record.id,
@@ -211,6 +205,6 @@ fn sort_key(record: Record) -> (Int, Str, Int, (Bool, Str), Str, Str, Str, Int) 
     record.service,
     record.operation,
     record.machine,
-    async_rank,
+    record.is_async,
   )
 }

@@ -124,9 +124,9 @@ fn exported(call: Messy, denial: Denial) -> List<Record> {
   var row = "{record.request},{record.id},{record.parent else ""},{record.service},"
     + "{record.operation},{record.machine},{record.start_us},{record.duration_us}"
 
-  if call.is_async == true or denial is not :no_column {
+  if call.is_async or denial is not :no_column {
     header.add(",async")
-    row.add(if call.is_async == true { ",true" } else { ",{denial.cell}" })
+    row.add(if call.is_async { ",true" } else { ",{denial.cell}" })
   }
 
   records.parse("{header}\n{row}")

@@ -75,7 +75,7 @@ pub spec fn all_start_inside(calls: [Call]) -> Bool {
 }
 
 pub spec fn starts_inside(call: Record, caller: Record) -> Bool {
-  call.is_async == true or 0 <= call.start_us - caller.start_us <= caller.duration_us
+  call.is_async or 0 <= call.start_us - caller.start_us <= caller.duration_us
 }
 
 pub spec fn none_is_moved(calls: [Call]) -> Bool {

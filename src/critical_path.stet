@@ -172,7 +172,7 @@ pub spec fn may_charge(calls: [Call], top: Size, call: Size, span: Span) -> Bool
   if call >= calls.size or not is_running(calls[call], span) { return false }
   if call == top { return true }
   caller = tree.parent_of(calls, call) else return false
-  calls[call].record.is_async != true and may_charge(calls, top, caller, span)
+  not calls[call].record.is_async and may_charge(calls, top, caller, span)
 }
 
 proof fn may_charge_part(calls: [Call], top: Size, call: Size, whole: Span, part: Span) {
@@ -204,7 +204,7 @@ pub spec fn wins_ties(calls: [Call], top: Size, call: Size) -> Bool {
   caller = tree.parent_of(calls, call) else return false
   wins_ties(calls, top, caller) and every other in calls[caller].children {
     if other < calls.size
-        and calls[other].record.is_async != true
+        and not calls[other].record.is_async
         and end_of(calls[other]) == end_of(calls[call]) {
       start_of(calls[call]) <= start_of(calls[other])
     }
@@ -214,14 +214,14 @@ pub spec fn wins_ties(calls: [Call], top: Size, call: Size) -> Bool {
 // The call isn't async, and shares an instant with the span.
 spec fn runs_during(calls: [Call], call: Size, span: Span) -> Bool {
   call < calls.size
-    and calls[call].record.is_async != true
+    and not calls[call].record.is_async
     and max(start_of(calls[call]), span.start) < min(end_of(calls[call]), span.end)
 }
 
 spec fn starts_a_call_at(calls: [Call], caller: Size, moment: Int) -> Bool {
   caller < calls.size and any child in calls[caller].children {
     child < calls.size
-      and calls[child].record.is_async != true
+      and not calls[child].record.is_async
       and start_of(calls[child]) == moment
       and moment < end_of(calls[child])
   }

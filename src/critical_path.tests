@@ -68,7 +68,7 @@ fn model_awaited(calls: [Call], caller: Size, from: Int, to: Int, moment: Int) -
   for at, call in calls {
     (start, length) = (call.record.start_us, call.record.duration_us)
     end = start + length
-    if call.link != :under(caller) or call.record.is_async == true { continue }
+    if call.link != :under(caller) or call.record.is_async { continue }
     if max(start, from) >= min(end, moment) { continue }
 
     if moment == to or end <= moment {

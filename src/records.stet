@@ -1,5 +1,6 @@
 // The timed call records that an engineer loads, and the CSV that they come in.
 import csv
+import format
 import unicode
 
 pub type Name = Text where not it.is_empty(), "can't be blank"
@@ -15,10 +16,16 @@ pub data Record {
   machine: Name,
   start_us: Int,  // This is by the machine's own clock.
   duration_us: Elapsed,
-  is_async: Bool?,  // If it's true, the caller didn't wait for the answer.
+  is_async: Bool = false,  // The caller didn't wait for the answer.
 }
 
-pub Record is csv.Csv { is_async as "async" }
+Record is csv.Csv { skip is_async }
+
+// A file may leave `async` blank, or leave it out. A Record keeps no trace of that, since two that
+// mean the same have to be equal to count as copies.
+data Row { record: format.Flat<Record>, is_async: Bool? }
+
+Row is csv.Csv { is_async as "async" }
 
 pub data NearMiss { heading: Text, line: Size }
 
@@ -44,5 +51,11 @@ fn refuse_near_miss(text: Str) {
 // Reads one file's text. Its columns may be in any order, and unknown ones are ignored.
 pub fn parse(text: Str) -> List<Record> {
   refuse_near_miss(text)
-  csv.decode<Record>(text, ',', csv.RecordOptions { allow_missing: ["async"] })
+  rows = csv.decode<Row>(text, ',', csv.RecordOptions { allow_missing: ["async"] })
+  var records = List<Record>()
+  for row in take rows {
+    records.push(Record { ..row.record.value, is_async: row.is_async == true })
+  }
+
+  records
 }

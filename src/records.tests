@@ -16,7 +16,7 @@ test "a row becomes a record" {
       machine: "cart-1",
       start_us: 1000,
       duration_us: 250,
-      is_async: none,
+      is_async: false,
     },
   ]
 }
@@ -30,7 +30,7 @@ test "columns are found by name, and async may be blank" {
     "async,zone,duration_us,start_us,machine,operation,service,parent,id,request\n"
       + "true,eu,5,7,m,send,mail,a,b,r1\n,eu,5,7,m,get,cart,a,c,r1\n"
   )
-  expect records.map(record => record.is_async) == [true, none]
+  expect records.map(record => record.is_async) == [true, false]
   expect records[0].start_us == 7 and records[0].service == "mail"
 }
 

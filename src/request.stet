@@ -35,9 +35,9 @@ pub type Request {
   // An async call is never charged, unless it's the main call and every other root is async too.
   // With no root, that goes for the top of every tree.
   claim every piece in @path {
-    if @calls[piece.call].record.is_async == true {
+    if @calls[piece.call].record.is_async {
       piece.call == @main and every call in @calls {
-        if is_rival(call, @calls[@main]) { call.record.is_async == true }
+        if is_rival(call, @calls[@main]) { call.record.is_async }
       }
     }
   }
@@ -47,10 +47,10 @@ pub type Request {
   claim every call in @calls {
     main = @calls[@main]
     if is_rival(call, main) {
-      if (call.record.is_async == true) == (main.record.is_async == true) {
+      if call.record.is_async == main.record.is_async {
         call.record.duration_us <= main.record.duration_us
       } else {
-        call.record.is_async == true
+        call.record.is_async
       }
     }
   }

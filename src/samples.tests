@@ -44,7 +44,7 @@ pub data Messy {
   machine: Few,
   start: Instant,
   length: Instant,
-  is_async: Bool?,
+  is_async: Bool,
 }
 
 pub fn Messy.record(self) -> Record {

@@ -45,7 +45,7 @@ pub fn Call.label(self) -> Label {
   Label { service: @record.service, operation: @record.operation }
 }
 
-pub fn Call.is_async(self) -> Bool { @record.is_async == true }
+pub fn Call.is_async(self) -> Bool { @record.is_async }
 
 // Returns a call for each record, in the same order.
 pub fn assemble(take records: List<Record>) -> List<Call> {
