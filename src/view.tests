@@ -338,6 +338,57 @@ test "timeouts on a bad clock can pull its calls onto the one before them" {
   expect first_level(ten) == "own 50.8 ms, pricing 49.2 ms"
 }
 
+// 100 requests that each call pricing from 30 to 70 ms. Its clock is `usual` ms ahead, or `odd` in
+// three of them. With `has_more`, pricing calls a cache on its own machine, and the page calls ads.
+fn pricing_requests(usual: Int, odd: Int, has_more: Bool = false) -> List<Text> {
+  List.filled_by(100, at => {
+    start = 30_000 + 1000 * if at < 3 { odd } else { usual }
+    var text = "web - 0 100000 @web-1, pricing web {start} {start + 40_000} @pricing-1"
+    if has_more {
+      text.add(", cache pricing {start + 1000} {start + 11_000} @pricing-1")
+      text.add(", ads web 1000 11000 @ads-1")
+    }
+
+    text
+  })
+}
+
+// Returns the heading and the rows of the list of clocks, after these keys have set a filter.
+fn clock_list_for(requests: [Text], keys: Str = "") -> List<Text> {
+  rows = screen_after(keys + "c", requests.map(text => text[..]))
+  note = rows.find_where(row => row.starts_with("Each clock is")) else panic("there's a note")
+  rows[1..2] + rows[3..note]
+}
+
+test "a clock varies if it has no correction but calls were moved, whatever the filter is" {
+  expect clock_list_for(pricing_requests(0, 5000), each("", "ssss", "d1s\r", "p" + down + "\r"))
+    == [
+      "Corrected 0 of 2 clocks, and moved 3 calls apart",
+      "pricing-1 varies 100 3 3",
+      "web-1 left alone 100 3 0",
+    ]
+}
+
+test "a call that only moved along with its caller is moved apart too" {
+  expect clock_list_for(pricing_requests(0, 5000, has_more: true)) == [
+    "Corrected 0 of 3 clocks, and moved 6 calls apart",
+    "pricing-1 varies 100 3 6",
+    "ads-1 left alone 100 0 0",
+    "web-1 left alone 200 3 0",
+  ]
+}
+
+test "on a corrected clock, only the calls with another shift are moved apart" {
+  expect clock_list_for(pricing_requests(5000, 10_000)) == [
+    "Corrected 1 of 2 clocks, and moved 3 calls apart",
+    "pricing-1 5.00 s ahead 100 100 3",
+    "web-1 left alone 100 100 0",
+  ]
+
+  expect clock_list_for(pricing_requests(5000, 5000))
+    == ["Corrected 1 of 2 clocks", "pricing-1 5.00 s ahead 100 100 0", "web-1 left alone 100 100 0"]
+}
+
 test "the title counts the records that were copies" {
   expect screen_after("", ["web - 0 9, web - 0 9"])[0]
     .ends_with("1 call in 1 request (1 copy ignored)")
