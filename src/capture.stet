@@ -35,6 +35,16 @@ pub fn Capture.new(take records: List<Record>) -> Capture {
     every request in result.requests { clocks.none_is_moved(request.calls) }
   }
 
+  // If any call was moved, the list of clocks shows it. Each machine's count is exact.
+  claim every request in result.requests {
+    every call in request.calls { clocks.shows_move(result.corrections, call) }
+  }
+
+  claim every clock in result.corrections {
+    clock.moved_apart
+      == result.requests.sum(request => clocks.moved_apart_in(request.calls, clock.machine, clock.shift))
+  }
+
   record_count = records.size
   var trees = assemble_each(records)
   call_count = trees.sum(calls => calls.size)

@@ -13,6 +13,7 @@ pub data Correction {
   shift: Micros,    // What's added to the machine's times.
   crossings: Size,  // How many calls between it and other machines the estimate rests on.
   misfits: Size,    // How many of those didn't fit their callers, as they were recorded.
+  moved_apart: Size = 0,  // How many of the calls that ran on it ended up with another shift.
 }
 
 // A call between two machines, as shifts of one of them relative to the `other`.
@@ -80,6 +81,17 @@ pub spec fn starts_inside(call: Record, caller: Record) -> Bool {
 
 pub spec fn none_is_moved(calls: [Call]) -> Bool {
   every call in calls { call.shift == 0 }
+}
+
+// The call's machine is listed, with either the call's own shift or a count of calls moved apart.
+pub spec fn shows_move(corrections: [Correction], call: Call) -> Bool {
+  any clock in corrections {
+    clock.machine == call.record.machine and (clock.shift == call.shift or clock.moved_apart > 0)
+  }
+}
+
+pub spec fn moved_apart_in(calls: [Call], machine: Str, shift: Micros) -> Int {
+  calls.count(call => call.record.machine == machine and call.shift != shift)
 }
 
 spec fn no_start_is_outside(machines: [Machine]) -> Bool {

@@ -389,6 +389,46 @@ test "on a corrected clock, only the calls with another shift are moved apart" {
     == ["Corrected 1 of 2 clocks", "pricing-1 5.00 s ahead 100 100 0", "web-1 left alone 100 100 0"]
 }
 
+// The list is worked out here from where each call ended up. The steady and drifted requests
+// often disagree about a clock, so that a call is moved apart even if there are few messy ones.
+test "the list of clocks accounts for every call's shift" (
+  messy: List<samples.Messy>,
+  drifted: (samples.Few, samples.Few, samples.Instant),
+) {
+  (from, to, start) = drifted
+  steady = "web - 0 30 @m{from}, a web 0 30 @m{to}"
+  capture = Capture(
+    messy.map(call => call.record())
+      + samples.request("steady", steady)
+      + samples.request("drifted", "web - 0 30 @m{from}, a web {start} {start + 9} @m{to}")
+  )
+
+  calls = capture.requests.flat_map(request => request.calls)
+  ranked = calls
+    .group_by(call => copy call.record.machine)
+    .map((machine, own) => {
+      clock = capture.corrections.first_where(clock => clock.machine == machine)
+        else panic("every machine is listed")
+      (-clock.shift.abs(), -own.count(call => call.shift != clock.shift), copy machine)
+    })
+    .sorted()
+
+  var app = App(capture), session = ui.Session.new((80, 24))
+  session.send_keys("c")
+  frame = session.render((edit provider) => with ui.View = edit provider { show(edit app) })
+  lines = frame.text().lines().map(line => line.trim())
+  for at, (size, apart, machine) in ranked {
+    row = lines[4 + at]
+    expect row.starts_with("{machine} ") and row.ends_with(" {-apart}")
+    expect row.contains(" {units.time(-size)} ") == (size != 0)
+    expect row.contains(" varies ") == (size == 0 and apart != 0)
+  }
+
+  total = -ranked.sum(clock => clock.1)
+  note: Text = if total == 0 { "" } else { ", and moved {total.with_noun("call", "calls")} apart" }
+  expect lines[2].ends_with("of {ranked.size.with_noun("clock", "clocks")}{note}")
+}
+
 test "the title counts the records that were copies" {
   expect screen_after("", ["web - 0 9, web - 0 9"])[0]
     .ends_with("1 call in 1 request (1 copy ignored)")
