@@ -21,8 +21,6 @@
 - **When the page's machine disagrees with every other, is it the one that's wrong?** If those make
   no calls of their own, the page's clock is trusted and the rest are moved one by one, which can
   hide a call. The alternative is to move the page's alone, if one shift fits them all.
-- **Should the list of clocks show the second correction?** It doesn't, so it can say "Corrected 0"
-  and "left alone" when a request's calls were moved. Only that request's timeline says so.
 - **How long is a request whose root was lost?** As long as its longest remaining tree, which may be
   a fraction of the truth, so a filter for slow requests can miss it. The alternative is the time
   from its first call's start to the end of the last that isn't async.
@@ -42,6 +40,8 @@
 6. Every request that passes my filters is in exactly one group, and no other request is in any.
 7. Loading the same calls twice changes no answer, whichever way each file says that a call isn't
    async.
+8. If any call was moved, the list of clocks shows it, as its machine's correction or in its
+   machine's count.
 
 ## Other rules
 
@@ -101,4 +101,11 @@
 - Calls on a level are merged if they have the same service and operation.
 - A duration range includes both ends. "The slowest 10%" is of the chosen page, is rounded up, and
   includes ties.
+- A call is moved apart if its final shift differs from the correction of the machine that it ran
+  on. That includes an async call, a call in a stray, and one that only moved along with its caller.
+- The list of clocks counts those for each machine, over all the loaded requests, whatever the
+  filter is. If there are any, its heading gives their total.
+- A clock with no correction reads "varies" if any of its calls was moved apart. Otherwise it reads
+  "left alone", or "no evidence" if there's no call to judge it by.
+- Clocks are ranked by the size of their correction, then by their calls moved apart, then by name.
 - Times are rounded only for display, so the figures on a screen may not add up in the last digit.

@@ -58,7 +58,9 @@ many calls as it can inside their callers, and then keeps as many as it can from
 callers' calls to other machines. With very many calls, those overlaps are judged by a sample.
 
 If a call still starts outside its caller, that caller's calls to that machine are corrected again,
-in that request alone. Its timeline shows this, but the list of clocks doesn't.
+in that request alone. Its timeline shows how far. In the list of clocks, **Moved apart** counts
+each machine's calls whose final shift differs from its correction, in all of the loaded requests. A
+clock that has such calls and no correction reads "varies".
 
 Times alone can't always give the right answer:
 
@@ -87,6 +89,8 @@ screens are given to draw. They go by the corrected clocks, and don't say that t
   top is a stray.
 - If every call starts inside its caller, correcting the clocks moves no call, however many of them
   end late. Async calls may start at any time.
+- If any call was moved, the list of clocks has its machine, either with that shift as its
+  correction or with a count of calls moved apart that isn't 0. Each machine's count is exact.
 
 **The critical path**
 - Its pieces add up exactly to the request's duration, and no instant is in two.
@@ -129,7 +133,9 @@ are checked as it runs, wherever the compiler can't rule out a fault.
 - That a link is only cut in a real loop, and once in each. It's compared with a slow model.
 - That each call, and its time, is merged into the right row of a level, and the totals behind
   **Held up** and **Length**. Those are compared with a slow model too.
-- The order of groups and rows, and a group's median, share of the time and "Waited most for".
+- The order of groups, rows and clocks, and a group's median, share of the time and "Waited most
+  for".
+- The heading of the list of clocks, and which of them read "varies".
 - The keys, and drawing the screens. One test opens every level of a generated request by its keys,
   and checks that the times on each screen add up and that every call is seen.
 

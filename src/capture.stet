@@ -10,7 +10,7 @@ import ./tree { Call }
 pub data Capture {
   requests: List<Request>,  // The slowest is first.
   pages: Map<Text, Page>,
-  corrections: List<Correction>,  // The largest is first.
+  corrections: List<Correction>,  // The largest is first, and then the most calls moved apart.
   call_count: Size,
   duplicates: Size,  // How many records were exact copies of others, as when log files overlap.
 }
@@ -41,8 +41,9 @@ pub fn Capture.new(take records: List<Record>) -> Capture {
   }
 
   claim every clock in result.corrections {
-    clock.moved_apart
-      == result.requests.sum(request => clocks.moved_apart_in(request.calls, clock.machine, clock.shift))
+    clock.moved_apart == result.requests.sum(
+      request => clocks.moved_apart_in(request.calls, clock.machine, clock.shift)
+    )
   }
 
   record_count = records.size
@@ -55,8 +56,8 @@ pub fn Capture.new(take records: List<Record>) -> Capture {
     trees_start_inside(calls, old records)
   }
 
-  corrections =
-    clocks.adjust(edit trees).sorted_by(clock => (-clock.shift.abs(), clock.machine[..]))
+  corrections = clocks.adjust(edit trees)
+    .sorted_by(clock => (-clock.shift.abs(), -clock.moved_apart, clock.machine[..]))
 
   prove every at, calls in trees {
     is_one_request(calls, old records) and id_of(calls) == id_of(assembled[at])

@@ -2,6 +2,8 @@
 //
 // One request says little about a clock, since a call could have run anywhere inside its caller. So
 // each machine's error is estimated from all of the calls to and from it, in every request.
+part proofs/clocks
+
 import ./leeway { Leeway, best_shift, is_enough_to_move }
 import ./records { Record }
 import ./siblings { Place }
@@ -10,9 +12,9 @@ import ./tree { Call }
 
 pub data Correction {
   machine: Text,
-  shift: Micros,    // What's added to the machine's times.
-  crossings: Size,  // How many calls between it and other machines the estimate rests on.
-  misfits: Size,    // How many of those didn't fit their callers, as they were recorded.
+  shift: Micros,          // What's added to the machine's times.
+  crossings: Size,        // How many calls between it and other machines the estimate rests on.
+  misfits: Size,          // How many of those didn't fit their callers, as they were recorded.
   moved_apart: Size = 0,  // How many of the calls that ran on it ended up with another shift.
 }
 
@@ -47,10 +49,33 @@ pub fn adjust(edit requests: List<List<Call>>) -> List<Correction> {
     every calls in requests { none_is_moved(calls) }
   }
 
+  claim accounts_for(result, requests)
+
   corrections = estimate(requests, survey(requests))
   shifts = Map.of(corrections, correction => (correction.machine, correction.shift))
   for edit calls in requests { shift_calls(edit calls, shifts) }
-  corrections
+  count_moved_apart(requests, corrections)
+}
+
+// Goes by where each call ended up, and not by why it was moved.
+fn count_moved_apart(requests: [List<Call>], corrections: [Correction]) -> List<Correction> {
+  proved require every clock in corrections { clock.moved_apart == 0 }
+
+  claim accounts_for(result, requests)
+
+  var by_machine = Map.of(corrections, clock => (clock.machine, clock))
+  for done, calls in requests {
+    invariant are_counted(by_machine, requests[..done], [])
+
+    for at, call in calls {
+      invariant are_counted(by_machine, requests[..done], calls[..at])
+
+      edit clock = by_machine[call.record.machine]
+      if call.shift != clock.shift { clock.moved_apart += 1 }
+    }
+  }
+
+  by_machine.values()
 }
 
 // Each call keeps its record, and so its length, and its place in the tree.
@@ -85,9 +110,19 @@ pub spec fn none_is_moved(calls: [Call]) -> Bool {
 
 // The call's machine is listed, with either the call's own shift or a count of calls moved apart.
 pub spec fn shows_move(corrections: [Correction], call: Call) -> Bool {
-  any clock in corrections {
-    clock.machine == call.record.machine and (clock.shift == call.shift or clock.moved_apart > 0)
-  }
+  any clock in corrections { clock.shows(call) }
+}
+
+spec fn Correction.shows(self, call: Call) -> Bool {
+  @machine == call.record.machine and (@shift == call.shift or @moved_apart > 0)
+}
+
+// Every call's shift is shown, and each machine's count is exact.
+pub spec fn accounts_for(corrections: [Correction], requests: [List<Call>]) -> Bool {
+  requests.all(calls => calls.all(call => shows_move(corrections, call)))
+    and every clock in corrections {
+      clock.moved_apart == requests.sum(calls => moved_apart_in(calls, clock.machine, clock.shift))
+    }
 }
 
 pub spec fn moved_apart_in(calls: [Call], machine: Str, shift: Micros) -> Int {

@@ -243,12 +243,12 @@ test "when nothing matches, it says so and there's nothing to open" {
 test "c lists the clocks, with the largest correction first" {
   expect screen_after("c")[1..5] == [
     "Corrected 1 of 2 clocks",
-    "Machine Clock Calls Out of place",
-    "x 500.0 ms ahead 1 1",
-    "main left alone 1 1",
+    "Machine Clock Calls Out of place Moved apart",
+    "x 500.0 ms ahead 1 1 0",
+    "main left alone 1 1 0",
   ]
-  expect screen_after("c", ["web - 1000 1100, db web 0 100 @x"])[3] == "x 1.0 ms behind 1 1"
-  expect screen_after("c", ["web - 0 9"])[3] == "main no evidence 0 0"
+  expect screen_after("c", ["web - 1000 1100, db web 0 100 @x"])[3] == "x 1.0 ms behind 1 1 0"
+  expect screen_after("c", ["web - 0 9"])[3] == "main no evidence 0 0 0"
 }
 
 // A request whose page runs from 0 to 100 ms, and makes these calls. Each is written as "SERVICE
@@ -293,7 +293,7 @@ test "timeouts aren't taken for a bad clock, even if every request has one" {
 }
 
 test "a call that timed out is still counted as out of place" {
-  expect screen_after("c", [page(["pricing 60 140"])])[3] == "pricing left alone 1 1"
+  expect screen_after("c", [page(["pricing 60 140"])])[3] == "pricing left alone 1 1 0"
 }
 
 test "a corrected call doesn't land on the call before it, or the one after it" {
@@ -389,6 +389,32 @@ test "on a corrected clock, only the calls with another shift are moved apart" {
     == ["Corrected 1 of 2 clocks", "pricing-1 5.00 s ahead 100 100 0", "web-1 left alone 100 100 0"]
 }
 
+test "async calls and calls in strays are moved apart too, and the most come first" {
+  steady: Text = "web - 0 100 @w, a web 1 99 @x, b web 1 99 @y"
+  with_async: Text = "web - 0 100 @w, b web 530 570 @y, mail web 600 900 @y async"
+  with_stray: Text = "web - 0 100 @w, lost gone 0 100 @w, a lost 530 570 @x"
+  expect clock_list_for([steady, with_async, with_stray]) == [
+    "Corrected 0 of 3 clocks, and moved 3 calls apart",
+    "y varies 2 1 2",
+    "x varies 2 1 1",
+    "w left alone 4 2 0",
+  ]
+
+  expect clock_list_for([steady, with_stray])[0]
+    == "Corrected 0 of 3 clocks, and moved 1 call apart"
+}
+
+test "a correction comes before any number of calls moved apart" {
+  requests = pricing_requests(0, 5000) + ["web - 0 100 @web-1, tax web -1 99 @tax-1"]
+  expect clock_list_for(requests)[1..3] == ["tax-1 1 µs behind 1 1 0", "pricing-1 varies 100 3 3"]
+}
+
+test "the note below the clocks explains the last column, and fits" {
+  expect screen_after("c")
+    .join(" ")
+    .contains("Moved apart counts a machine's calls whose final shift differs from its correction.")
+}
+
 // The list is worked out here from where each call ended up. The steady and drifted requests
 // often disagree about a clock, so that a call is moved apart even if there are few messy ones.
 test "the list of clocks accounts for every call's shift" (
@@ -437,7 +463,7 @@ test "the title counts the records that were copies" {
 test "a long time keeps its unit, and a clock that was reset to 1970 says which way it's out" {
   expect screen_after("", ["web - 0 1234567000"])[2].contains(" 1234.57 s ")
   expect screen_after("c", ["web - 1800000000000000 1800000000000100, db web 0 100 @x"])[3]
-    == "x 1800000000.00 s behind 1 1"
+    == "x 1800000000.00 s behind 1 1 0"
 }
 
 type Digits = Int where 1 <= it <= 18
@@ -450,7 +476,7 @@ test "every table shows a time of any size in full" (digits: Digits) {
   expect figures_after("\r", [request])[4] == "db db {time} 100% 100% {time}"
   expect figures_after("r", [request])[3] == "r0 2 {time}"
   expect figures_after("r\r", [request])[4] == "db db {time} {time}"
-  expect figures_after("c", [request])[3] == "x {units.time(2 * length)} ahead 1 1"
+  expect figures_after("c", [request])[3] == "x {units.time(2 * length)} ahead 1 1 0"
 }
 
 test "the title gives way to the counts" {

@@ -68,6 +68,15 @@ def outage():
         yield f"r{request},b,top,pricing,get,pricing-1,60000,80000"
 
 
+def drifting_clock():
+    """In 100,000 requests, pricing calls a cache beside it. In 3,000, their clock is ahead."""
+    for request in range(100_000):
+        skew = 5_000_000 if request % 100 < 3 else 0
+        yield f"r{request},top,,web,/p,web-1,0,100000"
+        yield f"r{request},a,top,pricing,get,pricing-1,{30_000 + skew},40000"
+        yield f"r{request},b,a,cache,get,pricing-1,{31_000 + skew},10000"
+
+
 def wait_for(keyboard, text):
     """Spaces are ignored, since the program may skip over them by moving the cursor."""
     wanted, output = text.replace(" ", "").encode(), b""
@@ -153,4 +162,8 @@ explore(outage, [
     ("", "300,000 calls in 100,000 requests"),
     ("c", "Corrected 1 of 3 clocks"),
     (LEFT + "\r", "catalog get 48.0 ms"),
+])
+explore(drifting_clock, [
+    ("", "300,000 calls in 100,000 requests"),
+    ("c", "Corrected 0 of 2 clocks, and moved 6,000 calls apart"),
 ])
