@@ -139,6 +139,13 @@ test "a true async makes a record different" {
   expect screen.contains("4 calls in 1 request") and not screen.contains("ignored")
 }
 
+test "a file that isn't UTF-8 is named, with the line of its bad byte" {
+  text = unmarked(chain)
+  (before, after) = text.cut('g')
+  Fs.files["cart.csv"] = concat([before, [0xe9], after else panic("catalog has a g")])
+  expect main() == 1 and Log.lines == ["waited: cart.csv: it isn't UTF-8 text, on line 3"]
+}
+
 test "a missing file is named" {
   _ = Fs.files.swap_remove("cart.csv")
   expect main() == 1 and Log.lines == [`waited: "cart.csv": no such file or folder`]
