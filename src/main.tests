@@ -146,6 +146,46 @@ test "a file that isn't UTF-8 is named, with the line of its bad byte" {
   expect main() == 1 and Log.lines == ["waited: cart.csv: it isn't UTF-8 text, on line 3"]
 }
 
+// What may come before a damaged row, and how many lines that takes.
+table Sound   | text: Str                          | lines: Int {
+  plain       | "r1,a,,web,/p,web-1,0,5\n"         | 1
+  crlf        | "r1,a,,web,/p,web-1,0,5\r\n"       | 1
+  accented    | "r1,a,,café,/日本,web-1,0,5\n"     | 1
+  blank       | "\n"                               | 1
+  quoted_line | "r1,a,,web,\"/p\n/q\",web-1,0,5\n" | 2
+}
+
+type Damage = latin1 | stray_tail | cut_character | overlong | surrogate | not_a_number | extra_cell
+
+fn Damage.bytes(self) -> List<u8> {
+  match self {
+    :latin1 => [0xe9]
+    :stray_tail => [0x80]
+    :cut_character => [0xe6, 0x97]
+    :overlong => [0xc0, 0x80]
+    :surrogate => [0xed, 0xa0, 0x80]
+    :not_a_number => ['x']
+    :extra_cell => [',']
+  }
+}
+
+// The damage ends its line, and may end the file.
+test "whatever damages a file, the first line that has it is named" (
+  before: List<Sound>,
+  damage: Damage,
+  is_repeated: Bool,
+) {
+  run_as_written()
+  row = concat(["r1,a,,web,/p,web-1,0,5", damage.bytes()])
+  var file = concat([header, before.map(earlier => earlier.text).join(""), row])
+  if is_repeated { file.append(concat(["\n", row])) }
+
+  Fs.files["cart.csv"] = file
+  expect main() == 1 and Log.lines.size == 1
+  expect Log.lines[0].contains("cart.csv")
+  expect Log.lines[0].ends_with(", on line {2 + before.sum(earlier => earlier.lines)}")
+}
+
 test "a missing file is named" {
   _ = Fs.files.swap_remove("cart.csv")
   expect main() == 1 and Log.lines == [`waited: "cart.csv": no such file or folder`]
