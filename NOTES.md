@@ -48,6 +48,8 @@
 ### Records
 - A file that can't be read, a damaged row or a load with no calls stops the program with exit
   code 1. A damaged row is named by its file and line.
+- A file that isn't UTF-8 is refused with the line of its first bad byte, whatever else is wrong
+  with it. That's the byte's own line, even in a quoted cell that began on an earlier one.
 - A heading that would be `async` in lower case and without the spaces around it is refused, even
   beside an `async` column. Tabs and no-break spaces count as spaces. The message has the heading as
   written, the right name and the header's line, which is 1 unless blank lines come first.

@@ -33,8 +33,8 @@ type Failure { message: LogLine }
 fn read_records(files: [cli.File]) -> List<Record> {
   var loaded = List<Record>()
   for file in files {
-    text = io.read_text(file.path()) catch e { fail Failure { message: "{e}" } }
-    loaded.append(records.parse(text) catch e {
+    contents = io.read(file.path()) catch e { fail Failure { message: "{e}" } }
+    loaded.append(records.parse(contents) catch e {
       fail Failure { message: "{file}: {system.unquoted_line("{e}")}" }
     })
   }

@@ -48,8 +48,22 @@ fn refuse_near_miss(text: Str) {
   }
 }
 
-// Reads one file's text. Its columns may be in any order, and unknown ones are ignored.
-pub fn parse(text: Str) -> List<Record> {
+pub data NotUtf8 { line: Size }
+
+pub NotUtf8 is Shown {
+  fn text(self) -> Text { "it isn't UTF-8 text, on line {@line}" }
+}
+
+fn as_text(contents: [u8]) -> Str {
+  if contents.utf8() is some(text) { return text }
+
+  at = contents.find_invalid_utf8() else panic("they aren't UTF-8")
+  fail NotUtf8 { line: 1 + contents[..at].count(byte => byte == '\n') }
+}
+
+// Reads one file. Its columns may be in any order, and unknown ones are ignored.
+pub fn parse(contents: [u8]) -> List<Record> {
+  text = as_text(contents)
   refuse_near_miss(text)
   rows = csv.decode<Row>(text, ',', csv.RecordOptions { allow_missing: ["async"] })
   var records = List<Record>()

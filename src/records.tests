@@ -1,7 +1,7 @@
 const header = "request,id,parent,service,operation,machine,start_us,duration_us\n"
 
-fn problem(text: Str) -> Text {
-  _ = parse(text) catch e { return "{e}" }
+fn problem(contents: [u8]) -> Text {
+  _ = parse(contents) catch e { return "{e}" }
   "no problem"
 }
 
@@ -42,6 +42,13 @@ test "a damaged row is refused, with its line and column" {
     == "start_us: must be a whole number, on line 2"
   expect problem(header + "r1,a,,web,/home,web-1,0,5\nr1,b,a,ca").contains("line 3")
   expect problem("request,id\n").starts_with("parent: ")
+}
+
+test "a bad byte is named by its own line, even at the start of one or inside quotes" {
+  expect problem(concat([[0xff, 0xfe], header])) == "it isn't UTF-8 text, on line 1"
+  expect problem(concat([header, [0xe9]])).ends_with("UTF-8 text, on line 2")
+  expect problem(concat([header, "r1,a,,web,\"/p\n", [0xe9], "\",web-1,0,5"]))
+    .ends_with("UTF-8 text, on line 3")
 }
 
 test "a near miss is refused with no rows, and is named by the header's own line" {
