@@ -1,33 +1,7 @@
 # Notes
 
 ## Open questions
-- **Which format do the records come in?** The spec names none. The program reads CSV with a row for
-  each call, which any tracer's export can be turned into.
-- **Did a caller wait for a call that outlived it?** Times alone can't tell a timeout from work that
-  was left to run in the background. The program takes it for a timeout, and charges the call until
-  its caller ended, unless the record is marked `async`. So if a page gives up on a call halfway and
-  tries a fallback, the first call is charged throughout, and the fallback gets nothing.
-- **Is a call that starts after its caller ended a sign of a bad clock?** If it's on another
-  machine and isn't marked `async`, the program says yes, and moves it inside its caller, where it
-  may be charged. So a queue's consumers need that mark.
-- **Should timeouts count against a clock when choosing the one to trust?** They do, as calls that
-  are out of place. They never cause a move, but when two clocks really disagree, they can decide
-  which of the two is moved.
-- **Should timeouts choose how far a bad clock moves?** They do, and one in 100 requests was enough
-  to take a 50 ms call off the path in all of them. They can even choose the direction: with 6% of
-  a machine's calls starting 0.1 ms early and 12% timing out, all were moved 46 ms earlier still.
-  The alternative is to keep to the shifts that put the most starts inside, and let overlaps count
-  before ends.
-- **When the page's machine disagrees with every other, is it the one that's wrong?** If those make
-  no calls of their own, the page's clock is trusted and the rest are moved one by one, which can
-  hide a call. The alternative is to move the page's alone, if one shift fits them all.
-- **How long is a request whose root was lost?** As long as its longest remaining tree, which may be
-  a fraction of the truth, so a filter for slow requests can miss it. The alternative is the time
-  from its first call's start to the end of the last that isn't async.
-- **Should the reader forgive, or refuse, near misses?** A file that's cut short inside its last
-  number loads with that number.
-- **How alike are "similarly shaped" requests?** Here they have the same first call and the same set
-  of services, whatever the order, the timing and the number of calls to each.
+None.
 
 ## Rules that must always hold
 1. The pieces of a request's critical path add up exactly to its duration, and the rows of each
@@ -46,10 +20,12 @@
 ## Other rules
 
 ### Records
+- Records come as CSV, with a row for each call.
 - A file that can't be read, a damaged row or a load with no calls stops the program with exit
   code 1. A damaged row is named by its file and line.
 - A file that isn't UTF-8 is refused with the line of its first bad byte, whatever else is wrong
   with it. That's the byte's own line, even in a quoted cell that began on an earlier one.
+- A file that's cut short inside the number that ends its last row loads with what's left of it.
 - A heading that would be `async` in lower case and without the spaces around it is refused, even
   beside an `async` column. Tabs and no-break spaces count as spaces. The message has the heading as
   written, the right name and the header's line, which is 1 unless blank lines come first.
@@ -58,7 +34,8 @@
 - Different records with one id are all kept, and the one that started first gets the children.
 - A request's main call is its longest root, and that call's length is the request's duration. With
   no root, the longest top of a tree stands in, and the page is "(unknown page)". Either way, an
-  async call is only chosen if all of the choices are async.
+  async call is only chosen if all of the choices are async. So a request whose root was lost is
+  timed, and filtered, by that one tree alone.
 - Any other tree is a stray, marked "parent missing", "extra root" or "parents loop". It's listed on
   its group's first level and can be opened, but is never charged to the request. Its services count
   toward the request's group.
@@ -66,12 +43,19 @@
 ### Clocks
 - Each machine gets one correction, from all the loaded requests, whatever the filter is. It's the
   shift that makes the most calls to and from it fit inside their callers. Async calls don't count.
+- A call to another machine that starts after its caller ended is taken for a sign of a bad clock,
+  unless it's async. It may be moved inside its caller and charged, so a queue's consumers need the
+  `async` mark.
 - The clock with the lowest share of misfits is taken as right. In a tie, it's the one that made the
-  most calls.
+  most calls. Timeouts count as misfits, so they can decide which of two clocks is moved.
+- If the page's machine disagrees with every other, and those make no calls of their own, its clock
+  is taken as right and theirs are moved one by one.
 - The other clocks are set in turn, and each is judged by its calls to and from those already set.
 - A clock is left alone unless more than a twentieth of the calls it's judged by start outside their
   callers, and moving it makes more than a twentieth more of them fit. A start at the caller's first
   or last instant is inside.
+- Timeouts never cause a move. But when a clock does move, they're fitted like any other call, so
+  they can decide which way it moves, as well as how far.
 - A move is never more than twice the least that would do. Of the shifts that fit equally well, it
   leaves the fewest of the machine's calls overlapping a sibling. Of those, it's the nearest to the
   middle shift, and in a tie the smaller move. Overlapping is never a reason to move a clock.
@@ -92,12 +76,18 @@
 ### The critical path
 - A caller last waited for the child that ended last. Before that child started, it waited for the
   last one to have ended by then, and so on. The gaps are its own time.
+- A call that outlives its caller is taken for a timeout, and is charged until its caller ended,
+  unless it's async.
+- If a caller gives up on a call and tries a fallback, and the first call outlasts the fallback, the
+  first is charged throughout, and the fallback gets nothing.
 - A child that was still running when the next one started gets nothing, unless the overlap is at
   most a twentieth of its length, and less than the time since another child ended or the caller
   began. Of several such children, the first to end is charged.
 - Of two children that end together, the one that started first is charged.
 
 ### Screens
+- Requests share a group if they have the same page, the same first call and the same set of
+  services, whatever the order, the timing and the number of calls to each.
 - Groups are ranked by their requests' total time. The median of an even number is the lower one.
 - A service is usual for a page if more than half of the page's loaded requests reach it.
 - Calls on a level are merged if they have the same service and operation.

@@ -69,10 +69,18 @@ Times alone can't always give the right answer:
   calls several machines whose clocks disagree with its own, since the first of them is corrected
   without knowing when the others' calls ran. One bad clock is enough, if it's the page's own.
 - When a clock is corrected, its calls that timed out are fitted inside their callers too, if
-  they're short enough. So even one timeout can pull all of that machine's calls too early.
+  they're short enough. So even one timeout can pull all of that machine's calls too early. Timeouts
+  can decide which way a bad clock moves, as well as how far.
 
 Any of these can take a call off the path, and show its time as the caller's own. If a caller's own
 time is surprisingly large, press `c` to see the clocks, and `r` to look at a request's timeline.
+
+## Other limits
+
+- If a caller gives up on a call and tries a fallback, and the first call outlasts the fallback, the
+  first is charged throughout.
+- A request whose root was lost may be timed too short, so a filter for slow requests can miss it.
+- A file that's cut short inside its last number still loads, if that number ends the row.
 
 ## What's proved
 

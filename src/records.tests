@@ -44,6 +44,10 @@ test "a damaged row is refused, with its line and column" {
   expect problem("request,id\n").starts_with("parent: ")
 }
 
+test "a file that's cut short inside its last number still loads" {
+  expect parse(header + "r1,a,,web,/home,web-1,0,90")[0].duration_us == 90
+}
+
 test "a bad byte is named by its own line, even at the start of one or inside quotes" {
   expect problem(concat([[0xff, 0xfe], header])) == "it isn't UTF-8 text, on line 1"
   expect problem(concat([header, [0xe9]])).ends_with("UTF-8 text, on line 2")

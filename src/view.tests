@@ -338,6 +338,23 @@ test "timeouts on a bad clock can pull its calls onto the one before them" {
   expect first_level(ten) == "own 50.8 ms, pricing 49.2 ms"
 }
 
+test "timeouts can decide which way a bad clock moves" {
+  fitting = List.filled(82, page(["pricing 52 98"]))
+  early = List.filled(6, page(["pricing -1 45"]))
+  timed_out = List.filled(12, page(["pricing 52 144"]))
+  expect corrected(fitting + early) == ["pricing 1.5 ms behind"]
+  expect corrected(fitting + early + timed_out) == ["pricing 48.0 ms ahead"]
+}
+
+test "a call that was given up on is charged throughout, if it outlasts its fallback" {
+  expect first_level([page(["pricing 1 140", "fallback 50 99"])]) == "pricing 99.0 ms, own 1.0 ms"
+}
+
+test "a filter for slow requests can miss one whose root was lost" {
+  expect whole_screen_after("d80ms\r", ["a lost 0 50000, b lost 50000 100000"])[1]
+    .ends_with(" 0 requests")
+}
+
 // 100 requests that each call pricing from 30 to 70 ms. Its clock is `usual` ms ahead, or `odd` in
 // three of them. With `has_more`, pricing calls a cache on its own machine, and the page calls ads.
 fn pricing_requests(usual: Int, odd: Int, has_more: Bool = false) -> List<Text> {
