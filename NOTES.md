@@ -16,6 +16,9 @@ None.
    async.
 8. If any call was moved, the list of clocks shows it, as its machine's correction or in its
    machine's count.
+9. In a comparison, before rounding, Extra adds up exactly to the gap, and an operation's machines
+   add up exactly to its row.
+10. No request is on both sides of a comparison, and no other page's request is on either.
 
 ## Other rules
 
@@ -101,3 +104,21 @@ None.
   "left alone", or "no evidence" if there's no call to judge it by.
 - Clocks are ranked by the size of their correction, then by their calls moved apart, then by name.
 - Times are rounded only for display, so the figures on a screen may not add up in the last digit.
+
+### Why slower
+- The chosen requests are all of the page's that pass the filter, whatever their group. The faster
+  ones are the page's that are shorter than it allows. Longer ones are on neither side.
+- With all pages shown, "the slowest 10%" is still cut from all of them, and not from the page that's
+  compared. Requests whose roots were lost are compared as one page, "(unknown page)".
+- A row's time is its calls' own time on the request's path, so a stray has none. Every call counts
+  toward Calls, whose halves round up. Averages are over all of a side's requests.
+- Rows are ranked by exact Extra, then by exact Chosen, then by name. An operation's name is its
+  service and then its operation, and names and ids are compared byte by byte.
+- Times are cut toward zero to whole microseconds for display. An Extra that then shows as zero has
+  no sign, and the gap never has one.
+- An operation is hidden only if its time is exactly zero on both sides. A machine is never hidden.
+  `a` keeps the selection on its row, or goes to the first if that's hidden.
+- `r` does nothing on an operation or a machine that no chosen request called. Requests are ranked
+  by their own time in those calls, then by duration, then by id.
+- A request's timeline opens on whichever of those calls had the most own time on the path, and in a
+  tie on the highest.
