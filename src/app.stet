@@ -6,9 +6,16 @@ import ./filter { BadRange, Filter, Range, Selection, passes }
 import ./groups { Group, are_alike }
 import ./level { Level }
 import ./request { Request }
+import ./sides { Sides }
 import ./timeline { Timeline }
 
-pub type Screen = groups(List<Group>) | level(Level) | requests(Group) | timeline(Timeline) | clocks
+pub type Screen =
+  | groups(List<Group>)
+  | level(Level)
+  | requests(Group)
+  | timeline(Timeline)
+  | clocks
+  | comparison(Sides)
 
 pub data Visit { screen: Frozen<Screen>, selected: Size = 0 }
 
@@ -36,6 +43,7 @@ spec fn is_right(screen: Screen, requests: [Request], page: Text?, range: Range)
     :level(level) => level.profile.has_all_of(requests, level.group.members)
     :timeline(timeline) =>
       requests.get(timeline.request) is some(request) and request.is_outlined_by(timeline.rows)
+    :comparison(sides) => sides.are_split_by(requests, range)
     :requests(_) | :clocks => true
   }
 }
@@ -122,7 +130,7 @@ pub fn App.open(edit self) {
       groups.get(row).map(group => Screen.level(Level.first(@capture.requests, group)))
     :level(level) => level.below(level.rows[row]).map(below => Screen.level(below))
     :requests(group) => Screen.timeline(Timeline(@capture.requests, group.members[row]))
-    :timeline(_) | :clocks => none
+    :timeline(_) | :clocks | :comparison(_) => none
   }
 
   if next is some(screen) { @go_to(screen) }
@@ -133,10 +141,17 @@ pub fn App.list_requests(edit self) {
   group: Group? = match @current.screen.value {
     :groups(groups) => groups.get(@current.selected)
     :level(level) => level.group.value
-    :requests(_) | :timeline(_) | :clocks => none
+    :requests(_) | :timeline(_) | :clocks | :comparison(_) => none
   }
 
   if group is some(found) { @go_to(:requests(found)) }
+}
+
+// Compares the chosen requests for the selected group's page with its faster ones.
+pub fn App.compare(edit self) {
+  :groups(groups) = @current.screen.value else return
+  group = groups.get(@current.selected) else return
+  @go_to(:comparison(Sides(@capture.requests, group.shape.page, @selection.range)))
 }
 
 pub fn App.list_clocks(edit self) { @go_to(:clocks) }

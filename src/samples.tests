@@ -2,8 +2,8 @@
 import ./records { Record }
 
 // Reads calls that are written as "ID PARENT START END", with commas between them, where a PARENT
-// of "-" is none. After END may come "@MACHINE" and "async". Times are in microseconds. A call's
-// operation is its id, and so is its service, less any digits.
+// of "-" is none. After END may come "=OPERATION", "@MACHINE" and "async". Times are in
+// microseconds. A call's service is its id, less any digits, and by default so is its operation.
 pub fn request(name: Str, calls: Str) -> List<Record> {
   calls.split(',').map(call => {
     words = call.words().list()
@@ -14,7 +14,8 @@ pub fn request(name: Str, calls: Str) -> List<Record> {
       id: words[0],
       parent: if words[1] == "-" { none } else { words[1] },
       service: words[0].trim_chars(digits),
-      operation: words[0].trim_chars(digits),
+      operation: words.first_where(word => word.starts_with("="))?.trim_prefix("=")
+        else words[0].trim_chars(digits),
       machine: words.first_where(word => word.starts_with("@"))?.trim_prefix("@") else "main",
       start_us: start,
       duration_us: end - start,

@@ -10,6 +10,7 @@ import ./screens/prompts
 import ./screens/ranking
 import ./screens/request_list
 import ./screens/waterfall
+import ./screens/why_slower
 
 // With fewer rows than this, the groups need all of them.
 const rows_for_histogram = 16
@@ -53,6 +54,8 @@ fn handle_keys(edit app: App) {
   }
 
   if screen.value is :groups(_) {
+    // With a longer name, the keys would take a second row at 80 columns.
+    if ui.is_pressed(:char('w'), help: "why") { app.compare() }
     handle_filter_keys(edit app)
     if ui.is_pressed(:char('c'), help: "clocks") { app.list_clocks() }
   }
@@ -104,5 +107,6 @@ fn show_screen(app: App, rows: Size) -> Size {
     :requests(group) => request_list.show(capture.requests, group, selected)
     :timeline(timeline) => waterfall.show(capture.requests[timeline.request], timeline, selected)
     :clocks => clock_list.show(capture.corrections, selected)
+    :comparison(sides) => why_slower.show(sides)
   }
 }
