@@ -2,6 +2,7 @@
 //
 // The state is copied at every key, so whatever grows with the capture is Frozen.
 import ./capture { Capture }
+import ./comparison { Comparison }
 import ./filter { BadRange, Filter, Range, Selection, passes }
 import ./groups { Group, are_alike }
 import ./level { Level }
@@ -15,7 +16,7 @@ pub type Screen =
   | requests(Group)
   | timeline(Timeline)
   | clocks
-  | comparison(Sides)
+  | comparison(Comparison)
 
 pub data Visit { screen: Frozen<Screen>, selected: Size = 0 }
 
@@ -43,7 +44,7 @@ spec fn is_right(screen: Screen, requests: [Request], page: Text?, range: Range)
     :level(level) => level.profile.has_all_of(requests, level.group.members)
     :timeline(timeline) =>
       requests.get(timeline.request) is some(request) and request.is_outlined_by(timeline.rows)
-    :comparison(sides) => sides.are_split_by(requests, range)
+    :comparison(comparison) => comparison.sides.are_split_by(requests, range)
     :requests(_) | :clocks => true
   }
 }
@@ -151,7 +152,8 @@ pub fn App.list_requests(edit self) {
 pub fn App.compare(edit self) {
   :groups(groups) = @current.screen.value else return
   group = groups.get(@current.selected) else return
-  @go_to(:comparison(Sides(@capture.requests, group.shape.page, @selection.range)))
+  sides = Sides(@capture.requests, group.shape.page, @selection.range)
+  @go_to(:comparison(Comparison(@capture.requests, sides)))
 }
 
 pub fn App.list_clocks(edit self) { @go_to(:clocks) }

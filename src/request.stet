@@ -130,6 +130,13 @@ pub fn Request.all_pieces(self) -> List<Piece> {
   @path + others
 }
 
+// Returns each call's own time on the request's critical path. A stray has none.
+pub fn Request.own_times(self) -> List<Micros> {
+  var times = List<Micros>.filled(@calls.size, 0)
+  for piece in @path { times[piece.call] += piece.span.length() }
+  times
+}
+
 // A call's time on the path through its tree. `total` includes its children's, and `own` doesn't.
 pub data Charge { own: Micros = 0, total: Micros = 0 }
 

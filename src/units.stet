@@ -12,6 +12,19 @@ pub fn time(micros: Micros) -> Text {
   "{hundredths / 100}.{Int(hundredths % 100).zero_pad(2)} s"
 }
 
+// A difference between two times has a sign, unless it's zero.
+pub fn signed_time(micros: Micros) -> Text {
+  if micros > 0 { "+{time(micros)}" } else { time(micros) }
+}
+
+// Divides a count to two places. Halves round up.
+pub fn ratio(count: Size, divisor: Size) -> Text {
+  require divisor > 0
+
+  hundredths = (i128(count) * 200 + divisor) / (divisor * 2)
+  "{hundredths / 100}.{Int(hundredths % 100).zero_pad(2)}"
+}
+
 type Seconds = Decimal(6)
 type Milliseconds = Decimal(3)
 
@@ -53,3 +66,7 @@ expect [0, 4, 5, 994, 995, 1000].map(n => percent(n, 1000))
 
 expect percent(0, 0) == "0%"
 expect [" 250 µs", "12.5ms", "2s"].map(text => parse_time(text)) == [250, 12_500, 2_000_000]
+expect [1, 0, -1500].map(n => signed_time(n)) == ["+1 µs", "0 µs", "-1.5 ms"]
+
+expect [ratio(24, 2), ratio(1, 8), ratio(2, 3), ratio(1, 200), ratio(1, 201), ratio(199, 200)]
+  == ["12.00", "0.13", "0.67", "0.01", "0.00", "1.00"]

@@ -107,6 +107,6 @@ fn show_screen(app: App, rows: Size) -> Size {
     :requests(group) => request_list.show(capture.requests, group, selected)
     :timeline(timeline) => waterfall.show(capture.requests[timeline.request], timeline, selected)
     :clocks => clock_list.show(capture.corrections, selected)
-    :comparison(sides) => why_slower.show(sides)
+    :comparison(comparison) => why_slower.show(comparison, selected)
   }
 }

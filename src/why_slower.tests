@@ -58,6 +58,13 @@ fn screen_after(keys: Str, records: [Record] = shop()) -> List<Text> {
     .filter(row => not row.is_empty())
 }
 
+// Returns the rows of the table, which come between its titles and the keys.
+fn rows_after(keys: Str, records: [Record] = shop()) -> List<Text> {
+  lines = screen_after(keys, records)
+  titles = lines.find_where(line => line.ends_with(" Extra Calls")) else panic("there's a table")
+  lines[titles + 1..lines.size - 1]
+}
+
 test "w compares all of the page's chosen requests, whichever group is selected" {
   expect screen_after("d100ms\rw")[..2]
     == ["Why slower: /p", "2 chosen, average 140.0 ms · 2 faster, average 50.0 ms · gap 90.0 ms"]
@@ -106,4 +113,68 @@ test "the gap is cut toward zero from the exact averages" {
 test "the list of groups names the key, and its keys still take one row" {
   expect screen_after("").last()
     == "enter open r requests w why p page d duration s slowest c clocks q quit"
+}
+
+test "operations at any depth are ranked by their extra own time" {
+  expect screen_after("d100ms\rw")[2] == "Operation Chosen Faster Extra Calls"
+  expect rows_after("d100ms\rw")[..4] == [
+    "catalog item 60.0 ms 10.0 ms +50.0 ms 1.00 vs 1.00",
+    "db select 50.0 ms 30.0 ms +20.0 ms 2.00 vs 1.00",
+    "fraud check 20.0 ms 0 µs +20.0 ms 0.50 vs 0.00",
+    "web /p 10.0 ms 10.0 ms 0 µs 1.00 vs 1.00",
+  ]
+}
+
+test "with no faster request, operations are ranked by Chosen and then by name" {
+  expect rows_after("w")[..4] == [
+    "db select 40.0 ms - - 1.50",
+    "catalog item 35.0 ms - - 1.00",
+    "fraud check 10.0 ms - - 0.25",
+    "web /p 10.0 ms - - 1.00",
+  ]
+}
+
+test "a tie in Extra goes to the larger Chosen, and then by name" {
+  expect rows_after("d130ms-140ms\rw")[..4] == [
+    "db select 70.0 ms 30.0 ms +40.0 ms 3.00 vs 1.00",
+    "fraud check 40.0 ms 0 µs +40.0 ms 1.00 vs 0.00",
+    "catalog item 10.0 ms 10.0 ms 0 µs 1.00 vs 1.00",
+    "web /p 10.0 ms 10.0 ms 0 µs 1.00 vs 1.00",
+  ]
+}
+
+test "a page that makes no calls has one row" {
+  expect rows_after("sw", with_another_page()) == ["web /q 200.0 ms 20.0 ms +180.0 ms 1.00 vs 1.00"]
+}
+
+test "a call that slows down takes the path from the one beside it" {
+  records = in_ms([
+    ("f", "web - 0 50 =/p @web-1, ads web 5 45 =pick @web-1, catalog web 5 35 =item @web-1"),
+    ("s", "web - 0 100 =/p @web-1, ads web 5 45 =pick @web-1, catalog web 5 95 =item @web-1"),
+  ])
+
+  expect screen_after("d100ms\rw", records)[1].ends_with("gap 50.0 ms")
+  expect rows_after("d100ms\rw", records) == [
+    "catalog item 90.0 ms 0 µs +90.0 ms 1.00 vs 1.00",
+    "web /p 10.0 ms 10.0 ms 0 µs 1.00 vs 1.00",
+    "ads pick 0 µs 40.0 ms -40.0 ms 1.00 vs 1.00",
+  ]
+}
+
+test "rows are ranked by their exact times, which are cut for display" {
+  page = "web - 0 200 =/p @web-1"
+  calls = "{page}, x web 10 11 =get @web-1, y web 20 22 =get @web-1"
+  records = samples.requests(["web - 0 100 =/p @web-1", page, page, calls])
+  expect screen_after("d200us\rw", records)[1].ends_with("gap 100 µs")
+  expect rows_after("d200us\rw", records) == [
+    "web /p 199 µs 100 µs +99 µs 1.00 vs 1.00",
+    "y get 0 µs 0 µs 0 µs 0.33 vs 0.00",
+    "x get 0 µs 0 µs 0 µs 0.33 vs 0.00",
+  ]
+}
+
+test "a negative Extra is cut toward zero, and has no sign if that leaves nothing" {
+  records = samples.requests(["web - 0 20", "web - 0 10", "web - 0 10, a web 0 3, b web 4 5"])
+  expect rows_after("d20us\rw", records)[1..]
+    == ["b b 0 µs 0 µs 0 µs 0.00 vs 0.50", "a a 0 µs 1 µs -1 µs 0.00 vs 0.50"]
 }

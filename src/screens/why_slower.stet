@@ -1,14 +1,26 @@
 // A page's chosen requests beside its faster ones.
 import extra/term_ui as ui
+import ../comparison { Comparison }
 import ../sides { Side, Sides }
+import ../span { Micros }
+import ../tally { Row }
 import ../units
 import ./look
 
+const columns = [
+  ui.TableColumn { title: "Operation" },
+  look.number_column("Chosen"),
+  look.number_column("Faster"),
+  look.number_column("Extra"),
+  look.number_column("Calls"),
+]
+
 // Returns the selected row.
-pub fn show(sides: Sides) -> Size {
-  heading(sides)
-  ui.spacer()
-  0
+pub fn show(comparison: Comparison, selected: Size) -> Size {
+  heading(comparison.sides)
+  ui.table_list("comparison", columns, comparison.rows.size, selected, (row, column) => {
+    cell(comparison.sides, comparison.rows[row], column)
+  })
 }
 
 fn heading(sides: Sides) {
@@ -27,4 +39,28 @@ fn heading(sides: Sides) {
 fn summary(side: Side, name: Str) -> Text {
   average = side.average(side.total) else return "none {name}"
   "{side.members.size.with_commas()} {name}, average {units.time(average)}"
+}
+
+fn cell(sides: Sides, row: Row, column: Size) {
+  match column {
+    0 => ui.label(row.label.text())
+    1 => look.time(average_text(sides.chosen, row.chosen.time))
+    2 => look.time(average_text(sides.faster, row.faster.time))
+    3 => look.time(extra_text(sides, row), look.critical)
+    else => look.number(calls_text(sides, row))
+  }
+}
+
+fn average_text(side: Side, time: Micros) -> Text {
+  side.average(time).map(average => units.time(average)) else "-"
+}
+
+fn extra_text(sides: Sides, row: Row) -> Text {
+  sides.extra(row.chosen.time, row.faster.time).map(extra => units.signed_time(extra)) else "-"
+}
+
+fn calls_text(sides: Sides, row: Row) -> Text {
+  chosen = units.ratio(row.chosen.calls, sides.chosen.members.size)
+  if sides.faster.members.is_empty() { return chosen }
+  "{chosen} vs {units.ratio(row.faster.calls, sides.faster.members.size)}"
 }
