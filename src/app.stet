@@ -166,8 +166,18 @@ pub fn App.go_back(edit self) {
 
 // Shows or hides the calls that held nothing up. The selection stays on its row, if that's left.
 pub fn App.toggle_off_path(edit self) {
-  :level(level) = @current.screen.value else return
-  toggled = level.with_off_path_toggled()
-  selected = toggled.rows.find(level.rows[@current.selected]) else 0
-  @current = Visit { screen: Frozen.of(Screen.level(toggled)), selected }
+  match @current.screen.value {
+    :level(level) => {
+      toggled = level.with_off_path_toggled()
+      selected = toggled.rows.find(level.rows[@current.selected]) else 0
+      @current = Visit { screen: Frozen.of(Screen.level(toggled)), selected }
+    }
+    :comparison(comparison) => {
+      toggled = comparison.with_off_path_toggled()
+      row = comparison.shown.get(@current.selected)
+      selected = toggled.shown.find_where(at => at == row) else 0
+      @current = Visit { screen: Frozen.of(Screen.comparison(toggled)), selected }
+    }
+    :groups(_) | :requests(_) | :timeline(_) | :clocks => {}
+  }
 }

@@ -9,6 +9,8 @@ pub data Tally { time: Micros = 0, calls: Size = 0 }
 
 pub data Row { label: Label, chosen: Tally, faster: Tally }
 
+pub fn Row.is_on_path(self) -> Bool { @chosen.time > 0 or @faster.time > 0 }
+
 type Which = chosen | faster
 
 type Tallies { chosen: Tally = Tally {}, faster: Tally = Tally {} }

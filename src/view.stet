@@ -44,9 +44,9 @@ fn handle_keys(edit app: App) {
     app.go_back()
   }
 
-  if screen.value is :level(level) {
-    help = if level.shows_off_path { "path only" } else { "all calls" }
-    if ui.is_pressed(:char('a'), help: help) { app.toggle_off_path() }
+  if screen.value is :level(level) { handle_off_path_key(edit app, level.shows_off_path) }
+  if screen.value is :comparison(comparison) {
+    handle_off_path_key(edit app, comparison.shows_off_path)
   }
 
   if screen.value is :groups(_) | :level(_) and ui.is_pressed(:char('r'), help: "requests") {
@@ -61,6 +61,11 @@ fn handle_keys(edit app: App) {
   }
 
   if ui.is_pressed(:char('q'), help: "quit") { ui.quit() }
+}
+
+fn handle_off_path_key(edit app: App, shows_off_path: Bool) {
+  help = if shows_off_path { "path only" } else { "all calls" }
+  if ui.is_pressed(:char('a'), help: help) { app.toggle_off_path() }
 }
 
 fn handle_filter_keys(edit app: App) {

@@ -11,6 +11,8 @@ const down = "\x1b[B"
 const left = "\x1b[D"
 const escape = "\x1b[27u"
 
+const one_hidden = "Hidden: 1 operation that held nothing up"
+
 // Reads requests by name, with their times in milliseconds.
 fn in_ms(requests: [(Str, Str)]) -> List<Record> {
   requests.flat_map(((name, calls)) => samples.request(name, calls)).map(call => Record {
@@ -38,6 +40,14 @@ fn with_another_page() -> List<Record> {
   shop() + in_ms([("q1", "web - 0 20 =/q @web-1"), ("q2", "web - 0 200 =/q @web-1")])
 }
 
+// The slow request gives up on one call, doesn't wait for another, and has a stray.
+fn loose_ends() -> List<Record> {
+  slow = "web - 0 100 =/p @web-1, pricing web 60 300 =quote @web-1, "
+    + "analytics web 1 400 =track @web-1 async, tax lost 10 90 =estimate @web-1"
+
+  in_ms([("fast", "web - 0 50 =/p @web-1"), ("slow", slow)])
+}
+
 fn frame_after(keys: Str, records: [Record]) -> Frame {
   var app = App(Capture(copy records)), session = ui.Session.new((80, 24))
   session.send_keys(keys)
@@ -58,7 +68,11 @@ fn screen_after(keys: Str, records: [Record] = shop()) -> List<Text> {
     .filter(row => not row.is_empty())
 }
 
-// Returns the rows of the table, which come between its titles and the keys.
+fn selected_after(keys: Str, records: [Record] = shop()) -> Text {
+  tidy(ui.highlighted_text(frame_after(keys, records)))
+}
+
+// Returns the rows of the table, and any count of hidden ones.
 fn rows_after(keys: Str, records: [Record] = shop()) -> List<Text> {
   lines = screen_after(keys, records)
   titles = lines.find_where(line => line.ends_with(" Extra Calls")) else panic("there's a table")
@@ -117,29 +131,32 @@ test "the list of groups names the key, and its keys still take one row" {
 
 test "operations at any depth are ranked by their extra own time" {
   expect screen_after("d100ms\rw")[2] == "Operation Chosen Faster Extra Calls"
-  expect rows_after("d100ms\rw")[..4] == [
+  expect rows_after("d100ms\rw") == [
     "catalog item 60.0 ms 10.0 ms +50.0 ms 1.00 vs 1.00",
     "db select 50.0 ms 30.0 ms +20.0 ms 2.00 vs 1.00",
     "fraud check 20.0 ms 0 µs +20.0 ms 0.50 vs 0.00",
     "web /p 10.0 ms 10.0 ms 0 µs 1.00 vs 1.00",
+    one_hidden,
   ]
 }
 
 test "with no faster request, operations are ranked by Chosen and then by name" {
-  expect rows_after("w")[..4] == [
+  expect rows_after("w") == [
     "db select 40.0 ms - - 1.50",
     "catalog item 35.0 ms - - 1.00",
     "fraud check 10.0 ms - - 0.25",
     "web /p 10.0 ms - - 1.00",
+    one_hidden,
   ]
 }
 
 test "a tie in Extra goes to the larger Chosen, and then by name" {
-  expect rows_after("d130ms-140ms\rw")[..4] == [
+  expect rows_after("d130ms-140ms\rw") == [
     "db select 70.0 ms 30.0 ms +40.0 ms 3.00 vs 1.00",
     "fraud check 40.0 ms 0 µs +40.0 ms 1.00 vs 0.00",
     "catalog item 10.0 ms 10.0 ms 0 µs 1.00 vs 1.00",
     "web /p 10.0 ms 10.0 ms 0 µs 1.00 vs 1.00",
+    one_hidden,
   ]
 }
 
@@ -177,4 +194,39 @@ test "a negative Extra is cut toward zero, and has no sign if that leaves nothin
   records = samples.requests(["web - 0 20", "web - 0 10", "web - 0 10, a web 0 3, b web 4 5"])
   expect rows_after("d20us\rw", records)[1..]
     == ["b b 0 µs 0 µs 0 µs 0.00 vs 0.50", "a a 0 µs 1 µs -1 µs 0.00 vs 0.50"]
+}
+
+test "a shows and hides the operations that have no time on either side" {
+  expect rows_after("d100ms\rwa")
+    == rows_after("d100ms\rw")[..4] + ["ads pick 0 µs 0 µs 0 µs 1.00 vs 1.00"]
+
+  expect screen_after("d100ms\rwaa") == screen_after("d100ms\rw")
+}
+
+test "async calls and strays are counted but have no time, and a timeout has what was waited" {
+  on_path: List<Text> = [
+    "pricing quote 40.0 ms 0 µs +40.0 ms 1.00 vs 0.00",
+    "web /p 60.0 ms 50.0 ms +10.0 ms 1.00 vs 1.00",
+  ]
+
+  expect rows_after("d100ms\rw", loose_ends())
+    == on_path + ["Hidden: 2 operations that held nothing up"]
+
+  expect rows_after("d100ms\rwa", loose_ends())
+    == on_path
+      + ["analytics track 0 µs 0 µs 0 µs 1.00 vs 0.00", "tax estimate 0 µs 0 µs 0 µs 1.00 vs 0.00"]
+}
+
+test "hidden rows are shown above negative ones, and a keeps the selection on its row" {
+  records = samples.requests(["web - 0 20, mail web 0 9 async", "web - 0 10, db web 0 5"])
+  expect rows_after("d20us\rwa", records).map(row => Text(row.cut(' ').0)) == ["web", "mail", "db"]
+  expect selected_after("d20us\rw" + down + each("", "a", "aa"), records).starts_with("db ")
+  expect selected_after("d20us\rwa" + down, records).starts_with("mail ")
+  expect selected_after("d20us\rwa" + down + "a", records).starts_with("web ")
+}
+
+test "if the requests took no time, every row is hidden until a shows it" {
+  records = samples.requests(["web - 0 0"])
+  expect rows_after("w" + each("", "aa", "\r", "r"), records) == [one_hidden]
+  expect rows_after("wa", records) == ["web web 0 µs - - 1.00"]
 }

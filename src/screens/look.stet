@@ -28,6 +28,13 @@ pub fn details(rows: Size, children: fn()) {
   ui.column(height: :fixed(rows), children)
 }
 
+// Counts the rows that `a` would show, if there are any.
+pub fn hidden_note(count: Size) {
+  if count == 0 { return }
+  operations = count.with_noun("operation", "operations")
+  ui.label("Hidden: {operations} that held nothing up", style: faint)
+}
+
 // A label that loses its start, and not its end, if it's too long.
 pub fn label_keeping_end(text: Str, style: Style) {
   ui.with_size(height: :fixed(1), (columns, _) => {

@@ -23,14 +23,7 @@ pub fn show(level: Level, selected: Size) -> Size {
     cell(level, level.rows[row], column)
   })
 
-  off_path = level.off_path_count()
-  if off_path > 0 and not level.shows_off_path {
-    ui.label(
-      "Hidden: {off_path.with_noun("operation", "operations")} that held nothing up",
-      style: look.faint,
-    )
-  }
-
+  if not level.shows_off_path { look.hidden_note(level.off_path_count()) }
   look.details(2, () => ui.text(explanation(level, level.rows[now_selected])))
   now_selected
 }

@@ -1,5 +1,6 @@
 // A page's chosen requests beside its faster ones.
 import extra/term_ui as ui
+import extra/tui { Style }
 import ../comparison { Comparison }
 import ../sides { Side, Sides }
 import ../span { Micros }
@@ -18,9 +19,13 @@ const columns = [
 // Returns the selected row.
 pub fn show(comparison: Comparison, selected: Size) -> Size {
   heading(comparison.sides)
-  ui.table_list("comparison", columns, comparison.rows.size, selected, (row, column) => {
-    cell(comparison.sides, comparison.rows[row], column)
+  count = comparison.shown.size
+  now_selected = ui.table_list("comparison", columns, count, selected, (row, column) => {
+    cell(comparison.sides, comparison.rows[comparison.shown[row]], column)
   })
+
+  look.hidden_note(comparison.hidden_count())
+  now_selected
 }
 
 fn heading(sides: Sides) {
@@ -42,12 +47,13 @@ fn summary(side: Side, name: Str) -> Text {
 }
 
 fn cell(sides: Sides, row: Row, column: Size) {
+  style = if row.is_on_path() { Style {} } else { look.faint }
   match column {
-    0 => ui.label(row.label.text())
-    1 => look.time(average_text(sides.chosen, row.chosen.time))
-    2 => look.time(average_text(sides.faster, row.faster.time))
-    3 => look.time(extra_text(sides, row), look.critical)
-    else => look.number(calls_text(sides, row))
+    0 => ui.label(row.label.text(), style: style)
+    1 => look.time(average_text(sides.chosen, row.chosen.time), style)
+    2 => look.time(average_text(sides.faster, row.faster.time), style)
+    3 => look.time(extra_text(sides, row), style)
+    else => look.number(calls_text(sides, row), style)
   }
 }
 
