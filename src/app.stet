@@ -131,6 +131,8 @@ pub fn App.open(edit self) {
       groups.get(row).map(group => Screen.level(Level.first(@capture.requests, group)))
     :level(level) => level.below(level.rows[row]).map(below => Screen.level(below))
     :requests(group) => Screen.timeline(Timeline(@capture.requests, group.members[row]))
+    :comparison(comparison) if comparison.breakdown is :operations =>
+      comparison.machines(@capture.requests, row).map(machines => Screen.comparison(machines))
     :timeline(_) | :clocks | :comparison(_) => none
   }
 
@@ -152,8 +154,8 @@ pub fn App.list_requests(edit self) {
 pub fn App.compare(edit self) {
   :groups(groups) = @current.screen.value else return
   group = groups.get(@current.selected) else return
-  sides = Sides(@capture.requests, group.shape.page, @selection.range)
-  @go_to(:comparison(Comparison(@capture.requests, sides)))
+  sides = Frozen.of(Sides(@capture.requests, group.shape.page, @selection.range))
+  @go_to(:comparison(Comparison(@capture.requests, sides, :operations)))
 }
 
 pub fn App.list_clocks(edit self) { @go_to(:clocks) }

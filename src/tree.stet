@@ -45,6 +45,10 @@ pub fn Call.label(self) -> Label {
   Label { service: @record.service, operation: @record.operation }
 }
 
+pub fn Call.is_to(self, label: Label) -> Bool {
+  @record.service == label.service and @record.operation == label.operation
+}
+
 pub fn Call.is_async(self) -> Bool { @record.is_async }
 
 // Returns a call for each record, in the same order.

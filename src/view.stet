@@ -35,7 +35,7 @@ pub fn show(edit app: App) {
 
 fn handle_keys(edit app: App) {
   screen = app.current.screen
-  if screen.value is :groups(_) | :level(_) | :requests(_)
+  if screen.value is :groups(_) | :level(_) | :requests(_) | :comparison(_)
       and (ui.is_pressed(:enter, help: "open") or ui.is_pressed(:right)) {
     app.open()
   }
@@ -45,7 +45,7 @@ fn handle_keys(edit app: App) {
   }
 
   if screen.value is :level(level) { handle_off_path_key(edit app, level.shows_off_path) }
-  if screen.value is :comparison(comparison) {
+  if screen.value is :comparison(comparison) and comparison.breakdown is :operations {
     handle_off_path_key(edit app, comparison.shows_off_path)
   }
 

@@ -9,6 +9,7 @@ import ./view
 
 const down = "\x1b[B"
 const left = "\x1b[D"
+const right = "\x1b[C"
 const escape = "\x1b[27u"
 
 const one_hidden = "Hidden: 1 operation that held nothing up"
@@ -74,9 +75,10 @@ fn selected_after(keys: Str, records: [Record] = shop()) -> Text {
 
 // Returns the rows of the table, and any count of hidden ones.
 fn rows_after(keys: Str, records: [Record] = shop()) -> List<Text> {
-  lines = screen_after(keys, records)
-  titles = lines.find_where(line => line.ends_with(" Extra Calls")) else panic("there's a table")
-  lines[titles + 1..lines.size - 1]
+  lines = frame_after(keys, records).text().lines()
+  titles = lines.find_where(line => line.contains(" Extra ")) else panic("there's a table")
+  rule = lines.find_where(line => line.starts_with(" ──")) else panic("there's a rule below it")
+  lines[titles + 1..rule].map(line => tidy(line)).filter(row => not row.is_empty())
 }
 
 test "w compares all of the page's chosen requests, whichever group is selected" {
@@ -229,4 +231,45 @@ test "if the requests took no time, every row is hidden until a shows it" {
   records = samples.requests(["web - 0 0"])
   expect rows_after("w" + each("", "aa", "\r", "r"), records) == [one_hidden]
   expect rows_after("wa", records) == ["web web 0 µs - - 1.00"]
+}
+
+test "an operation opens on its machines, which are averaged over all of a side's requests" {
+  expect screen_after("d100ms\rw" + each("\r", right))[..3] == [
+    "Why slower: /p › catalog item",
+    "2 chosen, average 140.0 ms · 2 faster, average 50.0 ms · gap 90.0 ms",
+    "Machine Chosen Faster Extra Calls",
+  ]
+
+  expect rows_after("d100ms\rw\r")
+    == ["cat-2 55.0 ms 5.0 ms +50.0 ms 0.50 vs 0.50", "cat-1 5.0 ms 5.0 ms 0 µs 0.50 vs 0.50"]
+
+  expect rows_after("w\r") == ["db-1 30.0 ms - - 1.00", "db-2 10.0 ms - - 0.50"]
+}
+
+test "a machine that only ran the faster requests' calls is listed too" {
+  expect rows_after("d130ms-140ms\rw" + down + down + "\r")
+    == ["cat-1 10.0 ms 5.0 ms +5.0 ms 1.00 vs 0.50", "cat-2 0 µs 5.0 ms -5.0 ms 0.00 vs 0.50"]
+}
+
+test "no machine is hidden, and a does nothing there" {
+  expect rows_after("d100ms\rwa" + down.repeat(4) + "\r" + each("", "a"))
+    == ["ads-1 0 µs 0 µs 0 µs 1.00 vs 1.00"]
+}
+
+test "going back from the machines keeps the selected operation, and the rows that a showed" {
+  keys = "d100ms\rwa" + down.repeat(4)
+  expect screen_after(keys + "\r" + each(left, escape)) == screen_after(keys)
+  expect selected_after(keys + "\r" + left).starts_with("ads pick")
+}
+
+test "the selected row's whole name and its counts are below the table" {
+  expect screen_after("d100ms\rw" + down)
+    .has("db select: 4 calls in the chosen requests, and 2 in the faster ones.")
+
+  expect screen_after("w\r" + down).has("db select on db-2: 2 calls in the chosen requests.")
+
+  machine = "catalog-".repeat(6) + "7"
+  expect screen_after("w\r", samples.requests(["web - 0 9 @{machine}"]))
+    .join(" ")
+    .contains("web web on {machine}: 1 call")
 }

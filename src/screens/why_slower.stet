@@ -8,29 +8,39 @@ import ../tally { Row }
 import ../units
 import ./look
 
-const columns = [
-  ui.TableColumn { title: "Operation" },
-  look.number_column("Chosen"),
-  look.number_column("Faster"),
-  look.number_column("Extra"),
-  look.number_column("Calls"),
-]
-
 // Returns the selected row.
 pub fn show(comparison: Comparison, selected: Size) -> Size {
-  heading(comparison.sides)
+  sides = comparison.sides.value
+  (title, first_column) = match comparison.breakdown {
+    :operations => ("Why slower: {sides.page}", "Operation")
+    :machines_of(label) => ("Why slower: {sides.page} › {label.text()}", "Machine")
+  }
+
+  look.label_keeping_end(title, look.heading)
+  describe(sides)
+
+  columns = [
+    ui.TableColumn { title: first_column },
+    look.number_column("Chosen"),
+    look.number_column("Faster"),
+    look.number_column("Extra"),
+    look.number_column("Calls"),
+  ]
+
   count = comparison.shown.size
   now_selected = ui.table_list("comparison", columns, count, selected, (row, column) => {
-    cell(comparison.sides, comparison.rows[comparison.shown[row]], column)
+    cell(sides, comparison.rows[comparison.shown[row]], column)
   })
 
   look.hidden_note(comparison.hidden_count())
+  look.details(2, () => {
+    if comparison.row(now_selected) is some(row) { ui.text(explanation(sides, row)) }
+  })
+
   now_selected
 }
 
-fn heading(sides: Sides) {
-  ui.label("Why slower: {sides.page}", style: look.heading)
-
+fn describe(sides: Sides) {
   gap = sides.gap().map(time => "gap {units.time(time)}") else "no gap"
   ui.text("{summary(sides.chosen, "chosen")} · {summary(sides.faster, "faster")} · {gap}")
   if sides.faster.members.is_empty() {
@@ -49,7 +59,7 @@ fn summary(side: Side, name: Str) -> Text {
 fn cell(sides: Sides, row: Row, column: Size) {
   style = if row.is_on_path() { Style {} } else { look.faint }
   match column {
-    0 => ui.label(row.label.text(), style: style)
+    0 => ui.label(row.subject.machine else row.subject.label.text(), style: style)
     1 => look.time(average_text(sides.chosen, row.chosen.time), style)
     2 => look.time(average_text(sides.faster, row.faster.time), style)
     3 => look.time(extra_text(sides, row), style)
@@ -69,4 +79,12 @@ fn calls_text(sides: Sides, row: Row) -> Text {
   chosen = units.ratio(row.chosen.calls, sides.chosen.members.size)
   if sides.faster.members.is_empty() { return chosen }
   "{chosen} vs {units.ratio(row.faster.calls, sides.faster.members.size)}"
+}
+
+// This has the whole of a name that the table cuts short, and counts too small for it to show.
+fn explanation(sides: Sides, row: Row) -> Text {
+  calls = row.chosen.calls.with_noun("call", "calls")
+  chosen = "{row.subject.text()}: {calls} in the chosen requests"
+  if sides.faster.members.is_empty() { return "{chosen}." }
+  "{chosen}, and {row.faster.calls.with_commas()} in the faster ones."
 }
