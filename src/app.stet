@@ -3,6 +3,7 @@
 // The state is copied at every key, so whatever grows with the capture is Frozen.
 import ./capture { Capture }
 import ./comparison { Comparison }
+import ./evidence { Evidence }
 import ./filter { BadRange, Filter, Range, Selection, passes }
 import ./groups { Group, are_alike }
 import ./level { Level }
@@ -17,6 +18,7 @@ pub type Screen =
   | timeline(Timeline)
   | clocks
   | comparison(Comparison)
+  | evidence(Evidence)
 
 pub data Visit { screen: Frozen<Screen>, selected: Size = 0 }
 
@@ -45,7 +47,7 @@ spec fn is_right(screen: Screen, requests: [Request], page: Text?, range: Range)
     :timeline(timeline) =>
       requests.get(timeline.request) is some(request) and request.is_outlined_by(timeline.rows)
     :comparison(comparison) => comparison.sides.are_split_by(requests, range)
-    :requests(_) | :clocks => true
+    :requests(_) | :clocks | :evidence(_) => true
   }
 }
 
@@ -133,21 +135,26 @@ pub fn App.open(edit self) {
     :requests(group) => Screen.timeline(Timeline(@capture.requests, group.members[row]))
     :comparison(comparison) if comparison.breakdown is :operations =>
       comparison.machines(@capture.requests, row).map(machines => Screen.comparison(machines))
-    :timeline(_) | :clocks | :comparison(_) => none
+    :comparison(comparison) =>
+      comparison.evidence(@capture.requests, row).map(found => Screen.evidence(found))
+    :timeline(_) | :clocks | :evidence(_) => none
   }
 
   if next is some(screen) { @go_to(screen) }
 }
 
-// Lists the requests of the group that's selected or open.
+// Lists the requests of the group that's selected or open, or those behind a comparison's row.
 pub fn App.list_requests(edit self) {
-  group: Group? = match @current.screen.value {
-    :groups(groups) => groups.get(@current.selected)
-    :level(level) => level.group.value
-    :requests(_) | :timeline(_) | :clocks | :comparison(_) => none
+  row = @current.selected
+  next: Screen? = match @current.screen.value {
+    :groups(groups) => groups.get(row).map(group => Screen.requests(group))
+    :level(level) => Screen.requests(level.group.value)
+    :comparison(comparison) =>
+      comparison.evidence(@capture.requests, row).map(found => Screen.evidence(found))
+    :requests(_) | :timeline(_) | :clocks | :evidence(_) => none
   }
 
-  if group is some(found) { @go_to(:requests(found)) }
+  if next is some(screen) { @go_to(screen) }
 }
 
 // Compares the chosen requests for the selected group's page with its faster ones.
@@ -180,6 +187,6 @@ pub fn App.toggle_off_path(edit self) {
       selected = toggled.shown.find_where(at => at == row) else 0
       @current = Visit { screen: Frozen.of(Screen.comparison(toggled)), selected }
     }
-    :groups(_) | :requests(_) | :timeline(_) | :clocks => {}
+    :groups(_) | :requests(_) | :timeline(_) | :clocks | :evidence(_) => {}
   }
 }

@@ -1,5 +1,6 @@
 // Ranks a page's operations, or one operation's machines, by how much more they held up the chosen
 // requests than the faster ones.
+import ./evidence { Evidence }
 import ./request { Request }
 import ./sides { Sides }
 import ./tally { Breakdown, Row }
@@ -50,6 +51,12 @@ pub fn Comparison.row(self, place: Size) -> read Row? { @rows[try @shown.get(pla
 pub fn Comparison.machines(self, requests: [Request], place: Size) -> Comparison? {
   row = try @row(place)
   Comparison(requests, @sides, :machines_of(row.subject.label))
+}
+
+// Lists the chosen requests behind the row at this place on the screen, if it has any.
+pub fn Comparison.evidence(self, requests: [Request], place: Size) -> Evidence? {
+  row = try @row(place)
+  evidence.find(requests, @sides.chosen, row.subject)
 }
 
 pub fn Comparison.hidden_count(self) -> Size { @rows.size - @shown.size }

@@ -12,6 +12,10 @@ pub fn Subject.text(self) -> Text {
   "{@label.text()} on {machine}"
 }
 
+pub fn Subject.has(self, call: Call) -> Bool {
+  call.is_to(@label) and (@machine is none or @machine == call.record.machine)
+}
+
 pub type Breakdown = operations | machines_of(Label)
 
 // Returns the subject of the row that a call is counted in, if there's one.

@@ -3,6 +3,7 @@ import extra/term_ui as ui
 import ./app { App }
 import ./filter { Filter }
 import ./screens/clock_list
+import ./screens/evidence_list
 import ./screens/group_list
 import ./screens/histogram
 import ./screens/look
@@ -49,7 +50,8 @@ fn handle_keys(edit app: App) {
     handle_off_path_key(edit app, comparison.shows_off_path)
   }
 
-  if screen.value is :groups(_) | :level(_) and ui.is_pressed(:char('r'), help: "requests") {
+  if screen.value is :groups(_) | :level(_) | :comparison(_)
+      and ui.is_pressed(:char('r'), help: "requests") {
     app.list_requests()
   }
 
@@ -113,5 +115,6 @@ fn show_screen(app: App, rows: Size) -> Size {
     :timeline(timeline) => waterfall.show(capture.requests[timeline.request], timeline, selected)
     :clocks => clock_list.show(capture.corrections, selected)
     :comparison(comparison) => why_slower.show(comparison, selected)
+    :evidence(evidence) => evidence_list.show(capture.requests, evidence, selected)
   }
 }

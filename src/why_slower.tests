@@ -273,3 +273,44 @@ test "the selected row's whole name and its counts are below the table" {
     .join(" ")
     .contains("web web on {machine}: 1 call")
 }
+
+// Returns a list of requests with its heading, but not its titles or the keys.
+fn requests_after(keys: Str, records: [Record] = shop()) -> List<Text> {
+  lines = screen_after(keys, records)
+  expect lines[1] == "Request Duration Own time on path"
+  lines[..1] + lines[2..lines.size - 1]
+}
+
+test "r on an operation lists its chosen requests, with the most own time first" {
+  expect requests_after("d100ms\rw" + down + "r")
+    == ["2 chosen requests with db select", "s2 130.0 ms 70.0 ms", "s1 150.0 ms 30.0 ms"]
+}
+
+test "Enter or r on a machine lists the chosen requests that have such a call there" {
+  expect requests_after("d100ms\rw\r" + each("\r", right, "r"))
+    == ["1 chosen request with catalog item on cat-2", "s1 150.0 ms 110.0 ms"]
+
+  expect requests_after("d100ms\rw" + down + "\r\r")
+    == ["1 chosen request with db select on db-2", "s2 130.0 ms 40.0 ms"]
+}
+
+test "requests that tie are ranked by duration, and then by id" {
+  expect requests_after("w" + down + "r")[1..]
+    == ["s1 150.0 ms 110.0 ms", "s2 130.0 ms 10.0 ms", "f1 50.0 ms 10.0 ms", "f2 50.0 ms 10.0 ms"]
+}
+
+test "a request is listed even if its calls held nothing up" {
+  expect requests_after("d100ms\rwa" + down.repeat(3) + "r", loose_ends())
+    == ["1 chosen request with tax estimate", "slow 100.0 ms 0 µs"]
+}
+
+test "nothing opens if no chosen request has such a call" {
+  on_machine = "d130ms-140ms\rw" + down + down + "\r" + down
+  expect selected_after(on_machine).starts_with("cat-2 ")
+  expect screen_after(on_machine + each("\r", right, "r")) == screen_after(on_machine)
+
+  records = samples.requests(["web - 0 20", "web - 0 10, db web 0 5"])
+  on_operation = "d20us\rw" + down
+  expect selected_after(on_operation, records).starts_with("db ")
+  expect screen_after(on_operation + "r", records) == screen_after(on_operation, records)
+}
