@@ -106,10 +106,10 @@ pub fn App.ask_for_page(edit self) {
 
 pub fn App.select(edit self, row: Size) { @current.selected = row }
 
-fn App.go_to(edit self, take screen: Screen) {
+fn App.go_to(edit self, take screen: Screen, selected: Size = 0) {
   proved require is_right(screen, @capture.requests, @filter.page, @selection.range)
 
-  @earlier.push(replace(edit @current, Visit { screen: Frozen.of(screen) }))
+  @earlier.push(replace(edit @current, Visit { screen: Frozen.of(screen), selected }))
 }
 
 // Opens the selected row, if there's anything in it.
@@ -128,6 +128,7 @@ pub fn App.open(edit self) {
   }
 
   row = @current.selected
+  var selected = 0
   next: Screen? = match @current.screen.value {
     :groups(groups) =>
       groups.get(row).map(group => Screen.level(Level.first(@capture.requests, group)))
@@ -137,10 +138,15 @@ pub fn App.open(edit self) {
       comparison.machines(@capture.requests, row).map(machines => Screen.comparison(machines))
     :comparison(comparison) =>
       comparison.evidence(@capture.requests, row).map(found => Screen.evidence(found))
-    :timeline(_) | :clocks | :evidence(_) => none
+    :evidence(evidence) => {
+      timeline = Timeline(@capture.requests, evidence.examples[row].request)
+      selected = evidence.worst_call(@capture.requests[timeline.request], timeline.rows)
+      Screen.timeline(timeline)
+    }
+    :timeline(_) | :clocks => none
   }
 
-  if next is some(screen) { @go_to(screen) }
+  if next is some(screen) { @go_to(screen, selected) }
 }
 
 // Lists the requests of the group that's selected or open, or those behind a comparison's row.

@@ -3,6 +3,7 @@ import ./request { Request }
 import ./sides { Side }
 import ./span { Micros }
 import ./tally { Subject }
+import ./tree { OutlineRow }
 
 // A request's position in the capture, and its own time on the path in the subject's calls.
 pub data Example { request: Size, time: Micros }
@@ -31,4 +32,12 @@ fn time_in(request: Request, subject: Subject) -> Micros {
   } else {
     0
   })
+}
+
+// Returns the row of a request's timeline that has the subject's call with the most own time on the
+// path. In a tie, it's the highest.
+pub fn Evidence.worst_call(self, request: Request, rows: [OutlineRow]) -> Size {
+  times = request.own_times()
+  rows.find_min_by(row => (not @subject.has(request.calls[row.call]), -times[row.call]))
+    else panic("a request has a call")
 }

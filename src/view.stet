@@ -36,7 +36,7 @@ pub fn show(edit app: App) {
 
 fn handle_keys(edit app: App) {
   screen = app.current.screen
-  if screen.value is :groups(_) | :level(_) | :requests(_) | :comparison(_)
+  if screen.value is :groups(_) | :level(_) | :requests(_) | :comparison(_) | :evidence(_)
       and (ui.is_pressed(:enter, help: "open") or ui.is_pressed(:right)) {
     app.open()
   }

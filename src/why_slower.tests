@@ -314,3 +314,50 @@ test "nothing opens if no chosen request has such a call" {
   expect selected_after(on_operation, records).starts_with("db ")
   expect screen_after(on_operation + "r", records) == screen_after(on_operation, records)
 }
+
+test "a request opens on its timeline, at the call with the most own time" {
+  keys = "d100ms\rw" + down + "r" + each("\r", right)
+  expect screen_after(keys)[0] == "s2: /p in 130.0 ms"
+  expect selected_after(keys) == "db select 35.0 ms 35.0 ms"
+
+  expect screen_after(keys + escape + escape) == screen_after("d100ms\rw" + down)
+  expect selected_after(keys + escape + escape).starts_with("db select 50.0 ms")
+}
+
+test "from a machine, the timeline opens at a call on that machine" {
+  keys = "d100ms\rw" + down + "\r" + down + "\r" + down + "\r"
+  expect screen_after(keys)[0] == "s2: /p in 130.0 ms"
+  expect selected_after(keys) == "db select 30.0 ms 30.0 ms"
+
+  expect selected_after(keys + left).starts_with("s2 ")
+  expect selected_after(keys + left + left).starts_with("db-1 ")
+}
+
+test "the timeline opens at a stray, if that's the only such call" {
+  expect selected_after("d100ms\rwa" + down.repeat(3) + "r\r", loose_ends())
+    == "(parent missing) tax estimate 80.0 ms -"
+}
+
+test "the timeline opens at the highest call in a tie, and a stray's own time doesn't count" {
+  // db1 and db2 each have 20 µs of their own.
+  calls = "web - 0 100, db1 web 10 80, cache db1 10 60, db2 web 80 100, db3 lost 0 90"
+  expect selected_after("w" + down + "r\r", samples.requests([calls])) == "db db 70 µs 70 µs"
+
+  // db2 starts later than db1, but its caller puts it higher.
+  off_path = samples.requests(["web - 0 100, a web 0 80, db1 web 5 45 async, db2 a 10 20 async"])
+  expect selected_after("wa" + down + down + "r\r", off_path).starts_with("db db 10 µs -")
+}
+
+test "the timeline scrolls to a call that's far down" {
+  calls =
+    List.filled_by(60, at => ", db{at} web {at * 10} {at * 10 + if at == 55 { 9 } else { 8 }}")
+  expect selected_after("wr\r", samples.requests(["web - 0 600" + calls.join("")]))
+    == "db db 9 µs 9 µs"
+}
+
+test "each screen names its keys" {
+  expect screen_after("w").last() == "enter open escape back a all calls r requests q quit"
+  expect screen_after("wa").last() == "enter open escape back a path only r requests q quit"
+  expect screen_after("w\r").last() == "enter open escape back r requests q quit"
+  expect screen_after("wr").last() == "enter open escape back q quit"
+}
