@@ -5,6 +5,7 @@ import ./app { App }
 import ./capture { Capture }
 import ./records { Record }
 import ./samples
+import ./units
 import ./view
 
 const down = "\x1b[B"
@@ -360,4 +361,39 @@ test "each screen names its keys" {
   expect screen_after("wa").last() == "enter open escape back a path only r requests q quit"
   expect screen_after("w\r").last() == "enter open escape back r requests q quit"
   expect screen_after("wr").last() == "enter open escape back q quit"
+}
+
+type Digits = Int where 1 <= it <= 18
+type Extent = Int where 1 <= it <= 100
+
+test "every figure shows in full at 80 columns, however long the times and names are" (
+  digits: Digits,
+) {
+  (length, name) = (10.pow(digits) - 1, "catalog".repeat(20))
+  time = units.time(length)
+  records = samples.requests(["web - 0 0", "web - 0 {length}, {name} web 0 {length} @{name}"])
+  figures = "… {time} 0 µs +{time} 1.00 vs 0.00"
+  expect screen_after("d1us\rw", records).join(" ").contains("gap {time}")
+  expect rows_after("d1us\rw" + each("", "\r"), records)[0].ends_with(figures)
+  expect selected_after("d1us\rw\r\r", records) == "r1 {time} {time}"
+}
+
+// It keeps returning to a comparison, which random keys from the list of groups seldom get far
+// into.
+test "no keys or clicks break a comparison's screens" (
+  messy: List<samples.Messy>,
+  choices: List<u8>,
+  size: (Extent, Extent),
+) {
+  records = samples.requests(["c0 - 0 0 =op0"]) + messy.map(call => call.record())
+  var app = App(Capture(records)), session = ui.Session.new(size)
+  session.send_keys("s")
+  for choice in choices.first_items(60) {
+    if app.depth() == 0 { session.send_keys("w") }
+    _ = session.render((edit provider) => with ui.View = edit provider { view.show(edit app) })
+    events = session.active_events().filter(event => event is not :key(:char('q'), _))
+    session.send_event(events[choice % events.size])
+    _ = session.render((edit provider) => with ui.View = edit provider { view.show(edit app) })
+    expect app.current.screen.value is not :level(_) | :requests(_) | :clocks
+  }
 }
