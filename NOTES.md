@@ -112,8 +112,8 @@ None.
   compared. Requests whose roots were lost are compared as one page, "(unknown page)".
 - A row's time is its calls' own time on the request's path, so a stray has none. Every call counts
   toward Calls, whose halves round up. Averages are over all of a side's requests.
-- Rows are ranked by exact Extra, then by exact Chosen, then by name. An operation's name is its
-  service and then its operation, and names and ids are compared byte by byte.
+- Rows are ranked by exact Extra, then by exact Chosen, then by name. Names, as they're shown, and
+  ids are compared byte by byte.
 - Times are cut toward zero to whole microseconds for display. An Extra that then shows as zero has
   no sign, and the gap never has one.
 - An operation is hidden only if its time is exactly zero on both sides. A machine is never hidden.

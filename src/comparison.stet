@@ -32,9 +32,7 @@ pub fn Comparison.new(
 fn ranked(take rows: List<Row>, sides: Sides) -> List<Row> {
   rows.sort_by(row => {
     extra = sides.scaled_extra(row.chosen.time, row.faster.time)
-    label = row.subject.label
-    name = (label.service[..], label.operation[..], row.subject.machine else "")
-    (-extra, -row.chosen.time, name)
+    (-extra, -row.chosen.time, row.subject.name())
   })
 
   rows

@@ -7,6 +7,9 @@ import ./tree { Call, Label }
 // The calls that a row is about: all of an operation's, or those that ran on one machine.
 pub data Subject { label: Label, machine: Text? }
 
+// The name of its row.
+pub fn Subject.name(self) -> Text { @machine else @label.text() }
+
 pub fn Subject.text(self) -> Text {
   machine = @machine else return @label.text()
   "{@label.text()} on {machine}"
@@ -49,7 +52,13 @@ pub fn rows(requests: [Request], sides: Sides, breakdown: Breakdown) -> List<Row
   var found = Map<Subject, Tallies>()
   for at in sides.chosen.members { add_request(edit found, breakdown, :chosen, requests[at]) }
   for at in sides.faster.members { add_request(edit found, breakdown, :faster, requests[at]) }
-  found.map((subject, tallies) => Row { subject, chosen: tallies.chosen, faster: tallies.faster })
+
+  var listed = List<Row>()
+  for (subject, tallies) in take found.into_list() {
+    listed.push(Row { subject, chosen: tallies.chosen, faster: tallies.faster })
+  }
+
+  listed
 }
 
 fn add_request(

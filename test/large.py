@@ -77,6 +77,16 @@ def drifting_clock():
         yield f"r{request},b,a,cache,get,pricing-1,{31_000 + skew},10000"
 
 
+def many_names():
+    """A million calls for one page, each with an operation of its own or a machine of its own."""
+    for request in range(20_000):
+        yield f"r{request},top,,web,/p,web-1,0,{71_000 + request}"
+        for call in range(49):
+            name = (request * 49 + call) * 7919 % 1_000_003
+            called = f"cache,get,pod-{name}" if call < 9 else f"db,get {name},db-1"
+            yield f"r{request},c{call},top,{called},{call * 1000},900"
+
+
 def wait_for(keyboard, text):
     """Spaces are ignored, since the program may skip over them by moving the cursor."""
     wanted, output = text.replace(" ", "").encode(), b""
@@ -133,10 +143,28 @@ load, *steps = explore(busy_site, [
     (WANDER + "r", "requests for /page"),
     (WANDER + "\r", "critical path"),
     (WANDER + LEFT * 3 + "ss", "2,000 requests"),
+    ("w", "400 chosen, average 90.0 ms · 3,600 faster, average 80.0 ms · gap 10.0 ms"),
+    (WANDER + "a", "path only"),
+    (WANDER + "\r", "web-1"),
+    (WANDER + "r", "400 chosen requests with web /page"),
+    (WANDER + "\r", "critical path"),
+    (LEFT * 4, "Waited most for"),
     ("d" + WANDER + "71ms-72ms\r", "1,001 requests"),
     ("p" + WANDER + DOWN + "\r", "201 requests"),
 ])
 assert max(steps) < load, "a few keys took longer than loading"
+
+load, *steps = explore(many_names, [
+    ("", "1,000,000 calls in 20,000 requests"),
+    ("s", "10,000 requests"),
+    ("w", "10,000 chosen, average 86.0 ms · 10,000 faster, average 76.0 ms · gap 10.0 ms"),
+    (WANDER + "r", "10,000 chosen requests with web /p"),
+    (LEFT + END, "0 calls in the chosen requests, and 1 in the faster ones"),
+    (LEFT + "d\r", "any duration · 20,000 requests"),
+    ("w", "20,000 chosen, average 81.0 ms · none faster · no gap"),
+    (DOWN + "\r", "cache get on pod-0: 1 call"),
+])
+assert max(steps) < load, "a comparison took longer than loading"
 
 explore(deep_chain, [
     ("", "100,000 calls in 1 request"),

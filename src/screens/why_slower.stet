@@ -59,7 +59,7 @@ fn summary(side: Side, name: Str) -> Text {
 fn cell(sides: Sides, row: Row, column: Size) {
   style = if row.is_on_path() { Style {} } else { look.faint }
   match column {
-    0 => ui.label(row.subject.machine else row.subject.label.text(), style: style)
+    0 => ui.label(row.subject.name(), style: style)
     1 => look.time(average_text(sides.chosen, row.chosen.time), style)
     2 => look.time(average_text(sides.faster, row.faster.time), style)
     3 => look.time(extra_text(sides, row), style)
