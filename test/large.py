@@ -87,6 +87,14 @@ def many_names():
             yield f"r{request},c{call},top,{called},{call * 1000},900"
 
 
+def long_loop():
+    """One request makes a million calls in turn, so its own time is in a million pieces."""
+    yield "fast,top,,web,/p,web-1,0,5"
+    yield "slow,top,,web,/p,web-1,0,10000000"
+    for call in range(1_000_000):
+        yield f"slow,c{call},top,db,select,db-1,{call * 10},6"
+
+
 def wait_for(keyboard, text):
     """Spaces are ignored, since the program may skip over them by moving the cursor."""
     wanted, output = text.replace(" ", "").encode(), b""
@@ -165,6 +173,14 @@ load, *steps = explore(many_names, [
     (DOWN + "\r", "cache get on pod-0: 1 call"),
 ])
 assert max(steps) < load, "a comparison took longer than loading"
+
+load, *steps = explore(long_loop, [
+    ("", "1,000,002 calls in 2 requests"),
+    ("sw", "db select 6.00 s 0 µs +6.00 s 1000000.00 vs 0.00"),
+    ("r", "slow 10.00 s 6.00 s"),
+    ("\r", "db select (c0) on db-1"),
+])
+assert max(steps) < load, "a comparison or its timeline took longer than loading"
 
 explore(deep_chain, [
     ("", "100,000 calls in 1 request"),

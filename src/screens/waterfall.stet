@@ -59,7 +59,8 @@ fn title(request: Request, row: OutlineRow) -> Text {
 }
 
 // The frame's width stands for `whole`. A column is solid in the row that's charged for the instant
-// at its middle, so each column has exactly one solid cell.
+// at its middle, so each column has exactly one solid cell. The pieces run from the last to the
+// first.
 fn draw_bar(edit frame: Frame, whole: Span, span: Span, pieces: [Span], style: Style) {
   width = frame.columns
   if whole.length() == 0 or width == 0 { return }
@@ -72,7 +73,8 @@ fn draw_bar(edit frame: Frame, whole: Span, span: Span, pieces: [Span], style: S
 
   for column in 0..width {
     middle = whole.start + whole.length() * (2 * column + 1) / (2 * width)
-    if pieces.any(piece => piece.start <= middle < piece.end) {
+    later_count = pieces.partition_point(piece => middle < piece.start)
+    if pieces.get(later_count) is some(piece) and middle < piece.end {
       frame.put(column, 0, "█", look.critical)
     }
   }
