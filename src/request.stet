@@ -132,8 +132,17 @@ pub fn Request.all_pieces(self) -> List<Piece> {
 
 // Returns each call's own time on the request's critical path. A stray has none.
 pub fn Request.own_times(self) -> List<Micros> {
+  claim result.size == @calls.size and result.sum() == @calls[@main].record.duration_us
+  claim every at, time in result { time == own_time(@path, at) }
+
   var times = List<Micros>.filled(@calls.size, 0)
-  for piece in @path { times[piece.call] += piece.span.length() }
+  for done, piece in @path {
+    invariant times.sum() == @path[..done].sum(each => each.span.end - each.span.start)
+    invariant every at, time in times { time == own_time(@path[..done], at) }
+
+    times[piece.call] += piece.span.length()
+  }
+
   times
 }
 

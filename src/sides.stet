@@ -19,6 +19,14 @@ pub fn Sides.new(requests: [Request], page: Str, range: Range) -> Sides {
 
   var chosen = List<Size>(), faster = List<Size>()
   for at, request in requests {
+    invariant every done in 0..at {
+      chosen.has(done) == passes(requests[done], some(page), range)
+        and faster.has(done) == is_faster(requests[done], page, range)
+    }
+
+    invariant chosen.all(done => done < at) and chosen.all_distinct(done => done)
+    invariant faster.all(done => done < at) and faster.all_distinct(done => done)
+
     if request.page() != page { continue }
 
     if range.has(request.duration()) {
@@ -32,6 +40,10 @@ pub fn Sides.new(requests: [Request], page: Str, range: Range) -> Sides {
 }
 
 fn Side.new(requests: [Request], take members: List<Size>) -> Side {
+  proved require members.all(at => at < requests.size) and members.all_distinct(at => at)
+
+  claim result.members == old members and result.is_of(requests)
+
   Side { total: members.sum(at => requests[at].duration()), members }
 }
 
@@ -40,9 +52,12 @@ fn Side.new(requests: [Request], take members: List<Size>) -> Side {
 pub spec fn Sides.are_split_by(self, requests: [Request], range: Range) -> Bool {
   @chosen.is_of(requests) and @faster.is_of(requests) and every at, request in requests {
     @chosen.members.has(at) == passes(request, some(@page), range)
-      and @faster.members.has(at)
-        == (request.page() == @page and request.calls[request.main].record.duration_us < range.low)
+      and @faster.members.has(at) == is_faster(request, @page, range)
   }
+}
+
+spec fn is_faster(request: Request, page: Str, range: Range) -> Bool {
+  request.page() == page and request.calls[request.main].record.duration_us < range.low
 }
 
 // It lists some of these requests, each once, and has their total.
@@ -52,7 +67,7 @@ pub spec fn Side.is_of(self, requests: [Request]) -> Bool {
     and @total == @members.sum(at => duration_of(requests, at))
 }
 
-spec fn duration_of(requests: [Request], at: Size) -> Int {
+pub spec fn duration_of(requests: [Request], at: Size) -> Int {
   request = requests.get(at) else return 0
   request.calls[request.main].record.duration_us
 }
@@ -60,11 +75,22 @@ spec fn duration_of(requests: [Request], at: Size) -> Int {
 // Returns the chosen requests' average of some time, less the faster ones' average. To keep that
 // exact, it's multiplied by both sides' counts. So it's 0 if there's no faster request.
 pub fn Sides.scaled_extra(self, chosen_time: Micros, faster_time: Micros) -> Micros {
+  claim result == @exact_extra(chosen_time, faster_time)
+
+  chosen_time * @faster.members.size - faster_time * @chosen.members.size
+}
+
+pub spec fn Sides.exact_extra(self, chosen_time: Int, faster_time: Int) -> Int {
   chosen_time * @faster.members.size - faster_time * @chosen.members.size
 }
 
 // Returns that difference cut toward zero, or none if there's nothing to compare.
 pub fn Sides.extra(self, chosen_time: Micros, faster_time: Micros) -> Micros? {
+  claim (result is none) == (@chosen.members.is_empty() or @faster.members.is_empty())
+  claim if result is some(extra) {
+    extra == @exact_extra(chosen_time, faster_time) / (@chosen.members.size * @faster.members.size)
+  }
+
   scale = i128(@chosen.members.size) * @faster.members.size
   if scale == 0 { none } else { @scaled_extra(chosen_time, faster_time) / scale }
 }

@@ -1,5 +1,7 @@
 // Adds up the calls on both sides of a comparison, by operation or by one operation's machines.
-import ./request { Request }
+part proofs/tally
+
+import ./request { Request, own_time }
 import ./sides { Sides }
 import ./span { Micros }
 import ./tree { Call, Label }
@@ -49,16 +51,41 @@ fn Tallies.add_call(edit self, which: Which, time: Micros) {
 
 // Returns a row for each operation or machine on either side, in no particular order.
 pub fn rows(requests: [Request], sides: Sides, breakdown: Breakdown) -> List<Row> {
-  var found = Map<Subject, Tallies>()
-  for at in sides.chosen.members { add_request(edit found, breakdown, :chosen, requests[at]) }
-  for at in sides.faster.members { add_request(edit found, breakdown, :faster, requests[at]) }
+  claim are_tallied(requests, sides, breakdown, result)
 
+  var found = Map<Subject, Tallies>()
+  add_side(edit found, breakdown, :chosen, requests, sides.chosen.members)
+  add_side(edit found, breakdown, :faster, requests, sides.faster.members)
+
+  spec all = found.entry_list()
   var listed = List<Row>()
-  for (subject, tallies) in take found.into_list() {
+  for at, (subject, tallies) in take found.into_list() {
+    invariant listed.size == at and every done, row in listed { is_entry(row, all[done]) }
+
     listed.push(Row { subject, chosen: tallies.chosen, faster: tallies.faster })
   }
 
   listed
+}
+
+fn add_side(
+  edit found: Map<Subject, Tallies>,
+  breakdown: Breakdown,
+  which: Which,
+  requests: [Request],
+  members: [Size],
+) {
+  proved require has_only_rows_of(found, breakdown)
+
+  claim has_only_rows_of(found, breakdown)
+  claim has_grown_by(found, old found, breakdown, which, requests, members)
+
+  for done, at in members {
+    invariant has_only_rows_of(found, breakdown)
+    invariant has_grown_by(found, old found, breakdown, which, requests, members[..done])
+
+    add_request(edit found, breakdown, which, requests[at])
+  }
 }
 
 fn add_request(
@@ -67,9 +94,93 @@ fn add_request(
   which: Which,
   request: Request,
 ) {
+  proved require has_only_rows_of(found, breakdown)
+
+  claim has_only_rows_of(found, breakdown)
+  claim has_calls_added(found, old found, breakdown, which, request, request.calls.size)
+
   times = request.own_times()
   for at, call in request.calls {
+    invariant has_only_rows_of(found, breakdown)
+    invariant has_calls_added(found, old found, breakdown, which, request, at)
+
     subject = breakdown.subject_of(call) else continue
     found.get_or_insert(subject, Tallies {}).add_call(which, times[at])
   }
+}
+
+pub type Measure = time | calls
+
+pub spec fn Tally.amount(self, measure: Measure) -> Int {
+  if measure is :time { @time } else { @calls }
+}
+
+// Each row is for a different operation or machine, and has the figures of just its own calls.
+// Between them, the rows have the figures of all the calls that are being broken down.
+pub spec fn are_tallied(
+  requests: [Request],
+  sides: Sides,
+  breakdown: Breakdown,
+  rows: [Row],
+) -> Bool {
+  (chosen, faster) = (sides.chosen.members, sides.faster.members)
+  rows.all_distinct(row => row.subject) and every measure: Measure {
+    (every row in rows {
+      breakdown.lists(row.subject)
+        and row.chosen.amount(measure) == amount_in(requests, chosen, row.subject, measure)
+        and row.faster.amount(measure) == amount_in(requests, faster, row.subject, measure)
+    })
+      and rows.sum(row => row.chosen.amount(measure))
+        == amount_in(requests, chosen, breakdown.whole(), measure)
+      and rows.sum(row => row.faster.amount(measure))
+        == amount_in(requests, faster, breakdown.whole(), measure)
+  }
+}
+
+pub spec fn Breakdown.lists(self, subject: Subject) -> Bool {
+  match self {
+    :operations => subject.machine is none
+    :machines_of(label) => subject.label == label and subject.machine is not none
+  }
+}
+
+// The calls that are being broken down, where none stands for every call.
+pub spec fn Breakdown.whole(self) -> Subject? {
+  match self {
+    :operations => none
+    :machines_of(label) => Subject { label, machine: none }
+  }
+}
+
+// The subject's own time on the path in these requests, or its number of calls.
+pub spec fn amount_in(
+  requests: [Request],
+  members: [Size],
+  subject: Subject?,
+  measure: Measure,
+) -> Int {
+  members.sum(at => if requests.get(at) is some(request) {
+    amount_before(request, request.calls.size, subject, measure)
+  } else {
+    0
+  })
+}
+
+// The same, for the calls of one request that come before position `end`.
+spec fn amount_before(request: Request, end: Int, subject: Subject?, measure: Measure) -> Int {
+  claim result >= 0
+
+  range_list(0, end).sum(at => amount_of_call(request, at, subject, measure))
+}
+
+spec fn amount_of_call(request: Request, at: Int, subject: Subject?, measure: Measure) -> Int {
+  call = request.calls.get(at) else return 0
+  if subject is some(wanted) and not is_about(wanted, call) { return 0 }
+  if measure is :time { own_time(request.path, at) } else { 1 }
+}
+
+pub spec fn is_about(subject: Subject, call: Call) -> Bool {
+  call.record.service == subject.label.service
+    and call.record.operation == subject.label.operation
+    and if subject.machine is some(machine) { call.record.machine == machine } else { true }
 }
