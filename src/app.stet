@@ -46,7 +46,8 @@ spec fn is_right(screen: Screen, requests: [Request], page: Text?, range: Range)
     :level(level) => level.profile.has_all_of(requests, level.group.members)
     :timeline(timeline) =>
       requests.get(timeline.request) is some(request) and request.is_outlined_by(timeline.rows)
-    :comparison(comparison) => comparison.sides.are_split_by(requests, range)
+    :comparison(comparison) =>
+      comparison.sides.are_split_by(requests, range) and comparison.is_of(requests)
     :requests(_) | :clocks | :evidence(_) => true
   }
 }
@@ -165,6 +166,13 @@ pub fn App.list_requests(edit self) {
 
 // Compares the chosen requests for the selected group's page with its faster ones.
 pub fn App.compare(edit self) {
+  claim if (old @current).screen.value is :groups(groups)
+      and groups.get(old @current.selected) is some(group) {
+    @current.screen.value is :comparison(comparison)
+      and comparison.sides.page == group.shape.page
+      and comparison.breakdown is :operations
+  }
+
   :groups(groups) = @current.screen.value else return
   group = groups.get(@current.selected) else return
   sides = Frozen.of(Sides(@capture.requests, group.shape.page, @selection.range))

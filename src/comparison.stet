@@ -1,9 +1,11 @@
 // Ranks a page's operations, or one operation's machines, by how much more they held up the chosen
 // requests than the faster ones.
+part proofs/comparison
+
 import ./evidence { Evidence }
 import ./request { Request }
 import ./sides { Sides }
-import ./tally { Breakdown, Row }
+import ./tally { Breakdown, Row, are_tallied }
 
 pub type Comparison {
   pub readonly sides: Frozen<Sides>,
@@ -12,13 +14,46 @@ pub type Comparison {
   pub readonly shown: List<Size>,  // The positions of the rows that aren't hidden, in order.
   pub readonly shows_off_path: Bool,
 }
+  // A row is hidden exactly when she hasn't asked for all, and it has no time on either side.
+  claim @shown == shown_of(@rows, @shows_off_path)
+
+  // Before rounding, the operations' Extra adds up exactly to the gap.
+  claim if @breakdown is :operations {
+    total_extra(@sides, @rows) == @sides.exact_extra(@sides.chosen.total, @sides.faster.total)
+  }
+
+spec fn shown_of(rows: [Row], shows_off_path: Bool) -> List<Int> {
+  range_list(0, rows.size).filter(at => {
+    shows_off_path or (rows.get(at) is some(row) and (row.chosen.time > 0 or row.faster.time > 0))
+  })
+}
+
+spec fn total_extra(sides: Sides, rows: [Row]) -> Int {
+  rows.sum(row => sides.exact_extra(row.chosen.time, row.faster.time))
+}
+
+// Its rows have the figures of these requests.
+pub spec fn Comparison.is_of(self, requests: [Request]) -> Bool {
+  @sides.chosen.is_of(requests)
+    and @sides.faster.is_of(requests)
+    and are_tallied(requests, @sides, @breakdown, @rows)
+}
 
 pub fn Comparison.new(
   requests: [Request],
   take sides: Frozen<Sides>,
   take breakdown: Breakdown,
 ) -> Comparison {
+  proved require sides.chosen.is_of(requests) and sides.faster.is_of(requests)
+
+  claim result.sides == old sides and result.breakdown == old breakdown and result.is_of(requests)
+  claim result.shows_off_path == (old breakdown is :machines_of(_))
+
   rows = ranked(tally.rows(requests, sides, breakdown), sides)
+  prove are_tallied(requests, sides, breakdown, rows)
+  proof tally.all_time_is_duration(requests, sides.chosen.members)
+  proof tally.all_time_is_duration(requests, sides.faster.members)
+  proof extras_add_up(sides, rows)
   shows_off_path = breakdown is :machines_of(_)
   Comparison {
     sides,
@@ -30,6 +65,8 @@ pub fn Comparison.new(
 }
 
 fn ranked(take rows: List<Row>, sides: Sides) -> List<Row> {
+  claim is_permutation(result, old rows)
+
   rows.sort_by(row => {
     extra = sides.scaled_extra(row.chosen.time, row.faster.time)
     (-extra, -row.chosen.time, row.subject.name())
@@ -39,6 +76,8 @@ fn ranked(take rows: List<Row>, sides: Sides) -> List<Row> {
 }
 
 fn to_show(rows: [Row], shows_off_path: Bool) -> List<Size> {
+  claim result == shown_of(rows, shows_off_path)
+
   List<Size>.filled_by(rows.size, at => at).filter(at => shows_off_path or rows[at].is_on_path())
 }
 
@@ -47,8 +86,27 @@ pub fn Comparison.row(self, place: Size) -> read Row? { @rows[try @shown.get(pla
 
 // Compares the machines that ran the operation at this place on the screen.
 pub fn Comparison.machines(self, requests: [Request], place: Size) -> Comparison? {
+  proved require @is_of(requests) and @breakdown is :operations
+
+  // Every operation opens, and its machines add up exactly to its row.
+  claim (result is not none) == (place < @shown.size)
+  claim if result is some(machines) {
+    row = @rows[@shown[place]]
+    machines.sides == @sides
+      and machines.is_of(requests)
+      and machines.breakdown == :machines_of(row.subject.label)
+      and machines.shows_off_path
+      and machines.rows.sum(each => each.chosen.time) == row.chosen.time
+      and machines.rows.sum(each => each.faster.time) == row.faster.time
+      and machines.rows.sum(each => each.chosen.calls) == row.chosen.calls
+      and machines.rows.sum(each => each.faster.calls) == row.faster.calls
+      and total_extra(@sides, machines.rows) == @sides.exact_extra(row.chosen.time, row.faster.time)
+  }
+
   row = try @row(place)
-  Comparison(requests, @sides, :machines_of(row.subject.label))
+  machines = Comparison(requests, @sides, :machines_of(row.subject.label))
+  proof extras_add_up(@sides, machines.rows)
+  machines
 }
 
 // Lists the chosen requests behind the row at this place on the screen, if it has any.
@@ -60,6 +118,9 @@ pub fn Comparison.evidence(self, requests: [Request], place: Size) -> Evidence? 
 pub fn Comparison.hidden_count(self) -> Size { @rows.size - @shown.size }
 
 pub fn Comparison.with_off_path_toggled(self) -> Comparison {
+  claim result.sides == @sides and result.breakdown == @breakdown and result.rows == @rows
+  claim result.shows_off_path != @shows_off_path
+
   shows_off_path = not @shows_off_path
   Comparison { ..self, shown: to_show(@rows, shows_off_path), shows_off_path }
 }

@@ -1,6 +1,7 @@
 // Adds up the calls on both sides of a comparison, by operation or by one operation's machines.
 part proofs/tally
 
+import ./critical_path { Piece }
 import ./request { Request, own_time }
 import ./sides { Sides }
 import ./span { Micros }
@@ -78,11 +79,23 @@ fn add_side(
   proved require has_only_rows_of(found, breakdown)
 
   claim has_only_rows_of(found, breakdown)
-  claim has_grown_by(found, old found, breakdown, which, requests, members)
+  claim has_grown_by(
+    found,
+    old found,
+    breakdown,
+    which,
+    (subject, measure) => amount_in(requests, members, subject, measure),
+  )
 
   for done, at in members {
     invariant has_only_rows_of(found, breakdown)
-    invariant has_grown_by(found, old found, breakdown, which, requests, members[..done])
+    invariant has_grown_by(
+      found,
+      old found,
+      breakdown,
+      which,
+      (subject, measure) => amount_in(requests, members[..done], subject, measure),
+    )
 
     add_request(edit found, breakdown, which, requests[at])
   }
@@ -97,21 +110,33 @@ fn add_request(
   proved require has_only_rows_of(found, breakdown)
 
   claim has_only_rows_of(found, breakdown)
-  claim has_calls_added(found, old found, breakdown, which, request, request.calls.size)
+  claim has_grown_by(
+    found,
+    old found,
+    breakdown,
+    which,
+    (subject, measure) => amount_before(request, request.calls.size, subject, measure),
+  )
 
   times = request.own_times()
   for at, call in request.calls {
     invariant has_only_rows_of(found, breakdown)
-    invariant has_calls_added(found, old found, breakdown, which, request, at)
+    invariant has_grown_by(
+      found,
+      old found,
+      breakdown,
+      which,
+      (subject, measure) => amount_before(request, at, subject, measure),
+    )
 
     subject = breakdown.subject_of(call) else continue
     found.get_or_insert(subject, Tallies {}).add_call(which, times[at])
   }
 }
 
-pub type Measure = time | calls
+type Measure = time | calls
 
-pub spec fn Tally.amount(self, measure: Measure) -> Int {
+spec fn Tally.amount(self, measure: Measure) -> Int {
   if measure is :time { @time } else { @calls }
 }
 
@@ -137,7 +162,7 @@ pub spec fn are_tallied(
   }
 }
 
-pub spec fn Breakdown.lists(self, subject: Subject) -> Bool {
+spec fn Breakdown.lists(self, subject: Subject) -> Bool {
   match self {
     :operations => subject.machine is none
     :machines_of(label) => subject.label == label and subject.machine is not none
@@ -145,7 +170,7 @@ pub spec fn Breakdown.lists(self, subject: Subject) -> Bool {
 }
 
 // The calls that are being broken down, where none stands for every call.
-pub spec fn Breakdown.whole(self) -> Subject? {
+spec fn Breakdown.whole(self) -> Subject? {
   match self {
     :operations => none
     :machines_of(label) => Subject { label, machine: none }
@@ -153,7 +178,7 @@ pub spec fn Breakdown.whole(self) -> Subject? {
 }
 
 // The subject's own time on the path in these requests, or its number of calls.
-pub spec fn amount_in(
+spec fn amount_in(
   requests: [Request],
   members: [Size],
   subject: Subject?,
@@ -179,7 +204,7 @@ spec fn amount_of_call(request: Request, at: Int, subject: Subject?, measure: Me
   if measure is :time { own_time(request.path, at) } else { 1 }
 }
 
-pub spec fn is_about(subject: Subject, call: Call) -> Bool {
+spec fn is_about(subject: Subject, call: Call) -> Bool {
   call.record.service == subject.label.service
     and call.record.operation == subject.label.operation
     and if subject.machine is some(machine) { call.record.machine == machine } else { true }

@@ -26,60 +26,47 @@ spec fn is_entry(row: Row, entry: MapEntry<Subject, Tallies>) -> Bool {
   row.subject == entry.key and row.chosen == entry.value.chosen and row.faster == entry.value.faster
 }
 
-// One side has gained the request's calls before position `end`, and the other is as it was.
-spec fn has_calls_added(
+// Each row on one side has grown by its `gain`, and so has their total. The other side is as it
+// was.
+spec fn has_grown_by(
   found: Map<Subject, Tallies>,
   before: Map<Subject, Tallies>,
   breakdown: Breakdown,
   which: Which,
-  request: Request,
-  end: Int,
+  gain: fn(Subject?, Measure) -> Int,
 ) -> Bool {
   every side: Which {
     every measure: Measure {
-      total_of(found, side, measure)
-          == total_of(before, side, measure)
-            + (if side == which {
-              amount_before(request, end, breakdown.whole(), measure)
-            } else {
-              0
-            })
+      total_of(found, side, measure) - total_of(before, side, measure)
+          == (if side == which { gain(breakdown.whole(), measure) } else { 0 })
         and every subject: Subject {
           if breakdown.lists(subject) {
-            amount_at(found, subject, side, measure)
-              == amount_at(before, subject, side, measure)
-                + if side == which { amount_before(request, end, subject, measure) } else { 0 }
+            amount_at(found, subject, side, measure) - amount_at(before, subject, side, measure)
+              == if side == which { gain(subject, measure) } else { 0 }
           }
         }
     }
   }
 }
 
-// One side has gained all of these requests' calls, and the other is as it was.
-spec fn has_grown_by(
-  found: Map<Subject, Tallies>,
-  before: Map<Subject, Tallies>,
-  breakdown: Breakdown,
-  which: Which,
-  requests: [Request],
-  members: [Size],
-) -> Bool {
-  every side: Which {
-    every measure: Measure {
-      total_of(found, side, measure)
-          == total_of(before, side, measure)
-            + (if side == which {
-              amount_in(requests, members, breakdown.whole(), measure)
-            } else {
-              0
-            })
-        and every subject: Subject {
-          if breakdown.lists(subject) {
-            amount_at(found, subject, side, measure)
-              == amount_at(before, subject, side, measure)
-                + if side == which { amount_in(requests, members, subject, measure) } else { 0 }
-          }
-        }
-    }
+// Every instant of a request is some call's own time.
+pub proof fn all_time_is_duration(requests: [Request], members: [Size]) {
+  claim amount_in(requests, members, none, :time)
+    == members.sum(at => sides.duration_of(requests, at))
+
+  prove every request in requests {
+    amount_before(request, request.calls.size, none, :time)
+      == request.calls[request.main].record.duration_us
+  } by {
+    own_times_add_up(request.path, request.calls.size)
   }
+}
+
+proof fn own_times_add_up(pieces: [Piece], count: Int) {
+  require count >= 0
+  decreases count
+  claim range_list(0, count).sum(at => own_time(pieces, at))
+    == pieces.sum(piece => if piece.call < count { piece.span.end - piece.span.start } else { 0 })
+
+  if count > 0 { own_times_add_up(pieces, count - 1) }
 }
