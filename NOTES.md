@@ -108,8 +108,8 @@ None.
 ### Why slower
 - The chosen requests are all of the page's that pass the filter, whatever their group. The faster
   ones are the page's that are shorter than it allows. Longer ones are on neither side.
-- With all pages shown, "the slowest 10%" is still cut from all of them, and not from the page that's
-  compared. Requests whose roots were lost are compared as one page, "(unknown page)".
+- With all pages shown, "the slowest 10%" is still cut from all of them, and not from the page
+  that's compared. Requests whose roots were lost are compared as one page, "(unknown page)".
 - A row's time is its calls' own time on the request's path, so a stray has none. Every call counts
   toward Calls, whose halves round up. Averages are over all of a side's requests.
 - Rows are ranked by exact Extra, then by exact Chosen, then by name. Names, as they're shown, and

@@ -35,20 +35,58 @@ is refused if a heading differs from `async` only by capitals or the spaces arou
 | Key | What it does |
 |-|-|
 | Up, Down, Page Up, Page Down, Home, End | Select a row |
-| Enter or Right | Open a group, a call or a request |
+| Enter or Right | Open a group, a call, an operation, a machine or a request |
 | Escape or Left | Go back |
 | `p` | Narrow the groups to one page |
 | `d` | Narrow them by duration, such as `200ms`, `200ms-1.5s` or `-50ms` |
 | `s` | Step through the slowest 50%, 10%, 5% and 1%, and back to all |
 | `c` | From the groups, list the machines' clocks |
-| `a` | In a group, show or hide the calls that held nothing up |
-| `r` | List a group's requests. Each opens on a timeline of all of its calls |
+| `w` | From the groups, see [why the page is slower](#why-slower) in the requests that you chose |
+| `a` | In a group or among the operations, show or hide the calls that held nothing up |
+| `r` | List the requests of a group, an operation or a machine. Each opens on a timeline of all of its calls |
 | `q` | Quit |
 
 A group's **Services** are shown by how they differ from the page's usual ones, as in `+fraud`.
 **Time** is its share of all the chosen requests' time. Inside it, **On path** is a call's time on
 the critical path for an average request, **Held up** is the share of requests that waited for it,
 and **Length** is how long one such call took, whether or not it mattered.
+
+## Why slower
+
+A page with many optional services makes many small groups. `w` adds them all up, and compares the
+page's slow requests with its faster ones. To try it, run `tmp/main --demo`.
+
+1. **Choose the slow requests,** with `d` or `s`. Press `s` three times for the slowest 5%.
+2. **Press `w`** on any group of the page. The *chosen* requests are all of that page's that pass
+   the filter, and the *faster* ones are that page's that are shorter than it allows. Any that are
+   longer are on neither side. The *gap* is the chosen average less the faster one.
+
+       Why slower: /checkout
+       51 chosen, average 712.5 ms · 149 faster, average 233.8 ms · gap 478.7 ms
+       Operation                              Chosen   Faster     Extra        Calls
+       fraud review                         417.9 ms  11.9 ms +406.0 ms 0.86 vs 0.05
+       warehouse poll                        77.4 ms   8.6 ms  +68.9 ms 0.20 vs 0.03
+       price-db select                       18.3 ms   9.8 ms   +8.4 ms 0.16 vs 0.08
+
+   Each operation has a row, at whatever depth it was called. **Chosen** and **Faster** are its own
+   time on the critical path, averaged over all of that side's requests, even those that didn't call
+   it. **Extra** is the difference, and that column adds up to the gap, before rounding. **Calls**
+   is how many an average request has on each side, on the path or not, which tells more calls from
+   slower ones. Here, the slow requests are mostly those that had a fraud review at all.
+
+   Operations with no time on either side are hidden until you press `a`. With no faster request
+   there's no gap, and the rows are ranked by Chosen.
+3. **Press Enter on an operation** to split its row among the machines that ran it. The averages are
+   still over all of a side's requests, so a machine that takes more calls shows more time.
+4. **Press Enter on a machine,** or `r` on a machine or an operation, to list the chosen requests
+   that have such a call. Those with the most own time in those calls come first.
+5. **Press Enter on a request** for its timeline, which opens on the one of those calls that had the
+   most own time. Escape goes back a step at a time.
+
+**A negative Extra doesn't mean that a call got faster.** A call that slows down takes the path from
+those beside it. Say that a page calls the ads for 40 ms and the catalog for 30 ms, both at once. If
+the catalog slows to 90 ms, it shows +90 ms and the ads show -40 ms, though they take as long as
+ever. The page is 50 ms slower.
 
 ## Clocks
 
@@ -120,6 +158,17 @@ screens are given to draw. They go by the corrected clocks, and don't say that t
   that made calls has a level of its own.
 - A request's timeline has exactly one row for each of its calls.
 
+**Why slower**
+- The chosen side has exactly the page's requests that pass the filter, and the faster side has
+  exactly those that are too short for it, each once. No request is on both sides, and no other
+  page's request is on either.
+- Each row has exactly the own time on the path, and the number, of its operation's calls on each
+  side. A machine's row has just those that ran there. Every call is in one operation's row.
+- Before rounding, Extra adds up exactly to the gap. An operation's machines add up exactly to its
+  row, in each side's time and calls, and in Extra.
+- Only a row with no time on either side can be hidden, and a list of machines opens with none
+  hidden.
+
 It isn't proved that the program always finishes, or never panics. Positions in lists and overflow
 are checked as it runs, wherever the compiler can't rule out a fault.
 
@@ -143,10 +192,14 @@ are checked as it runs, wherever the compiler can't rule out a fault.
   **Held up** and **Length**. Those are compared with a slow model too.
 - The order of groups, rows and clocks, and a group's median, share of the time and "Waited most
   for".
+- In a comparison, the order of the rows, the requests behind each row with their times and order,
+  and the call that a timeline opens on. Those are compared with a slow model. Turning a row's
+  totals into the averages on the screen is tested by examples.
 - The heading of the list of clocks, and which of them read "varies".
 - The keys, and drawing the screens. One test opens every level of a generated request by its keys,
   and checks that the times on each screen add up and that every call is seen.
 
 A script runs the built program on a million calls, which load in a second or two, and on requests
 that are 100,000 calls deep and 200,000 wide, with up to 100,000 bad clocks. With the million,
-it checks that moving about on each screen takes less time than the load.
+it checks that moving about on each screen takes less time than the load. So must opening a
+comparison, even if the million calls are in one request, or nearly all have different names.
