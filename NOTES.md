@@ -1,7 +1,10 @@
 # Notes
 
 ## Open questions
-None.
+- What should `b` do when a chosen request is itself in the page's fastest half, as with no filter,
+  or when "the slowest 50%" takes in the median? The ticket would put it on both sides, which rule
+  10 forbids. For now it stays chosen, and is left out of the fastest half, which may leave that
+  side empty. The median is still of all the page's requests.
 
 ## Rules that must always hold
 1. The pieces of a request's critical path add up exactly to its duration, and the rows of each
@@ -19,6 +22,8 @@ None.
 9. In a comparison, before rounding, Extra adds up exactly to the gap, and an operation's machines
    add up exactly to its row.
 10. No request is on both sides of a comparison, and no other page's request is on either.
+11. `b` never changes the chosen requests, or an operation's time and calls on the chosen side.
+12. Pressing `b` twice gives the same figures as before.
 
 ## Other rules
 
@@ -108,6 +113,12 @@ None.
 ### Why slower
 - The chosen requests are all of the page's that pass the filter, whatever their group. The faster
   ones are the page's that are shorter than it allows. Longer ones are on neither side.
+- On the list of operations, `b` switches the faster side to the page's fastest half, and back. That
+  is the page's loaded requests that take no longer than its median, less any that are chosen. It
+  takes in those that are too long for the filter, so the gap can be negative.
+- `b` keeps the selection on its operation, or goes to the first row if that's no longer shown, and
+  leaves `a` as it was. A list of machines has the baseline that it was opened from, and going back
+  keeps it. `w` always opens on the faster requests.
 - With all pages shown, "the slowest 10%" is still cut from all of them, and not from the page
   that's compared. Requests whose roots were lost are compared as one page, "(unknown page)".
 - A row's time is its calls' own time on the request's path, so a stray has none. Every call counts
@@ -115,7 +126,7 @@ None.
 - Rows are ranked by exact Extra, then by exact Chosen, then by name. Names, as they're shown, and
   ids are compared byte by byte.
 - Times are cut toward zero to whole microseconds for display. An Extra that then shows as zero has
-  no sign, and the gap never has one.
+  no sign, and the gap only has one if it's negative.
 - An operation is hidden only if its time is exactly zero on both sides. A machine is never hidden.
   `a` keeps the selection on its row, or goes to the first if that's hidden.
 - `r` does nothing on an operation or a machine that no chosen request called. Requests are ranked
