@@ -175,7 +175,7 @@ pub fn App.compare(edit self) {
 
   :groups(groups) = @current.screen.value else return
   group = groups.get(@current.selected) else return
-  sides = Frozen.of(Sides(@capture.requests, group.shape.page, @selection.range))
+  sides = Frozen.of(Sides(@capture.requests, group.shape.page, @selection.range, :below_range))
   @go_to(:comparison(Comparison(@capture.requests, sides, :operations)))
 }
 

@@ -3,6 +3,7 @@ import ./capture { Capture }
 import ./filter { Range }
 import ./records { Record }
 import ./samples { Few, Instant, Messy }
+import ./sides { Baseline }
 import ./timeline { Timeline }
 
 // A row's name: a service, an operation, and a machine or else a blank.
@@ -43,6 +44,13 @@ const parts = 2520
 
 fn model_average(requests: [Request], time: Int) -> Int {
   if requests.is_empty() { 0 } else { time * parts / requests.size }
+}
+
+// The shortest duration that at least half of the requests keep within.
+fn model_median(requests: [Request]) -> Int {
+  List.filled_by(61, limit => limit).find_where(limit => {
+    requests.count(request => request.duration() <= limit) * 2 >= requests.size
+  }) else panic("no request takes longer than 60")
 }
 
 fn model_rows(chosen: [Request], faster: [Request], names: [Name]) -> List<Figures> {
@@ -98,6 +106,7 @@ test "the operations, machines and requests agree with a slow model" (
   messy: List<(Messy, Few)>,
   picked: samples.Several,
   width: Instant?,
+  baseline: Baseline,
 ) {
   var records = messy.first_items(60).map(((call, more)) => {
     Record { ..call.record(), request: "r{call.request * 3 + more}" }
@@ -112,12 +121,18 @@ test "the operations, machines and requests agree with a slow model" (
   range = Range { low, high: width.map(more => low + more) }
   on_page = requests.filter(request => request.page() == page)
   chosen = on_page.filter(request => low <= request.duration() <= low + (width else 60))
-  faster = on_page.filter(request => request.duration() < low)
+  faster = match baseline {
+    :below_range => on_page.filter(request => request.duration() < low)
+    :fastest_half => on_page.filter(request => {
+      request.duration() <= model_median(on_page) and chosen.all(each => each.id() != request.id())
+    })
+  }
+
   names: List<Name> = (chosen + faster).flat_map(request => request.calls.map(call => {
     (Text(call.record.service), Text(call.record.operation), Text(call.record.machine))
   }))
 
-  sides = Frozen.of(Sides(requests, page, range))
+  sides = Frozen.of(Sides(requests, page, range, baseline))
   on_path = Comparison(requests, sides, :operations)
   operations = on_path.with_off_path_toggled()
   expected = model_rows(chosen, faster, names.map(name => (name.0, name.1, Text())))

@@ -77,7 +77,7 @@ spec fn is_cut_at(times: [Micros], percent: Int, low: Int) -> Bool {
     and (share == 0 or times.count(time => time > low) * 100 < share)
 }
 
-spec fn durations_of(requests: [Request], page: Text?) -> List<Micros> {
+pub spec fn durations_of(requests: [Request], page: Text?) -> List<Micros> {
   requests
     .filter(request => page is none or page == request.page())
     .map(request => i128(request.calls[request.main].record.duration_us))

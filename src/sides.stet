@@ -1,5 +1,5 @@
 // The two sets of one page's requests that "why slower" compares.
-import ./filter { Range, passes }
+import ./filter { Range, durations_of, passes }
 import ./request { Request }
 import ./span { Micros }
 
@@ -8,20 +8,25 @@ pub data Side {
   total: Micros,        // The sum of their durations.
 }
 
-pub data Sides { page: Text, chosen: Side, faster: Side }
+// What the chosen requests are compared with: those that are too short for the filter, or those
+// that take no longer than their page's median.
+pub type Baseline = below_range | fastest_half
 
-pub fn Sides.new(requests: [Request], page: Str, range: Range) -> Sides {
-  claim result.page == page and result.are_split_by(requests, range)
+pub data Sides { page: Text, baseline: Baseline, chosen: Side, faster: Side }
+
+pub fn Sides.new(requests: [Request], page: Str, range: Range, baseline: Baseline) -> Sides {
+  claim result.page == page and result.baseline == baseline and result.are_split_by(requests, range)
 
   // No request is on both sides, and no other page's request is on either.
   claim every at in result.chosen.members { not result.faster.members.has(at) }
   claim every at in result.chosen.members + result.faster.members { requests[at].page() == page }
 
+  limit = baseline.limit(requests, page, range)
   var chosen = List<Size>(), faster = List<Size>()
   for at, request in requests {
     invariant every done in 0..at {
       chosen.has(done) == passes(requests[done], some(page), range)
-        and faster.has(done) == is_faster(requests[done], page, range)
+        and faster.has(done) == baseline.has(requests[done], requests, page, range)
     }
 
     invariant chosen.all(done => done < at) and chosen.all_distinct(done => done)
@@ -29,14 +34,26 @@ pub fn Sides.new(requests: [Request], page: Str, range: Range) -> Sides {
 
     if request.page() != page { continue }
 
+    // A chosen request may be in the fastest half too, but it can't be on both sides.
     if range.has(request.duration()) {
       chosen.push(at)
-    } else if request.duration() < range.low {
+    } else if request.duration() < limit {
       faster.push(at)
     }
   }
 
-  Sides { page, chosen: Side(requests, chosen), faster: Side(requests, faster) }
+  Sides { page, baseline, chosen: Side(requests, chosen), faster: Side(requests, faster) }
+}
+
+// Returns the shortest duration that's too long for the faster side.
+fn Baseline.limit(self, requests: [Request], page: Str, range: Range) -> Micros {
+  if self is :below_range { return range.low }
+
+  durations = requests
+    .filter_map(request => if request.page() == page { request.duration() } else { none })
+    .sorted()
+
+  if durations.is_empty() { 0 } else { durations[(durations.size - 1) / 2] + 1 }
 }
 
 fn Side.new(requests: [Request], take members: List<Size>) -> Side {
@@ -47,17 +64,27 @@ fn Side.new(requests: [Request], take members: List<Size>) -> Side {
   Side { total: members.sum(at => requests[at].duration()), members }
 }
 
-// The chosen requests are the page's that pass the filter, and the faster ones are the page's that
-// are too short for it.
+// The chosen requests are the page's that pass the filter, and the faster ones are those of the
+// baseline.
 pub spec fn Sides.are_split_by(self, requests: [Request], range: Range) -> Bool {
   @chosen.is_of(requests) and @faster.is_of(requests) and every at, request in requests {
     @chosen.members.has(at) == passes(request, some(@page), range)
-      and @faster.members.has(at) == is_faster(request, @page, range)
+      and @faster.members.has(at) == @baseline.has(request, requests, @page, range)
   }
 }
 
-spec fn is_faster(request: Request, page: Str, range: Range) -> Bool {
-  request.page() == page and request.calls[request.main].record.duration_us < range.low
+spec fn Baseline.has(self, request: Request, requests: [Request], page: Str, range: Range) -> Bool {
+  duration = request.calls[request.main].record.duration_us
+  request.page() == page and match self {
+    :below_range => duration < range.low
+    :fastest_half => is_in_fastest_half(duration, durations_of(requests, some(page)))
+      and not passes(request, some(page), range)
+  }
+}
+
+// A time is no longer than the lower median exactly when fewer than half of the times are shorter.
+spec fn is_in_fastest_half(duration: Int, times: [Micros]) -> Bool {
+  times.count(time => time < duration) * 2 < times.size
 }
 
 // It lists some of these requests, each once, and has their total.
