@@ -204,3 +204,15 @@ pub fn App.toggle_off_path(edit self) {
     :groups(_) | :requests(_) | :timeline(_) | :clocks | :evidence(_) => {}
   }
 }
+
+// Switches a list of operations to its other baseline. The selection stays on its operation, if
+// that's still shown.
+pub fn App.switch_baseline(edit self) {
+  :comparison(comparison) = @current.screen.value else return
+  if comparison.breakdown is not :operations { return }
+
+  switched = comparison.with_baseline_switched(@capture.requests, @selection.range)
+  subject = comparison.row(@current.selected)?.subject
+  selected = switched.shown.find_where(at => switched.rows[at].subject == subject) else 0
+  @current = Visit { screen: Frozen.of(Screen.comparison(switched)), selected }
+}

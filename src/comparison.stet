@@ -3,6 +3,7 @@
 part proofs/comparison
 
 import ./evidence { Evidence }
+import ./filter { Range }
 import ./request { Request }
 import ./sides { Sides }
 import ./tally { Breakdown, Row, are_tallied }
@@ -123,4 +124,15 @@ pub fn Comparison.with_off_path_toggled(self) -> Comparison {
 
   shows_off_path = not @shows_off_path
   Comparison { ..self, shown: to_show(@rows, shows_off_path), shows_off_path }
+}
+
+// Compares the same chosen requests, which `range` chose, with the other baseline.
+pub fn Comparison.with_baseline_switched(self, requests: [Request], range: Range) -> Comparison {
+  sides = Frozen.of(Sides(requests, @sides.page, range, @sides.baseline.other()))
+  switched = Comparison(requests, sides, @breakdown)
+  if switched.shows_off_path == @shows_off_path {
+    switched
+  } else {
+    switched.with_off_path_toggled()
+  }
 }

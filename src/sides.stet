@@ -12,6 +12,10 @@ pub data Side {
 // that take no longer than their page's median.
 pub type Baseline = below_range | fastest_half
 
+pub fn Baseline.other(self) -> Baseline {
+  if self is :below_range { :fastest_half } else { :below_range }
+}
+
 pub data Sides { page: Text, baseline: Baseline, chosen: Side, faster: Side }
 
 pub fn Sides.new(requests: [Request], page: Str, range: Range, baseline: Baseline) -> Sides {

@@ -48,6 +48,7 @@ fn handle_keys(edit app: App) {
   if screen.value is :level(level) { handle_off_path_key(edit app, level.shows_off_path) }
   if screen.value is :comparison(comparison) and comparison.breakdown is :operations {
     handle_off_path_key(edit app, comparison.shows_off_path)
+    if ui.is_pressed(:char('b'), help: "baseline") { app.switch_baseline() }
   }
 
   if screen.value is :groups(_) | :level(_) | :comparison(_)

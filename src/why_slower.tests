@@ -357,10 +357,180 @@ test "the timeline scrolls to a call that's far down" {
 }
 
 test "each screen names its keys" {
-  expect screen_after("w").last() == "enter open escape back a all calls r requests q quit"
-  expect screen_after("wa").last() == "enter open escape back a path only r requests q quit"
+  expect screen_after(each("w", "wb")).last()
+    == "enter open escape back a all calls b baseline r requests q quit"
+
+  expect screen_after("wa").last()
+    == "enter open escape back a path only b baseline r requests q quit"
+
   expect screen_after("w\r").last() == "enter open escape back r requests q quit"
   expect screen_after("wr").last() == "enter open escape back q quit"
+}
+
+// The catalog is slow on cat-2, and r4 goes on to check for fraud.
+fn slow_machine() -> List<Record> {
+  ads = "ads web 5 10 =pick @ads-1"
+  fraud = "fraud web 35 95 =check @fraud-1"
+  in_ms([
+    ("r1", "web - 0 20 =/p @web-1, {ads}, catalog web 5 15 =item @cat-1"),
+    ("r2", "web - 0 30 =/p @web-1, {ads}, catalog web 5 25 =item @cat-1"),
+    ("r3", "web - 0 40 =/p @web-1, {ads}, catalog web 5 35 =item @cat-1"),
+    ("r4", "web - 0 100 =/p @web-1, {ads}, catalog web 5 35 =item @cat-2, {fraud}"),
+    ("r5", "web - 0 160 =/p @web-1, {ads}, catalog web 5 155 =item @cat-2"),
+    ("r6", "web - 0 200 =/p @web-1, {ads}, catalog web 5 195 =item @cat-2"),
+  ])
+}
+
+// Requests for a page that make no calls, and take this many milliseconds.
+fn bare(page: Str, durations: [Int]) -> List<Record> {
+  List
+    .filled_by(durations.size, at => {
+      in_ms([("{page}{at}", "web - 0 {durations[at]} ={page} @web-1")])
+    })
+    .join([])
+}
+
+fn heading_after(keys: Str, records: [Record] = slow_machine()) -> Text {
+  screen_after(keys, records)[1]
+}
+
+test "b compares with the page's fastest half" {
+  records = slow_machine()
+  expect heading_after("d200ms\rwb")
+    == "1 chosen, average 200.0 ms · 3 fastest half, average 30.0 ms · gap 170.0 ms"
+
+  on_path: List<Text> = [
+    "catalog item 190.0 ms 20.0 ms +170.0 ms 1.00 vs 1.00",
+    "web /p 10.0 ms 10.0 ms 0 µs 1.00 vs 1.00",
+  ]
+
+  expect rows_after("d200ms\rwb", records) == on_path + [one_hidden]
+  expect rows_after("d200ms\rwba", records) == on_path + ["ads pick 0 µs 0 µs 0 µs 1.00 vs 1.00"]
+  expect screen_after("d200ms\rwb", records)
+    .has("catalog item: 1 call in the chosen requests, and 3 in the fastest half.")
+}
+
+test "b again switches back" {
+  records = slow_machine()
+  expect screen_after("d200ms\rwbb", records) == screen_after("d200ms\rw", records)
+  expect heading_after("d200ms\rwbb")
+    == "1 chosen, average 200.0 ms · 5 faster, average 70.0 ms · gap 130.0 ms"
+
+  expect rows_after("d200ms\rwbb", records)[2..]
+    == ["fraud check 0 µs 12.0 ms -12.0 ms 0.00 vs 0.20", one_hidden]
+}
+
+test "an operation's machines are compared with the fastest half too" {
+  expect heading_after("d200ms\rwb\r") == heading_after("d200ms\rwb")
+  expect rows_after("d200ms\rwb\r", slow_machine())
+    == ["cat-2 190.0 ms 0 µs +190.0 ms 1.00 vs 0.00", "cat-1 0 µs 20.0 ms -20.0 ms 0.00 vs 1.00"]
+}
+
+test "coming back keeps the baseline, but w always opens on the faster requests" {
+  (keys, records) = ("d200ms\rwb", slow_machine())
+  expect screen_after(keys + each("\r", "r") + escape, records) == screen_after(keys, records)
+  expect screen_after(keys + escape + "w", records) == screen_after("d200ms\rw", records)
+}
+
+test "b does nothing on any other screen" {
+  keys = "d200ms\r" + each("", "\r", "r", "c", "w\r", "wb\r", "wr", "wbr", "wr\r")
+  records = slow_machine()
+  expect screen_after(keys + "b", records) == screen_after(keys, records)
+  expect screen_after(keys + "b" + escape, records) == screen_after(keys + escape, records)
+}
+
+test "b keeps a as it was, and the selection on its operation if that's left" {
+  (keys, records) = ("d200ms\rwa" + down + down, slow_machine())
+  expect selected_after(keys + each("", "b", "bb"), records).starts_with("ads pick")
+  expect selected_after(keys + "bb" + down, records).starts_with("fraud check")
+  expect selected_after(keys + "bb" + down + "b", records).starts_with("catalog item")
+}
+
+test "the selection follows its operation to another place, unless that's hidden" {
+  records = samples.requests([
+    "web - 0 10, db web 0 5, mail web 0 1 async",
+    "web - 0 10, db web 0 5",
+    "web - 0 90, db web 0 80, mail web 80 85",
+    "web - 0 100, db web 0 60",
+  ])
+
+  expect selected_after("d100us\rw" + each("", "b", "bb"), records).starts_with("web ")
+  expect rows_after("d100us\rwb", records)[1].starts_with("web ")
+
+  on_mail = "d100us\rw" + down + down
+  expect selected_after(on_mail, records).starts_with("mail ")
+  expect selected_after(on_mail + "b", records).starts_with("db ")
+  expect selected_after(on_mail + "ab", records).starts_with("mail ")
+}
+
+test "of an odd number of requests, the fastest half has the middle one" {
+  records = slow_machine().filter(call => call.request != "r1")
+  expect heading_after("d200ms\rwb", records)
+    == "1 chosen, average 200.0 ms · 3 fastest half, average 56.7 ms · gap 143.3 ms"
+
+  expect rows_after("d200ms\rwb", records) == [
+    "catalog item 190.0 ms 26.7 ms +163.3 ms 1.00 vs 1.00",
+    "web /p 10.0 ms 10.0 ms 0 µs 1.00 vs 1.00",
+    "fraud check 0 µs 20.0 ms -20.0 ms 0.00 vs 0.33",
+    one_hidden,
+  ]
+}
+
+test "the fastest half has any request that ties with the median" {
+  expect heading_after("d200ms\rwb", bare("/p", [20, 40, 40, 40, 160, 200]))
+    == "1 chosen, average 200.0 ms · 4 fastest half, average 35.0 ms · gap 165.0 ms"
+}
+
+test "on all pages, the median is still the compared page's own" {
+  expect screen_after("sswb", slow_machine() + bare("/q", [1, 2, 3, 4]))
+    == screen_after("d200ms\rwb", slow_machine())
+}
+
+test "requests that are too long for the filter count toward the median" {
+  expect heading_after("d160ms-160ms\rwb")
+    == "1 chosen, average 160.0 ms · 3 fastest half, average 30.0 ms · gap 130.0 ms"
+
+  expect rows_after("d160ms-160ms\rwb", slow_machine())[0]
+    == "catalog item 150.0 ms 20.0 ms +130.0 ms 1.00 vs 1.00"
+}
+
+test "if the faster requests are the fastest half, b changes no figure" {
+  expect heading_after("d100ms\rw")
+    == "3 chosen, average 153.3 ms · 3 faster, average 30.0 ms · gap 123.3 ms"
+
+  expect heading_after("d100ms\rwb")
+    == "3 chosen, average 153.3 ms · 3 fastest half, average 30.0 ms · gap 123.3 ms"
+
+  expect rows_after("d100ms\rwb", slow_machine()) == rows_after("d100ms\rw", slow_machine())
+}
+
+test "a chosen request stays chosen, and is left out of the fastest half" {
+  expect heading_after("d40ms\rwb")
+    == "4 chosen, average 125.0 ms · 2 fastest half, average 25.0 ms · gap 100.0 ms"
+
+  expect heading_after("swb", bare("/p", [10, 20, 30]))
+    == "2 chosen, average 25.0 ms · 1 fastest half, average 10.0 ms · gap 15.0 ms"
+}
+
+test "if all of the fastest half is chosen, there's nothing to compare with" {
+  records = slow_machine()
+  expect screen_after("wb", records)[1..3] == [
+    "6 chosen, average 91.7 ms · fastest half all chosen · no gap",
+    "Nothing faster to compare with. Go back, and narrow by duration with d or s.",
+  ]
+
+  expect rows_after("wb", records) == rows_after("w", records)
+  expect rows_after("wb", samples.requests(["web - 0 0"])) == [one_hidden]
+}
+
+test "the fastest half may be slower than the chosen requests, and then the gap is negative" {
+  expect heading_after("d-20ms\rwb")
+    == "1 chosen, average 20.0 ms · 2 fastest half, average 35.0 ms · gap -15.0 ms"
+
+  expect rows_after("d-20ms\rwb", slow_machine())[..2] == [
+    "web /p 10.0 ms 10.0 ms 0 µs 1.00 vs 1.00",
+    "catalog item 10.0 ms 25.0 ms -15.0 ms 1.00 vs 1.00",
+  ]
 }
 
 type Digits = Int where 1 <= it <= 18

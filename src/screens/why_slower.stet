@@ -42,12 +42,20 @@ pub fn show(comparison: Comparison, selected: Size) -> Size {
 
 fn describe(sides: Sides) {
   gap = sides.gap().map(time => "gap {units.time(time)}") else "no gap"
-  ui.text("{summary(sides.chosen, "chosen")} · {summary(sides.faster, "faster")} · {gap}")
+  ui.text("{summary(sides.chosen, "chosen")} · {baseline_summary(sides)} · {gap}")
   if sides.faster.members.is_empty() {
     ui.text(
       "Nothing faster to compare with. Go back, and narrow by duration with d or s.",
       style: look.filter,
     )
+  }
+}
+
+fn baseline_summary(sides: Sides) -> Text {
+  match sides.baseline {
+    :below_range => summary(sides.faster, "faster")
+    :fastest_half if sides.faster.members.is_empty() => "fastest half all chosen"
+    :fastest_half => summary(sides.faster, "fastest half")
   }
 }
 
@@ -86,5 +94,6 @@ fn explanation(sides: Sides, row: Row) -> Text {
   calls = row.chosen.calls.with_noun("call", "calls")
   chosen = "{row.subject.text()}: {calls} in the chosen requests"
   if sides.faster.members.is_empty() { return "{chosen}." }
-  "{chosen}, and {row.faster.calls.with_commas()} in the faster ones."
+  others = if sides.baseline is :fastest_half { "fastest half" } else { "faster ones" }
+  "{chosen}, and {row.faster.calls.with_commas()} in the {others}."
 }
