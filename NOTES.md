@@ -121,6 +121,8 @@
   keeps it. `w` always opens on the faster requests.
 - With all pages shown, "the slowest 10%" is still cut from all of them, and not from the page
   that's compared. Requests whose roots were lost are compared as one page, "(unknown page)".
+- If the heading with the fastest half is too long for one row, its gap starts the next. If all of
+  that half is chosen, the heading says so, and there's no gap.
 - A row's time is its calls' own time on the request's path, so a stray has none. Every call counts
   toward Calls, whose halves round up. Averages are over all of a side's requests.
 - Rows are ranked by exact Extra, then by exact Chosen, then by name. Names, as they're shown, and

@@ -533,19 +533,30 @@ test "the fastest half may be slower than the chosen requests, and then the gap 
   ]
 }
 
+test "if the fastest half's heading is too long for a row, the gap has the next" {
+  records = bare("/p", List.filled(100, 200) + List.filled(10, 700))
+  expect screen_after("d700ms\rwb" + each("", "\r"), records)[1..3]
+    == ["10 chosen, average 700.0 ms · 100 fastest half, average 200.0 ms", "gap 500.0 ms"]
+
+  // This one just fits.
+  expect heading_after("d700ms\rwb", records[..109])
+    == "9 chosen, average 700.0 ms · 100 fastest half, average 200.0 ms · gap 500.0 ms"
+}
+
 type Digits = Int where 1 <= it <= 18
 type Extent = Int where 1 <= it <= 100
 
 test "every figure shows in full at 80 columns, however long the times and names are" (
   digits: Digits,
 ) {
+  keys: Str = each("d1us\rw", "d1us\rwb")
   (length, name) = (10.pow(digits) - 1, "catalog".repeat(20))
   time = units.time(length)
   records = samples.requests(["web - 0 0", "web - 0 {length}, {name} web 0 {length} @{name}"])
   figures = "… {time} 0 µs +{time} 1.00 vs 0.00"
-  expect screen_after("d1us\rw", records).join(" ").contains("gap {time}")
-  expect rows_after("d1us\rw" + each("", "\r"), records)[0].ends_with(figures)
-  expect selected_after("d1us\rw\r\r", records) == "r1 {time} {time}"
+  expect screen_after(keys, records).join(" ").contains("gap {time}")
+  expect rows_after(keys + each("", "\r"), records)[0].ends_with(figures)
+  expect selected_after(keys + "\r\r", records) == "r1 {time} {time}"
 }
 
 // It keeps returning to a comparison, which random keys from the list of groups seldom get far

@@ -42,7 +42,14 @@ pub fn show(comparison: Comparison, selected: Size) -> Size {
 
 fn describe(sides: Sides) {
   gap = sides.gap().map(time => "gap {units.time(time)}") else "no gap"
-  ui.text("{summary(sides.chosen, "chosen")} · {baseline_summary(sides)} · {gap}")
+  both = "{summary(sides.chosen, "chosen")} · {baseline_summary(sides)}"
+  line = "{both} · {gap}"
+  ui.with_size(height: :fit, (columns, _) => {
+    // "fastest half" often takes it just past 80 columns, which would part the gap from its unit.
+    is_split = sides.baseline is :fastest_half and tui.display_width(line) > columns
+    ui.text(if is_split { "{both}\n{gap}" } else { line })
+  })
+
   if sides.faster.members.is_empty() {
     ui.text(
       "Nothing faster to compare with. Go back, and narrow by duration with d or s.",
