@@ -128,6 +128,10 @@ pub fn Comparison.with_off_path_toggled(self) -> Comparison {
 
 // Compares the same chosen requests, which `range` chose, with the other baseline.
 pub fn Comparison.with_baseline_switched(self, requests: [Request], range: Range) -> Comparison {
+  claim result.sides.page == @sides.page and result.sides.baseline != @sides.baseline
+  claim result.breakdown == @breakdown and result.shows_off_path == @shows_off_path
+  claim result.sides.are_split_by(requests, range) and result.is_of(requests)
+
   sides = Frozen.of(Sides(requests, @sides.page, range, @sides.baseline.other()))
   switched = Comparison(requests, sides, @breakdown)
   if switched.shows_off_path == @shows_off_path {

@@ -33,8 +33,12 @@ pub fn Sides.new(requests: [Request], page: Str, range: Range, baseline: Baselin
         and faster.has(done) == baseline.has(requests[done], requests, page, range)
     }
 
-    invariant chosen.all(done => done < at) and chosen.all_distinct(done => done)
-    invariant faster.all(done => done < at) and faster.all_distinct(done => done)
+    invariant chosen.all(done => done < at)
+      and chosen.all_distinct(done => done)
+      and chosen.is_sorted()
+    invariant faster.all(done => done < at)
+      and faster.all_distinct(done => done)
+      and faster.is_sorted()
 
     if request.page() != page { continue }
 
@@ -51,13 +55,40 @@ pub fn Sides.new(requests: [Request], page: Str, range: Range, baseline: Baselin
 
 // Returns the shortest duration that's too long for the faster side.
 fn Baseline.limit(self, requests: [Request], page: Str, range: Range) -> Micros {
+  claim if self is :below_range { result == range.low }
+  claim if self is :fastest_half {
+    times = durations_of(requests, some(page))
+    every time: Int {
+      if times.size > 0 { (time < result) == is_in_fastest_half(time, times) }
+    }
+  }
+
   if self is :below_range { return range.low }
 
   durations = requests
     .filter_map(request => if request.page() == page { request.duration() } else { none })
     .sorted()
 
-  if durations.is_empty() { 0 } else { durations[(durations.size - 1) / 2] + 1 }
+  prove is_permutation(durations, durations_of(requests, some(page)))
+  if durations.is_empty() { return 0 }
+
+  middle = (durations.size - 1) / 2
+  prove every time: Int {
+    (time <= durations[middle]) == is_in_fastest_half(time, durations)
+  } by {
+    shorter_than(durations, middle, time)
+  }
+
+  durations[middle] + 1
+}
+
+proof fn shorter_than(times: [Micros], at: Int, limit: Int) {
+  require 0 <= at < times.size
+  require every later in 0..times.size {
+    every earlier in 0..later { times[earlier] <= times[later] }
+  }
+
+  claim (limit <= times[at]) == (times.count(time => time < limit) <= at)
 }
 
 fn Side.new(requests: [Request], take members: List<Size>) -> Side {
@@ -71,10 +102,14 @@ fn Side.new(requests: [Request], take members: List<Size>) -> Side {
 // The chosen requests are the page's that pass the filter, and the faster ones are those of the
 // baseline.
 pub spec fn Sides.are_split_by(self, requests: [Request], range: Range) -> Bool {
-  @chosen.is_of(requests) and @faster.is_of(requests) and every at, request in requests {
-    @chosen.members.has(at) == passes(request, some(@page), range)
-      and @faster.members.has(at) == @baseline.has(request, requests, @page, range)
-  }
+  @chosen.is_of(requests)
+    and @faster.is_of(requests)
+    and @chosen.members.is_sorted()
+    and @faster.members.is_sorted()
+    and every at, request in requests {
+      @chosen.members.has(at) == passes(request, some(@page), range)
+        and @faster.members.has(at) == @baseline.has(request, requests, @page, range)
+    }
 }
 
 spec fn Baseline.has(self, request: Request, requests: [Request], page: Str, range: Range) -> Bool {
