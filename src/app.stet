@@ -170,6 +170,7 @@ pub fn App.compare(edit self) {
       and groups.get(old @current.selected) is some(group) {
     @current.screen.value is :comparison(comparison)
       and comparison.sides.page == group.shape.page
+      and comparison.sides.baseline is :below_range
       and comparison.breakdown is :operations
   }
 
@@ -208,6 +209,14 @@ pub fn App.toggle_off_path(edit self) {
 // Switches a list of operations to its other baseline. The selection stays on its operation, if
 // that's still shown.
 pub fn App.switch_baseline(edit self) {
+  claim identical(self, App { ..old self, current: @current })
+  claim if (old @current).screen.value is :comparison(before) and before.breakdown is :operations {
+    @current.screen.value is :comparison(after)
+      and after == before.with_baseline_switched(@capture.requests, @selection.range)
+  } else {
+    identical(@current, old @current)
+  }
+
   :comparison(comparison) = @current.screen.value else return
   if comparison.breakdown is not :operations { return }
 

@@ -5,7 +5,7 @@ part proofs/comparison
 import ./evidence { Evidence }
 import ./filter { Range }
 import ./request { Request }
-import ./sides { Sides }
+import ./sides { Sides, split_is_unique }
 import ./tally { Breakdown, Row, are_tallied }
 
 pub type Comparison {
@@ -128,15 +128,51 @@ pub fn Comparison.with_off_path_toggled(self) -> Comparison {
 
 // Compares the same chosen requests, which `range` chose, with the other baseline.
 pub fn Comparison.with_baseline_switched(self, requests: [Request], range: Range) -> Comparison {
+  proved require @sides.are_split_by(requests, range) and @is_of(requests)
+
   claim result.sides.page == @sides.page and result.sides.baseline != @sides.baseline
   claim result.breakdown == @breakdown and result.shows_off_path == @shows_off_path
   claim result.sides.are_split_by(requests, range) and result.is_of(requests)
 
+  // The chosen requests are the same, and so are each operation's time and calls in them.
+  claim result.sides.chosen == @sides.chosen
+  claim has_chosen_of(result.rows, @rows) and has_chosen_of(@rows, result.rows)
+
   sides = Frozen.of(Sides(requests, @sides.page, range, @sides.baseline.other()))
+  proof split_is_unique(requests, range, sides, @sides)
   switched = Comparison(requests, sides, @breakdown)
   if switched.shows_off_path == @shows_off_path {
     switched
   } else {
     switched.with_off_path_toggled()
   }
+}
+
+// Each of the others that has any time or calls on the chosen side has a row with just the same.
+spec fn has_chosen_of(rows: [Row], others: [Row]) -> Bool {
+  every other in others {
+    (other.chosen.time == 0 and other.chosen.calls == 0)
+      or any row in rows { row.subject == other.subject and row.chosen == other.chosen }
+  }
+}
+
+// Switching twice gives the same sides, and rows with the same figures.
+pub proof fn switches_back(
+  first: Comparison,
+  second: Comparison,
+  last: Comparison,
+  requests: [Request],
+  range: Range,
+) {
+  require first.sides.are_split_by(requests, range) and first.is_of(requests)
+  require second == first.with_baseline_switched(requests, range)
+  require last == second.with_baseline_switched(requests, range)
+
+  claim last.sides == first.sides and last.shows_off_path == first.shows_off_path
+  claim every row in first.rows { last.rows.has(row) }
+  claim every row in last.rows { first.rows.has(row) }
+
+  split_is_unique(requests, range, last.sides, first.sides)
+  tally.rows_are_unique(requests, first.sides, first.breakdown, first.rows, last.rows)
+  tally.rows_are_unique(requests, first.sides, first.breakdown, last.rows, first.rows)
 }

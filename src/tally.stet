@@ -141,7 +141,8 @@ spec fn Tally.amount(self, measure: Measure) -> Int {
 }
 
 // Each row is for a different operation or machine, and has the figures of just its own calls.
-// Between them, the rows have the figures of all the calls that are being broken down.
+// Between them, the rows have the figures of all the calls that are being broken down, and one
+// that's on neither side has no row.
 pub spec fn are_tallied(
   requests: [Request],
   sides: Sides,
@@ -152,9 +153,16 @@ pub spec fn are_tallied(
   rows.all_distinct(row => row.subject) and every measure: Measure {
     (every row in rows {
       breakdown.lists(row.subject)
+        and row.chosen.calls + row.faster.calls > 0
         and row.chosen.amount(measure) == amount_in(requests, chosen, row.subject, measure)
         and row.faster.amount(measure) == amount_in(requests, faster, row.subject, measure)
     })
+      and (every subject: Subject {
+        if breakdown.lists(subject) and not rows.any(row => row.subject == subject) {
+          amount_in(requests, chosen, subject, measure) == 0
+            and amount_in(requests, faster, subject, measure) == 0
+        }
+      })
       and rows.sum(row => row.chosen.amount(measure))
         == amount_in(requests, chosen, breakdown.whole(), measure)
       and rows.sum(row => row.faster.amount(measure))

@@ -19,7 +19,9 @@ spec fn total_of(found: Map<Subject, Tallies>, which: Which, measure: Measure) -
 }
 
 spec fn has_only_rows_of(found: Map<Subject, Tallies>, breakdown: Breakdown) -> Bool {
-  every subject, _ in found { breakdown.lists(subject) }
+  every subject, tallies in found {
+    breakdown.lists(subject) and tallies.chosen.calls + tallies.faster.calls > 0
+  }
 }
 
 spec fn is_entry(row: Row, entry: MapEntry<Subject, Tallies>) -> Bool {
@@ -69,4 +71,32 @@ proof fn own_times_add_up(pieces: [Piece], count: Int) {
     == pieces.sum(piece => if piece.call < count { piece.span.end - piece.span.start } else { 0 })
 
   if count > 0 { own_times_add_up(pieces, count - 1) }
+}
+
+// The sides decide which rows there are, and their figures.
+pub proof fn rows_are_unique(
+  requests: [Request],
+  sides: Sides,
+  breakdown: Breakdown,
+  a: [Row],
+  b: [Row],
+) {
+  require are_tallied(requests, sides, breakdown, a) and are_tallied(requests, sides, breakdown, b)
+
+  claim every row in a { b.has(row) }
+
+  prove every row in a { b.any(other => other.subject == row.subject) } by {
+    prove row.chosen.amount(:calls) + row.faster.amount(:calls) > 0
+  }
+
+  prove every row in a {
+    every other in b {
+      if other.subject == row.subject {
+        other.chosen.amount(:time) == row.chosen.amount(:time)
+          and other.chosen.amount(:calls) == row.chosen.amount(:calls)
+          and other.faster.amount(:time) == row.faster.amount(:time)
+          and other.faster.amount(:calls) == row.faster.amount(:calls)
+      }
+    }
+  }
 }
