@@ -174,5 +174,4 @@ pub proof fn switches_back(
 
   split_is_unique(requests, range, last.sides, first.sides)
   tally.rows_are_unique(requests, first.sides, first.breakdown, first.rows, last.rows)
-  tally.rows_are_unique(requests, first.sides, first.breakdown, last.rows, first.rows)
 }

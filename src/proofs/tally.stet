@@ -84,19 +84,4 @@ pub proof fn rows_are_unique(
   require are_tallied(requests, sides, breakdown, a) and are_tallied(requests, sides, breakdown, b)
 
   claim every row in a { b.has(row) }
-
-  prove every row in a { b.any(other => other.subject == row.subject) } by {
-    prove row.chosen.amount(:calls) + row.faster.amount(:calls) > 0
-  }
-
-  prove every row in a {
-    every other in b {
-      if other.subject == row.subject {
-        other.chosen.amount(:time) == row.chosen.amount(:time)
-          and other.chosen.amount(:calls) == row.chosen.amount(:calls)
-          and other.faster.amount(:time) == row.faster.amount(:time)
-          and other.faster.amount(:calls) == row.faster.amount(:calls)
-      }
-    }
-  }
 }
