@@ -152,6 +152,8 @@ load, *steps = explore(busy_site, [
     (WANDER + "\r", "critical path"),
     (WANDER + LEFT * 3 + "ss", "2,000 requests"),
     ("w", "400 chosen, average 90.0 ms · 3,600 faster, average 80.0 ms · gap 10.0 ms"),
+    (WANDER + "b", "2,000 fastest half, average 76.0 ms · gap 14.0 ms"),
+    (WANDER + "b", "3,600 faster, average 80.0 ms · gap 10.0 ms"),
     (WANDER + "a", "path only"),
     (WANDER + "\r", "web-1"),
     (WANDER + "r", "400 chosen requests with web /page"),
@@ -168,6 +170,8 @@ load, *steps = explore(many_names, [
     ("w", "10,000 chosen, average 86.0 ms · 10,000 faster, average 76.0 ms · gap 10.0 ms"),
     (WANDER + "r", "10,000 chosen requests with web /p"),
     (LEFT + END, "0 calls in the chosen requests, and 1 in the faster ones"),
+    ("b", "0 calls in the chosen requests, and 1 in the fastest half"),
+    ("b", "0 calls in the chosen requests, and 1 in the faster ones"),
     (LEFT + "d\r", "any duration · 20,000 requests"),
     ("w", "20,000 chosen, average 81.0 ms · none faster · no gap"),
     (DOWN + "\r", "cache get on pod-0: 1 call"),
@@ -177,6 +181,7 @@ assert max(steps) < load, "a comparison took longer than loading"
 load, *steps = explore(long_loop, [
     ("", "1,000,002 calls in 2 requests"),
     ("sw", "db select 6.00 s 0 µs +6.00 s 1000000.00 vs 0.00"),
+    ("b", "1 fastest half, average 5 µs"),
     ("r", "slow 10.00 s 6.00 s"),
     ("\r", "db select (c0) on db-1"),
 ])
