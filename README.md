@@ -43,6 +43,7 @@ is refused if a heading differs from `async` only by capitals or the spaces arou
 | `c` | From the groups, list the machines' clocks |
 | `w` | From the groups, see [why the page is slower](#why-slower) in the requests that you chose |
 | `a` | In a group or among the operations, show or hide the calls that held nothing up |
+| `b` | Among the operations, switch the baseline to the page's [fastest half](#the-fastest-half), or back |
 | `r` | List the requests of a group, an operation or a machine. Each opens on a timeline of all of its calls |
 | `q` | Quit |
 
@@ -87,6 +88,24 @@ page's slow requests with its faster ones. To try it, run `tmp/main --demo`.
 those beside it. Say that a page calls the ads for 40 ms and the catalog for 30 ms, both at once. If
 the catalog slows to 90 ms, it shows +90 ms and the ads show -40 ms, though they take as long as
 ever. The page is 50 ms slower.
+
+### The fastest half
+
+The faster requests include the nearly slow ones, which may have met the same trouble. If one of
+four catalog machines is slow, a quarter of the requests meet it, and the slowest 10% are only some
+of those. The rest raise the catalog's Faster, and so hide part of its Extra.
+
+To compare with ordinary requests, press `b` ("baseline") on the list of operations. The faster side
+becomes the page's *fastest half*: its loaded requests that take no longer than its median, with any
+that tie. The gap, Faster, Extra and Calls then go by that side, and so do the machines that you
+open from there. Press `b` again to switch back. `w` always opens on the faster requests.
+
+It helps most when you've chosen a small share of the slowest requests. If your filter reaches down
+to the median:
+
+- **A chosen request is left out of the fastest half,** since none is ever on both sides. So that
+  side can be less than half, and with no filter it's empty.
+- The fastest half keeps any request that's too long for the filter, so the gap can be negative.
 
 ## Clocks
 
@@ -160,10 +179,14 @@ screens are given to draw. They go by the corrected clocks, and don't say that t
 
 **Why slower**
 - The chosen side has exactly the page's requests that pass the filter, and the faster side has
-  exactly those that are too short for it, each once. No request is on both sides, and no other
+  exactly those that are too short for it, each once. The fastest half has exactly those that take
+  no longer than the page's median and aren't chosen. No request is on both sides, and no other
   page's request is on either.
+- Switching the baseline never changes the chosen requests, or an operation's time and calls on the
+  chosen side. Switching twice gives the same sides, and the same rows with the same figures.
 - Each row has exactly the own time on the path, and the number, of its operation's calls on each
-  side. A machine's row has just those that ran there. Every call is in one operation's row.
+  side. A machine's row has just those that ran there. Every call is in one operation's row,
+  and an operation or a machine that's on neither side has no row.
 - Before rounding, Extra adds up exactly to the gap. An operation's machines add up exactly to its
   row, in each side's time and calls, and in Extra.
 - Only a row with no time on either side can be hidden, and a list of machines opens with none
@@ -194,7 +217,8 @@ are checked as it runs, wherever the compiler can't rule out a fault.
   for".
 - In a comparison, the order of the rows, the requests behind each row with their times and order,
   and the call that a timeline opens on. Those are compared with a slow model. Turning a row's
-  totals into the averages on the screen is tested by examples.
+  totals into the averages on the screen is tested by examples, and so is where `b` leaves the
+  selection.
 - The heading of the list of clocks, and which of them read "varies".
 - The keys, and drawing the screens. One test opens every level of a generated request by its keys,
   and checks that the times on each screen add up and that every call is seen.
@@ -202,4 +226,5 @@ are checked as it runs, wherever the compiler can't rule out a fault.
 A script runs the built program on a million calls, which load in a second or two, and on requests
 that are 100,000 calls deep and 200,000 wide, with up to 100,000 bad clocks. With the million,
 it checks that moving about on each screen takes less time than the load. So must opening a
-comparison, even if the million calls are in one request, or nearly all have different names.
+comparison or switching its baseline, even if the million calls are in one request, or nearly all
+have different names.
