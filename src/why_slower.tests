@@ -463,6 +463,19 @@ test "the selection follows its operation to another place, unless that's hidden
   expect selected_after(on_mail + "ab", records).starts_with("mail ")
 }
 
+test "the list scrolls to an operation that b moves far down" {
+  calls = List.filled_by(40, at => ", db{at} web {at * 5} {at * 5 + 5} =get{at}").join("")
+  records = samples.requests([
+    "web - 0 100, mail web 0 100",
+    "web - 0 100, mail web 0 100",
+    "web - 0 200{calls}",
+    "web - 0 300{calls}, mail web 200 300",
+  ])
+
+  expect selected_after("d300us\rw", records).starts_with("mail ")
+  expect selected_after("d300us\rwb", records) == "mail mail 100 µs 100 µs 0 µs 1.00 vs 1.00"
+}
+
 test "of an odd number of requests, the fastest half has the middle one" {
   records = slow_machine().filter(call => call.request != "r1")
   expect heading_after("d200ms\rwb", records)
