@@ -147,13 +147,13 @@ screens are given to draw. They go by the corrected clocks, and don't say that t
 **Loading**
 - Each record is in the request that it names, unchanged, and exact copies count once. No request
   has any other call. So correcting the clocks changes no call's length.
-- A request's calls form trees. Each call is under a record with the id that it names as its parent,
-  unless it names none, that record is missing or its link was cut. No loop is left.
-- The main call is the longest root, and gives the page its name. With no root, it's the longest top
-  of a tree. Either way, an async call is only chosen if all of the choices are async. Every other
-  top is a stray.
-- If every call starts inside its caller, correcting the clocks moves no call, however many of them
-  end late. Async calls may start at any time.
+- A request's calls form trees, with no loops. Each call is under the parent that it names. It's the
+  top of a tree if it names none (a *root*), if that parent is missing, or if a loop was cut there.
+- A request is timed by its *main call*, which is its longest root and gives the page its name. With
+  no root, it's the longest top of a tree. Either way, an async call is only chosen if all of the
+  choices are async. Every other top is a *stray*.
+- If every loaded call that isn't async starts inside its caller, no call is moved, however many of
+  them end late. If even one starts outside, this says nothing about any request.
 - If any call was moved, the list of clocks has its machine, either with that shift as its
   correction or with a count of calls moved apart that isn't 0. Each machine's count is exact.
 
@@ -161,9 +161,10 @@ screens are given to draw. They go by the corrected clocks, and don't say that t
 - Its pieces add up exactly to the request's duration, and no instant is in two.
 - A call is only charged while it and every caller above it, up to the main call, were running, and
   only if none of them but the main call is async. So a stray is never charged to the request.
-- A call's own time never hides a child that it was waiting for. If a child that isn't async was
-  running during that time, the call went on to start another before that child had ended.
-- If children that aren't async end together, none is on the path unless it started first.
+- Time when a caller had a call running, other than an async one, only counts as the caller's own
+  if it went on to start another call before that one ended.
+- If a caller's calls end together, only one that started first can be on the path. Async calls
+  don't count.
 
 **Groups, levels and timelines**
 - A request passes the filter exactly when it's for the page and in the range. "The slowest 10%" is
@@ -172,10 +173,9 @@ screens are given to draw. They go by the corrected clocks, and don't say that t
   group exactly when they have the same page, the same first call and the same set of services.
 - Each level's rows add up exactly to the opened call, and the first level's add up to the durations
   of the group's requests. That's before they're averaged and rounded for display.
-- Once its calls are merged, a group counts as many as its requests have. Each merged call has a row
-  under its caller, at least when `a` shows them all, or on the first level if it's a stray. Any
-  that made calls has a level of its own.
-- A request's timeline has exactly one row for each of its calls.
+- A group counts as many calls as its requests have, and with `a` on, each is in a row that you can
+  open down to. That it's the right row, even for a call whose parent is missing, is only tested.
+- A request's timeline has exactly one row for each of its calls, even one whose parent is missing.
 
 **Why slower**
 - The chosen side has exactly the page's requests that pass the filter, and the faster side has
@@ -220,8 +220,9 @@ are checked as it runs, wherever the compiler can't rule out a fault.
   totals into the averages on the screen is tested by examples, and so is where `b` leaves the
   selection.
 - The heading of the list of clocks, and which of them read "varies".
-- The keys, and drawing the screens. One test opens every level of a generated request by its keys,
-  and checks that the times on each screen add up and that every call is seen.
+- The keys, reading a duration that you type, and drawing the screens, including a timeline's times
+  and bars. One test opens every level of a generated request by its keys, and checks that the times
+  on each screen add up and that every call is seen.
 
 A script runs the built program on a million calls, which load in a second or two, and on requests
 that are 100,000 calls deep and 200,000 wide, with up to 100,000 bad clocks. With the million,
