@@ -265,7 +265,9 @@ fn page(calls: [Str]) -> Text {
 // Returns the name and the time of each row on the first level that held the page up.
 fn first_level(requests: [Text]) -> Text {
   rows = screen_after("\r", requests.map(text => text[..]))[4..].filter(row => row.contains("%"))
-  rows.map(row => row.words().list()[1..4].join(" ").replace("time)", "own")).join(", ")
+  rows
+    .map(row => row.trim_prefix("› ").words().list()[1..4].join(" ").replace("time)", "own"))
+    .join(", ")
 }
 
 // Returns each clock that was corrected, and by how much.
@@ -424,6 +426,37 @@ test "async calls and calls in strays are moved apart too, and the most come fir
 test "a correction comes before any number of calls moved apart" {
   requests = pricing_requests(0, 5000) + ["web - 0 100 @web-1, tax web -1 99 @tax-1"]
   expect clock_list_for(requests)[1..3] == ["tax-1 1 µs behind 1 1 0", "pricing-1 varies 100 3 3"]
+}
+
+// 1,000 requests in which the page calls the catalog and then pricing, which calls the database.
+// Just once, the catalog calls the database too, and that call starts after the catalog has ended.
+fn with_one_late_call(timeouts: Size, more_calls: Str = "") -> List<Text> {
+  List.filled_by(1000, at => {
+    pricing_end = if 0 < at <= timeouts { 125_000 } else { 95_000 }
+    late: Str = if at == 0 { ", db2 catalog 42000 72000 @db-1" } else { "" }
+    "web - 0 100000 @web-1, catalog web 1000 41000 @cat-1, pricing web 45000 {pricing_end} "
+      + "@price-1, db pricing 47000 92000 @db-1{late}{more_calls}"
+  })
+}
+
+test "one late call doesn't move right clocks in every request" {
+  requests = with_one_late_call(timeouts: 2)
+  expect clock_list_for(requests)[0] == "Corrected 0 of 4 clocks, and moved 1 call apart"
+  expect first_level(requests) == "pricing 50.0 ms, catalog 40.0 ms, own 10.0 ms"
+}
+
+test "one late call doesn't move a right clock beside a bad one" {
+  requests = with_one_late_call(timeouts: 0, more_calls: ", ads web 5002000 5002500 @ads-1")
+  expect corrected(requests) == ["ads-1 4.96 s ahead"]
+  expect first_level(requests) == "pricing 50.0 ms, catalog 40.0 ms, own 9.5 ms, ads 500 µs"
+}
+
+test "machines that share a bad clock are corrected, though nearly all of their calls agree" {
+  queries = List.filled_by(30, at => ", db{at} pricing {5053 + at}000 {5053 + at}500 @db")
+  requests = List.filled(100, page(["catalog 1 51", "pricing 5052 5098"]) + queries.join(""))
+  expect clock_list_for(requests)[0] == "Corrected 2 of 4 clocks"
+  expect corrected(requests) == ["pricing 5.00 s ahead", "db 4.99 s ahead"]
+  expect first_level(requests) == "catalog 50.0 ms, pricing 46.0 ms, own 4.0 ms"
 }
 
 test "the note below the clocks explains the last column, and fits" {
