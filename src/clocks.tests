@@ -194,6 +194,68 @@ test "calls that start inside their callers aren't moved, however many end late"
   expect requests.all(calls => calls.all(call => call.shift == 0))
 }
 
+// A request in which one machine calls another. The caller truly runs from 0 to 60, and `errors`
+// has how far each machine's clock is ahead.
+fn one_call(from: Size, to: Size, start: Int, length: Int, errors: [Int] = [0; 8]) -> List<Call> {
+  (outer, inner) = (errors[from], errors[to] + start)
+  text = "a - {outer} {outer + 60} @m{from}, b a {inner} {inner + length} @m{to}"
+  tree.assemble(samples.request("r", text))
+}
+
+// One step on a route through the machines. Of its calls, `backward` go the other way.
+data Step { to: Several, backward: Several, start: Instant, length: Instant }
+type Route = List<Step> where 1 <= it.size <= 6
+
+// A call that starts this long before its caller, or after it.
+data Outside { is_early: Bool, distance: Instant, length: Instant }
+
+fn Outside.start(self) -> Int {
+  if @is_early { -1 - @distance } else { 61 + @distance }
+}
+
+test "one call that starts outside corrects no clock, if twenty at each step link its machines" (
+  first: Several,
+  route: Route,
+  others: List<(Several, Several, Instant, Instant)>,
+  odd: Outside,
+) {
+  var requests = others.map(((from, to, start, length)) => one_call(from, to, start, length))
+  var last = first
+  for step in route {
+    for at in 0..20 {
+      (from, to) = if at < step.backward { (step.to, last) } else { (last, step.to) }
+      requests.push(one_call(from, to, step.start, step.length))
+    }
+
+    last = step.to
+  }
+
+  (from, to) = each((first, last), (last, first))
+  requests.push(one_call(from, to, odd.start(), odd.length))
+  expect adjust(edit requests).all(correction => correction.shift == 0)
+}
+
+// Each machine after the first is called forty times by an earlier one. Those calls fill their
+// callers, so they say exactly how the clocks differ.
+test "a call or two that start outside sway no correction, whichever clocks are bad" (
+  callers: [Several; 5],
+  clocks: [Few; 6],
+  odd: [(Several, Several, Outside); 2],
+) {
+  errors = clocks.map(clock => 5000 * (clock - 1))
+  var requests = List<List<Call>>()
+  for at, caller in callers {
+    requests.grow_by(40, one_call(caller % (at + 1), at + 1, 0, 60, errors))
+  }
+
+  for (from, to, call) in odd[..each(1, 2)] {
+    requests.push(one_call(from % 6, to % 6, call.start(), call.length, errors))
+  }
+
+  shifts = Map.of(adjust(edit requests), clock => (clock.machine, Int(clock.shift)))
+  for at, error in errors { expect error + shifts["m{at}"] == errors[0] + shifts["m0"] }
+}
+
 test "no call changes its length" (drawn: List<List<Messy>>) {
   var requests = drawn.map(messy => tree.assemble(messy.map(call => call.record())))
   _ = adjust(edit requests)
