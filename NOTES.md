@@ -24,6 +24,9 @@
 10. No request is on both sides of a comparison, and no other page's request is on either.
 11. `b` never changes the chosen requests, or an operation's time and calls on the chosen side.
 12. Pressing `b` twice gives the same figures as before.
+13. One call that starts outside its caller gets no clock corrected, if all the others start inside,
+    and twenty or more of them link its two machines, directly or at each step through other
+    machines. Async calls don't count.
 
 ## Other rules
 
@@ -59,6 +62,8 @@
 - If the page's machine disagrees with every other, and those make no calls of their own, its clock
   is taken as right and theirs are moved one by one.
 - The other clocks are set in turn, and each is judged by its calls to and from those already set.
+  The next is the one with the lowest share of misfits that has such calls and isn't waiting, as
+  README.md has it. Waiting clocks with equally many such calls go by that share too.
 - A clock is left alone unless more than a twentieth of the calls it's judged by start outside their
   callers, and moving it makes more than a twentieth more of them fit. A start at the caller's first
   or last instant is inside.

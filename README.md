@@ -109,10 +109,21 @@ to the median:
 
 ## Clocks
 
-A machine's clock is corrected only if more than a twentieth of the calls that it's judged by start
-outside their callers. A call that just ends late is taken for a timeout. The correction fits as
-many calls as it can inside their callers, and then keeps as many as it can from overlapping their
-callers' calls to other machines. With very many calls, those overlaps are judged by a sample.
+Clocks are set one at a time, and each is judged by its calls to and from those already set. It's
+corrected only if more than a twentieth of those start outside their callers. A call that just ends
+late is taken for a timeout. The correction fits as many calls as it can inside their callers, and
+then keeps as many as it can from overlapping their callers' calls to other machines. With very many
+calls, those overlaps are judged by a sample.
+
+So that a stray call or two can't outvote the many, **a clock that looks wrong waits, if the calls
+that make it look so are at most a twentieth of all its calls** to and from other machines. The
+other clocks are set first, and it's then judged by its calls with them too. When only waiting
+clocks can be judged, as when machines share a bad clock, the one that's judged by the most calls
+goes next.
+
+That has a limit. It takes twenty good calls for each stray, linking the stray's two machines
+directly or at each step through others. With fewer, or with no other link between them, the stray
+may still get a right clock corrected, along with those that are set by it.
 
 If a call still starts outside its caller, that caller's calls to that machine are corrected again,
 in that request alone. Its timeline shows how far. In the list of clocks, **Moved apart** counts
@@ -202,6 +213,8 @@ are checked as it runs, wherever the compiler can't rule out a fault.
 - When a clock is corrected if some calls do start outside, and how far. For a page whose own clock
   is right, and which calls one machine with a bad one, that's compared with a slow model that tries
   every shift.
+- That one call which starts outside gets no clock corrected, if twenty at each step link its
+  machines, and that with forty, two such calls don't sway the correction of clocks that are bad.
 - That a clock which is far out takes no call off the path, but only where a page makes its calls
   in turn, they make none of their own, none times out, and the one bad clock isn't the page's.
   **With a timeout, or with the page's own clock wrong, a call can be lost from the path,** as

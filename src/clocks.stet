@@ -246,6 +246,17 @@ fn Finding.known_shift(self) -> Micros? {
   if @shift is none and @judged_by > 0 and not @is_suspect() { 0 } else { @shift }
 }
 
+// A clock's place in the queue to be set, where the least goes first.
+type Turn = (Bool, Int, Size)
+
+// Clocks go by their `rank` in trust. But one that's suspect for only a few of all its calls waits
+// behind the rest, since its other calls may yet show it to be right. Of those that wait, the first
+// is the one that's judged by the most.
+fn Finding.turn(self, machine: Machine, rank: Size) -> Turn {
+  waits = @is_suspect() and not is_enough_to_move(@started_outside, machine.crossings.size)
+  (waits, if waits { -@judged_by } else { 0 }, rank)
+}
+
 // Takes the most trustworthy clock as right, and spreads out from it. Each step sets the best of
 // the neighboring clocks by those that are already set, so a bad clock is set late, by many.
 fn estimate(requests: [List<Call>], machines: [Machine]) -> List<Correction> {
@@ -259,13 +270,15 @@ fn estimate(requests: [List<Call>], machines: [Machine]) -> List<Correction> {
 
   positions = Map.of(order, at => (machines[at].name, at))
   var findings = List.filled(machines.size, Finding {}), suspects = 0
-  var is_reached = List.filled(machines.size, false), reached = Heap<Size>()
+  var queue = Heap<(Turn, Size)>()
   for first in order {
-    if not replace(edit is_reached[first], true) {
-      reached.push(first, (a, b) => ranks[a] < ranks[b])
-    }
+    queue.push((findings[first].turn(machines[first], ranks[first]), first), (a, b) => a < b)
+    while queue.pop((a, b) => a < b) is some((turn, at)) {
+      // A clock is queued again whenever a neighbor is set, and only its latest turn counts.
+      if findings[at].shift is not none or turn != findings[at].turn(machines[at], ranks[at]) {
+        continue
+      }
 
-    while reached.pop((a, b) => ranks[a] < ranks[b]) is some(at) {
       var shift: Micros = 0
       if findings[at].is_suspect() {
         suspects += 1
@@ -282,9 +295,10 @@ fn estimate(requests: [List<Call>], machines: [Machine]) -> List<Correction> {
       for crossing in machines[at].crossings {
         findings[crossing.other].judged_by += 1
         if not crossing.start.allows(shift) { findings[crossing.other].started_outside += 1 }
-        if not replace(edit is_reached[crossing.other], true) {
-          reached.push(crossing.other, (a, b) => ranks[a] < ranks[b])
-        }
+      }
+
+      for other in Set.of(machines[at].crossings.map(crossing => crossing.other)) {
+        queue.push((findings[other].turn(machines[other], ranks[other]), other), (a, b) => a < b)
       }
     }
   }

@@ -256,6 +256,22 @@ test "a call or two that start outside sway no correction, whichever clocks are 
   for at, error in errors { expect error + shifts["m{at}"] == errors[0] + shifts["m0"] }
 }
 
+// The page's machine calls m1 and m2, and m2 calls m3, each this many times. Twice, m1 calls m3
+// too late.
+fn corrected_beside_two_strays(calls: Size) -> List<Text> {
+  var requests = List.filled(2, one_call(1, 3, 70, 5))
+  for (from, to) in [(0, 1), (0, 2), (2, 3)] { requests.grow_by(calls, one_call(from, to, 0, 60)) }
+
+  // These timeouts leave m1 the most trusted, and then m3.
+  requests.grow_by(calls, one_call(0, 2, 30, 40))
+  adjust(edit requests).filter(clock => clock.shift != 0).map(clock => copy clock.machine)
+}
+
+test "a clock only waits if at most a twentieth of all its calls have started outside" {
+  expect corrected_beside_two_strays(38) == []
+  expect corrected_beside_two_strays(37).has("m3")
+}
+
 test "no call changes its length" (drawn: List<List<Messy>>) {
   var requests = drawn.map(messy => tree.assemble(messy.map(call => call.record())))
   _ = adjust(edit requests)
