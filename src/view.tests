@@ -459,6 +459,36 @@ test "machines that share a bad clock are corrected, though nearly all of their 
   expect first_level(requests) == "catalog 50.0 ms, pricing 46.0 ms, own 4.0 ms"
 }
 
+// This many lookups of 0.5 ms, a millisecond apart.
+fn lookups(count: Size, first_ms: Int) -> Text {
+  List
+    .filled_by(count, at => ", db{at} web {first_ms + at}000 {first_ms + at}500 =lookup @db")
+    .join("")
+}
+
+// 200 requests whose search is recorded as starting 60 ms before the page did.
+fn early_searches(lookup_count: Size) -> List<Text> {
+  List.filled(200, page(["db -60 0 =search"]) + lookups(lookup_count, 1))
+}
+
+test "a call that starts before its caller is moved, however many others fit" {
+  expect first_level(early_searches(19)) == "search 60.0 ms, own 30.5 ms, lookup 9.5 ms"
+  expect first_level(early_searches(30)) == "search 60.0 ms, own 25.0 ms, lookup 15.0 ms"
+  expect clock_list_for(early_searches(19))[..2]
+    == ["Corrected 0 of 2 clocks, and moved 4,000 calls apart", "db varies 4,000 200 4,000"]
+}
+
+test "if more than a twentieth start before their callers, it's the clock that's corrected" {
+  expect clock_list_for(early_searches(18))[..2]
+    == ["Corrected 1 of 2 clocks", "db 70.8 ms behind 3,800 200 0"]
+}
+
+test "one call that starts late doesn't move twenty that fit" {
+  request = page(["catalog 1 59", "db 101 106 =write"]) + lookups(20, 62)
+  expect moved(request) == []
+  expect first_level([request]) == "catalog 58.0 ms, own 32.0 ms, lookup 10.0 ms"
+}
+
 test "the note below the clocks explains the last column, and fits" {
   expect screen_after("c")
     .join(" ")
