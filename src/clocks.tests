@@ -272,6 +272,31 @@ test "a clock only waits if at most a twentieth of all its calls have started ou
   expect corrected_beside_two_strays(37).has("m3")
 }
 
+// Some calls that truly ran inside their caller, from `start` to `end` or the other way round.
+data Burst { start: Instant, end: Instant, repeats: Instant }
+
+// The caller's own clock may be out too, and the other requests may or may not get one corrected.
+test "if one shift can fit all of a caller's calls to a machine, none is left starting before it" (
+  first: (Instant, Instant),
+  bursts: [Burst; 2],
+  errors: (ClockError, ClockError),
+  steady_count: Several,
+) {
+  (outer, inner) = errors
+  var text = "web - 0 100, a web {20 + outer} {80 + outer} @y"
+  for kind, burst in [Burst { start: first.0, end: first.1, repeats: 1 }, bursts[0], bursts[1]] {
+    (start, end) = (min(burst.start, burst.end), max(burst.start, burst.end))
+    for at in 0..burst.repeats {
+      text.add(", b{kind}{at} a {20 + inner + start} {20 + inner + end} @x")
+    }
+  }
+
+  var requests = assembled([text[..]] + List.filled(steady_count, steady))
+  _ = adjust(edit requests)
+  caller = requests[0][1].span()
+  expect requests[0][2..].all(call => call.span().start >= caller.start)
+}
+
 test "no call changes its length" (drawn: List<List<Messy>>) {
   var requests = drawn.map(messy => tree.assemble(messy.map(call => call.record())))
   _ = adjust(edit requests)

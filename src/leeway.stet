@@ -40,8 +40,21 @@ pub fn is_enough_to_move(count: Int, total: Size) -> Bool { count > total / 20 }
 // That's the machine's `usual` shift, unless one of them would then start outside its caller, as
 // happens when a clock has drifted or been reset. One that only ends late is taken for a timeout.
 pub fn shift_after_drift(caller: Span, calls: [Span], usual: Micros) -> Micros {
+  // If one shift can fit all of the calls, none is left starting before its caller.
+  claim every shift: Micros {
+    if every call in calls { fits(caller, call, shift) } {
+      every call in calls { caller.start <= call.start + result }
+    }
+  }
+
   if calls.all(call => caller.start <= call.start + usual <= caller.end) { return usual }
   best_shift(calls.map(call => Leeway.between(caller, call)), usual)
+}
+
+// With this shift, the call starts inside its caller, and ends there too unless it's too long to.
+spec fn fits(caller: Span, call: Span, shift: Int) -> Bool {
+  caller.start <= call.start + shift <= caller.end
+    and (call.end + shift <= caller.end or call.end - call.start > caller.end - caller.start)
 }
 
 // Returns the shift that most of the calls allow, or `current` if that's nearly as good. Of those
