@@ -27,6 +27,8 @@
 13. One call that starts outside its caller gets no clock corrected, if all the others start inside,
     and twenty or more of them link its two machines, directly or at each step through other
     machines. Async calls don't count.
+14. If one shift can fit all of a caller's calls to another machine, none is left starting before
+    it. Async calls don't count.
 
 ## Other rules
 
@@ -82,8 +84,8 @@
   sibling. The second bad clock gets half as many, the third a third, and so on. The order of the
   records doesn't change the sample.
 - If a call still starts outside its caller, as after a clock drifts, that caller's calls to that
-  machine are corrected again, together. One such start is enough, if the move makes more than a
-  twentieth more of them fit, and the middle shift is used whatever it overlaps.
+  machine are corrected again, together. One such start is enough, if the move makes as many more
+  of them fit as README.md asks, and the middle shift is used whatever it overlaps.
 - A call on the same machine as its caller always moves with it.
 
 ### The critical path

@@ -126,8 +126,15 @@ directly or at each step through others. With fewer, or with no other link betwe
 may still get a right clock corrected, along with those that are set by it.
 
 If a call still starts outside its caller, that caller's calls to that machine are corrected again,
-in that request alone. Its timeline shows how far. In the list of clocks, **Moved apart** counts
-each machine's calls whose final shift differs from its correction, in all of the loaded requests. A
+in that request alone. Async calls don't count, and calls on the caller's own machine stay with it.
+
+- If one starts **before** its caller, which no timeout or queue can explain, they're moved whenever
+  that makes more of them fit, however many there are.
+- If they only start **late**, the move has to make more than a twentieth more of them fit. So one
+  late call among twenty or more stays where it is.
+
+The request's timeline shows how far they moved. In the list of clocks, **Moved apart** counts each
+machine's calls whose final shift differs from its correction, in all of the loaded requests. A
 clock that has such calls and no correction reads "varies".
 
 Times alone can't always give the right answer:
@@ -165,6 +172,9 @@ screens are given to draw. They go by the corrected clocks, and don't say that t
   choices are async. Every other top is a *stray*.
 - If every loaded call that isn't async starts inside its caller, no call is moved, however many of
   them end late. If even one starts outside, this says nothing about any request.
+- If one shift can fit all of a caller's calls to another machine, the shift that's worked out for
+  them leaves none starting before it. That it's worked out from the right calls, and given to each
+  of them, is only tested.
 - If any call was moved, the list of clocks has its machine, either with that shift as its
   correction or with a count of calls moved apart that isn't 0. Each machine's count is exact.
 

@@ -86,6 +86,14 @@ test "one start outside is enough to correct a caller's calls again" {
   expect shifts == [[0] + List.filled(31, -55)]
 }
 
+test "a call that starts early stays there if no move makes more fit, or if it's async" {
+  expect shifts_of([steady, "web - 0 100, a web -9 1 @x, b web 90 99 @x"])[1] == [0, 0, 0]
+
+  fitting = List.filled_by(20, at => ", a{at} web 10 20 @x").join("")
+  expect shifts_of(["web - 0 100, b web 101 102 @x, c web -9 1 @x async{fitting}"])
+    == [List.filled(23, 0)]
+}
+
 test "a sibling counts by its corrected time" {
   // x is set before y, since one of its calls fits.
   text = "web - 0 100, a web 701 751 @x, b web 5052 5098 @y, c a 702 750 @z"

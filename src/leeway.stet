@@ -48,7 +48,10 @@ pub fn shift_after_drift(caller: Span, calls: [Span], usual: Micros) -> Micros {
   }
 
   if calls.all(call => caller.start <= call.start + usual <= caller.end) { return usual }
-  best_shift(calls.map(call => Leeway.between(caller, call)), usual)
+
+  // A queue can start a call late, but only a clock can start one early.
+  is_surely_wrong = calls.any(call => call.start + usual < caller.start)
+  best_shift(calls.map(call => Leeway.between(caller, call)), usual, [], is_surely_wrong)
 }
 
 // With this shift, the call starts inside its caller, and ends there too unless it's too long to.
@@ -57,17 +60,30 @@ spec fn fits(caller: Span, call: Span, shift: Int) -> Bool {
     and (call.end + shift <= caller.end or call.end - call.start > caller.end - caller.start)
 }
 
-// Returns the shift that most of the calls allow, or `current` if that's nearly as good. Of those
-// that are equally good, it's one that's in the fewest of `overlaps`.
-pub fn best_shift(leeways: [Leeway], current: Micros, overlaps: [Leeway] = []) -> Micros {
+// Returns the shift that most of the calls allow, or `current` if that's nearly as good. If
+// `current` is surely wrong, it has to be just as good. Of the shifts that are equally good, it's
+// one that's in the fewest of `overlaps`.
+pub fn best_shift(
+  leeways: [Leeway],
+  current: Micros,
+  overlaps: [Leeway] = [],
+  is_surely_wrong: Bool = false,
+) -> Micros {
   // Calls that agree aren't moved.
   claim if leeways.all(leeway => leeway.low <= current <= leeway.high) { result == current }
+
+  // If they can all be made to agree, any move does that.
+  claim if can_agree(leeways) and overlaps.is_empty() and (is_surely_wrong or result != current) {
+    every leeway in leeways { leeway.low <= result <= leeway.high }
+  }
 
   fitting = leeways.count(leeway => leeway.allows(current))
   if fitting == leeways.size { return current }
 
   (best, votes) = Coverage(leeways).most_covered()
-  if not is_enough_to_move(votes - fitting, leeways.size) { return current }
+  gain = votes - fitting
+  is_worth_it = if is_surely_wrong { gain > 0 } else { is_enough_to_move(gain, leeways.size) }
+  if not is_worth_it { return current }
 
   // The middle assumes that the network is as quick one way as the other. But a call that's only
   // just out of place shouldn't be sent to the middle of a long caller, so the move is at most
@@ -80,6 +96,13 @@ pub fn best_shift(leeways: [Leeway], current: Micros, overlaps: [Leeway] = []) -
 
   reach = Leeway { low: current - 2 * least, high: current + 2 * least }
   least_overlapping(best.filter_map(run => run.within(reach)), overlaps, middle, current)
+}
+
+// Some shift is in all of them.
+spec fn can_agree(leeways: [Leeway]) -> Bool {
+  every a in leeways {
+    every b in leeways { a.low <= b.high }
+  }
 }
 
 // Of the shifts in `choices` that are in the fewest of `overlaps`, returns the nearest to `middle`,
@@ -118,8 +141,21 @@ fn Coverage.count(self, shift: Micros) -> Int {
 
 // Returns each run of shifts that the most leeways share, in order, and how many share it.
 fn Coverage.most_covered(self) -> (List<Leeway>, Int) {
+  // If they all share a run, that's the one.
+  spec all_share = @highs.size > 0 and every low in @lows { low <= @highs[0] }
+  claim if all_share {
+    result.1 == @lows.size
+      and every run in result.0 { run.low == @lows[@lows.size - 1] and run.high == @highs[0] }
+  }
+
   var best = List<Leeway>(), best_votes = 0, ended = 0
   for at, low in @lows {
+    invariant if all_share {
+      ended == 0 and best_votes == at and every run in best {
+        at > 0 and run.low == @lows[at - 1] and run.high == @highs[0]
+      }
+    }
+
     while @highs[ended] < low { ended += 1 }
     votes = at + 1 - ended
     if votes > best_votes {
