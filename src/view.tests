@@ -14,8 +14,8 @@ const shop = [
 ]
 
 // Returns the screen after these keys, less its blank rows and its runs of spaces.
-fn whole_screen_after(keys: Str, requests: [Str] = shop) -> List<Text> {
-  var app = App(Capture(samples.requests(requests))), session = ui.Session.new((80, 24))
+fn whole_screen_after(keys: Str, requests: [Str] = shop, columns: Int = 80) -> List<Text> {
+  var app = App(Capture(samples.requests(requests))), session = ui.Session.new((columns, 24))
   session.send_keys(keys)
   frame = session.render((edit provider) => with ui.View = edit provider { show(edit app) })
   rows = frame.text().lines().map(line => line.words().list().join(" "))
@@ -23,8 +23,8 @@ fn whole_screen_after(keys: Str, requests: [Str] = shop) -> List<Text> {
 }
 
 // Leaves out the rows that describe the filter, which are the second and any histogram.
-fn screen_after(keys: Str, requests: [Str] = shop) -> List<Text> {
-  rows = whole_screen_after(keys, requests)
+fn screen_after(keys: Str, requests: [Str] = shop, columns: Int = 80) -> List<Text> {
+  rows = whole_screen_after(keys, requests, columns)
   axis = rows.find_where(row => row.contains("on a log scale"))
   rows[..1] + rows[(axis else 1) + 1..]
 }
@@ -197,6 +197,26 @@ test "a request with no root says so" {
   shown = screen_after("r\r", ["cart lost 0 500"])
   expect shown[1] == "r0: (unknown page) in 500 µs"
     and shown[3].starts_with("(parent missing) cart")
+}
+
+// The load balancer that called these keeps no records.
+const lost_roots = [
+  "web lb 0 100000 =/product, catalog web 1000 91000 @cat-1",
+  "web lb 0 100000 =/search, catalog web 1000 91000 @cat-1",
+]
+
+test "groups whose roots were lost are told apart by their first calls" {
+  rows = screen_after("", lost_roots, 120)
+  expect rows[2].starts_with("(unknown page) web /product the usual 2 ")
+  expect rows[3].starts_with("(unknown page) web /search the usual 2 ")
+  expect screen_after("", lost_roots)[4] == "(unknown page) web /product: the usual 2"
+  expect screen_after(down, lost_roots)[4] == "(unknown page) web /search: the usual 2"
+}
+
+test "requests whose roots were lost are one page, whatever their first calls" {
+  expect screen_after("p", lost_roots).join(" ").contains("│ (unknown page) 2 │")
+  expect whole_screen_after("p" + down + "\r", lost_roots)[1].ends_with(" 2 requests")
+  expect screen_after("w", lost_roots)[2].starts_with("2 chosen")
 }
 
 test "p narrows to one page, and widens again" {
