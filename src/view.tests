@@ -213,6 +213,25 @@ test "groups whose roots were lost are told apart by their first calls" {
   expect screen_after(down, lost_roots)[4] == "(unknown page) web /search: the usual 2"
 }
 
+test "the lines under the table give all that sets a group apart, so no two read the same" (
+  first: samples.Messy,
+  rest: List<samples.Messy>,
+) {
+  capture = Capture([first.record()] + rest.map(call => call.record()))
+  var seen = Set<Text>()
+  for row, group in groups.find(capture.requests, Filter {}.apply(capture.requests).chosen) {
+    var app = App(capture), session = ui.Session.new((80, 24))
+    session.send_keys(down.repeat(row))
+    frame = session.render((edit provider) => with ui.View = edit provider { show(edit app) })
+    details = frame.text().split_text("─").last() else panic("there's a separator")
+    request = capture.requests[group.members[0]]
+    call = request.main_call().record
+    expect details.contains(request.page()) and details.contains("{call.service} {call.operation}")
+    expect request.calls.all(other => details.contains(other.record.service))
+    expect seen.add(details)
+  }
+}
+
 test "requests whose roots were lost are one page, whatever their first calls" {
   expect screen_after("p", lost_roots).join(" ").contains("│ (unknown page) 2 │")
   expect whole_screen_after("p" + down + "\r", lost_roots)[1].ends_with(" 2 requests")
