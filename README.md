@@ -52,6 +52,10 @@ A group's **Services** are shown by how they differ from the page's usual ones, 
 the critical path for an average request, **Held up** is the share of requests that waited for it,
 and **Length** is how long one such call took, whether or not it mattered.
 
+The lines under the table give the selected group's first call, by service and operation, and its
+services. Requests whose roots were lost are all one page, "(unknown page)", so their rows name the
+first call too, as far as there's room.
+
 ## Why slower
 
 A page with many optional services makes many small groups. `w` adds them all up, and compares the

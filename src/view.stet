@@ -23,8 +23,8 @@ pub fn show(edit app: App) {
     ui.label(filter_text(app), style: look.filter)
 
     // Each depth has its own scroll position.
-    ui.with_size((_, rows) => {
-      ui.component("screen {app.depth()}", () => app.select(show_screen(app, rows)))
+    ui.with_size((columns, rows) => {
+      ui.component("screen {app.depth()}", () => app.select(show_screen(app, columns, rows)))
     })
 
     if app.prompt is none { ui.key_help() } else { ui.label("") }
@@ -103,13 +103,13 @@ fn title_bar(app: App) {
 }
 
 // Returns the selected row.
-fn show_screen(app: App, rows: Size) -> Size {
+fn show_screen(app: App, columns: Size, rows: Size) -> Size {
   capture = app.capture.value
   selected = app.current.selected
   match app.current.screen.value {
     :groups(groups) => {
       if rows >= rows_for_histogram { histogram.show(app.selection.value) }
-      group_list.show(capture, groups, selected)
+      group_list.show(capture, groups, selected, columns)
     }
     :level(level) => ranking.show(level, selected)
     :requests(group) => request_list.show(capture.requests, group, selected)

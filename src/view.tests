@@ -213,6 +213,16 @@ test "groups whose roots were lost are told apart by their first calls" {
   expect screen_after(down, lost_roots)[4] == "(unknown page) web /search: the usual 2"
 }
 
+test "an unknown page's first call takes the room that there is, and a page's name doesn't" {
+  name = "/" + "x".repeat(60)
+  requests: List<Text> = ["web lb 0 9 ={name}", "web - 0 5 ={name}"]
+  texts = requests.map(text => text[..])
+  wide = screen_after("", texts, 200)
+  expect wide[2].starts_with("(unknown page) web {name} the usual 1 1 9 µs 64% ")
+  expect wide[3].starts_with("{name[..19]}… the usual 1 1 5 µs 36% ")
+  expect screen_after("", texts)[2].starts_with("(unknown page) web … the usual 1 1 9 µs 64% ")
+}
+
 test "the lines under the table give all that sets a group apart, so no two read the same" (
   first: samples.Messy,
   rest: List<samples.Messy>,

@@ -1,12 +1,19 @@
 // The first screen: groups of requests that are alike.
 import extra/term_ui as ui
+import extra/tui
 import ../capture { Capture }
 import ../groups { Group, Shape }
+import ../request { unknown_page }
 import ../units
 import ./look
 
+// A page's name is cut at this. An unknown page's first call may take more, so long as the other
+// columns keep the room that they have on a terminal of 80.
+const page_width = 20
+const other_columns_width = 58
+
 // Returns the selected row.
-pub fn show(capture: Capture, groups: [Group], selected: Size) -> Size {
+pub fn show(capture: Capture, groups: [Group], selected: Size, width: Size) -> Size {
   if groups.is_empty() {
     ui.label("No request matches. Press d or p to widen the search.")
     ui.spacer()
@@ -15,7 +22,7 @@ pub fn show(capture: Capture, groups: [Group], selected: Size) -> Size {
 
   total = groups.sum(group => group.total)
   columns = [
-    ui.TableColumn { title: "Page", width: :at_most(20) },
+    ui.TableColumn { title: "Page", width: :at_most(max(page_width, width - other_columns_width)) },
     ui.TableColumn { title: "Services" },
     look.number_column("Requests"),
     look.number_column("Median"),
@@ -26,7 +33,8 @@ pub fn show(capture: Capture, groups: [Group], selected: Size) -> Size {
   now_selected = ui.table_list("groups", columns, groups.size, selected, (row, column) => {
     group = groups[row]
     match column {
-      0 => ui.label(group.shape.page)
+      0 if group.shape.page == unknown_page => ui.label(title(group.shape))
+      0 => ui.label(tui.truncate(group.shape.page, page_width))
       1 => ui.label(capture.pages[group.shape.page].contrast(group.shape.services))
       2 => look.number(group.members.size.with_commas())
       3 => look.time(units.time(group.median))
@@ -41,8 +49,17 @@ pub fn show(capture: Capture, groups: [Group], selected: Size) -> Size {
 
 fn describe(capture: Capture, shape: Shape) {
   contrast = capture.pages[shape.page].contrast(shape.services)
-  ui.label("{shape.page}: {contrast}", style: look.heading)
+  ui.label("{title(shape)}: {contrast}", style: look.heading)
   ui.text("{shape.services.size.with_noun("service", "services")}: {shape.services.join(" ")}")
+}
+
+// Names the first call, whose operation is the page if that's known.
+fn title(shape: Shape) -> Text {
+  if shape.page == unknown_page {
+    "{unknown_page} {shape.entry.text()}"
+  } else {
+    shape.entry.text()
+  }
 }
 
 fn bottleneck_text(group: Group) -> Text {
