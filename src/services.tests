@@ -70,3 +70,46 @@ test "each of a thousand services can be read" {
   var terminal = Terminal(calling("r", 100, services))
   expect Set.of(terminal.read_through()).has_all(Set.of(services + ["web"]))
 }
+
+// Names of up to 120 columns, with hyphens, spaces and characters that are two columns wide.
+data Service { piece: samples.Several, repeats: Repeats, is_usual: Bool, is_called: Bool }
+type Repeats = Int where 0 <= it <= 12
+type Columns = Int where 30 <= it <= 200
+type Rows = Int where 10 <= it <= 40
+
+const pieces: List<Text> = ["", "a", "db", "-cache", "/v2", " x", "商品", "storefront"]
+
+fn Service.name(self, at: Size) -> Text { "s{at}{pieces[@piece].repeat(@repeats)}." }
+
+// A name that runs on to another row is whole in this.
+fn squeezed(rows: [Text]) -> Text {
+  rows.join("").replace(" ", "").replace("│", "").replace("┃", "")
+}
+
+test "at any size, a group is described in full, or else the screen names the key that does it" (
+  drawn: List<Service>,
+  size: (Columns, Rows),
+) {
+  var usual = List<Text>(), called = List<Text>(), wanted: List<Text> = ["web/p:"]
+  for at, service in drawn.first_items(40) {
+    name = service.name(at)
+    if service.is_usual { usual.push(name) }
+    if service.is_called { called.push(name) }
+    if service.is_called and not service.is_usual { wanted.push("+{name}") }
+    if service.is_usual and not service.is_called { wanted.push("-{name}") }
+    if service.is_called { wanted.push(name) }
+  }
+
+  records = calling("r", 100, called) + calling("a", 1, usual) + calling("b", 1, usual)
+  var terminal = Terminal(records, size), rows = terminal.press("")
+  is_cut = rows.has("… Press v to read the rest.")
+  if is_cut { rows = terminal.press("v") }
+
+  loop {
+    shown = squeezed(rows)
+    wanted.retain(name => not shown.contains(name.replace(" ", "")))
+    if not is_cut or replace(edit rows, terminal.press(down)) == rows { break }
+  }
+
+  expect wanted == []
+}
