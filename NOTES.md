@@ -29,6 +29,7 @@
     machines. Async calls don't count.
 14. If one shift can fit all of a caller's calls to another machine, none is left starting before
     it. Async calls don't count.
+15. I can read each of a group's services, however many it has.
 
 ## Other rules
 
@@ -105,6 +106,8 @@
   services, whatever the order, the timing and the number of calls to each.
 - Groups are ranked by their requests' total time. The median of an even number is the lower one.
 - A service is usual for a page if more than half of the page's loaded requests reach it.
+- `v` works on any group. The screen only names it when the lines under the table are cut, in the
+  last of them. A name there is only split between rows at a space, or if it's longer than a row.
 - Calls on a level are merged if they have the same service and operation.
 - A duration range includes both ends. "The slowest 10%" is of the chosen page, is rounded up, and
   includes ties.

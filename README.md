@@ -40,6 +40,7 @@ is refused if a heading differs from `async` only by capitals or the spaces arou
 | `p` | Narrow the groups to one page |
 | `d` | Narrow them by duration, such as `200ms`, `200ms-1.5s` or `-50ms` |
 | `s` | Step through the slowest 50%, 10%, 5% and 1%, and back to all |
+| `v` | From the groups, view all of the selected one's services, and its whole difference from the usual ones |
 | `c` | From the groups, list the machines' clocks |
 | `w` | From the groups, see [why the page is slower](#why-slower) in the requests that you chose |
 | `a` | In a group or among the operations, show or hide the calls that held nothing up |
@@ -53,8 +54,9 @@ the critical path for an average request, **Held up** is the share of requests t
 and **Length** is how long one such call took, whether or not it mattered.
 
 The lines under the table give the selected group's first call, by service and operation, and its
-services. Requests whose roots were lost are all one page, "(unknown page)", so their rows name the
-first call too, as far as there's room.
+services. If those don't fit, `v` opens them on a screen that scrolls. Requests whose roots were
+lost are all one page, "(unknown page)", so their rows name the first call too, as far as there's
+room.
 
 ## Why slower
 
@@ -249,7 +251,8 @@ are checked as it runs, wherever the compiler can't rule out a fault.
 - The heading of the list of clocks, and which of them read "varies".
 - The keys, reading a duration that you type, and drawing the screens, including a timeline's times
   and bars. One test opens every level of a generated request by its keys, and checks that the times
-  on each screen add up and that every call is seen.
+  on each screen add up and that every call is seen. Another checks that all of a group's services
+  can be read, with generated names, on screens from 30 columns by 10 rows up.
 
 A script runs the built program on a million calls, which load in a second or two, and on requests
 that are 100,000 calls deep and 200,000 wide, with up to 100,000 bad clocks. With the million,

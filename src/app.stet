@@ -5,7 +5,7 @@ import ./capture { Capture }
 import ./comparison { Comparison }
 import ./evidence { Evidence }
 import ./filter { BadRange, Filter, Range, Selection, passes }
-import ./groups { Group, are_alike }
+import ./groups { Group, Shape, are_alike }
 import ./level { Level }
 import ./request { Request }
 import ./sides { Sides }
@@ -13,6 +13,7 @@ import ./timeline { Timeline }
 
 pub type Screen =
   | groups(List<Group>)
+  | services(Shape)
   | level(Level)
   | requests(Group)
   | timeline(Timeline)
@@ -48,7 +49,7 @@ spec fn is_right(screen: Screen, requests: [Request], page: Text?, range: Range)
       requests.get(timeline.request) is some(request) and request.is_outlined_by(timeline.rows)
     :comparison(comparison) =>
       comparison.sides.are_split_by(requests, range) and comparison.is_of(requests)
-    :requests(_) | :clocks | :evidence(_) => true
+    :services(_) | :requests(_) | :clocks | :evidence(_) => true
   }
 }
 
@@ -144,7 +145,7 @@ pub fn App.open(edit self) {
       selected = evidence.worst_call(@capture.requests[timeline.request], timeline.rows)
       Screen.timeline(timeline)
     }
-    :timeline(_) | :clocks => none
+    :services(_) | :timeline(_) | :clocks => none
   }
 
   if next is some(screen) { @go_to(screen, selected) }
@@ -158,7 +159,7 @@ pub fn App.list_requests(edit self) {
     :level(level) => Screen.requests(level.group.value)
     :comparison(comparison) =>
       comparison.evidence(@capture.requests, row).map(found => Screen.evidence(found))
-    :requests(_) | :timeline(_) | :clocks | :evidence(_) => none
+    :services(_) | :requests(_) | :timeline(_) | :clocks | :evidence(_) => none
   }
 
   if next is some(screen) { @go_to(screen) }
@@ -178,6 +179,12 @@ pub fn App.compare(edit self) {
   group = groups.get(@current.selected) else return
   sides = Frozen.of(Sides(@capture.requests, group.shape.page, @selection.range, :below_range))
   @go_to(:comparison(Comparison(@capture.requests, sides, :operations)))
+}
+
+pub fn App.list_services(edit self) {
+  :groups(groups) = @current.screen.value else return
+  group = groups.get(@current.selected) else return
+  @go_to(:services(group.shape))
 }
 
 pub fn App.list_clocks(edit self) { @go_to(:clocks) }
@@ -202,7 +209,7 @@ pub fn App.toggle_off_path(edit self) {
       selected = toggled.shown.find_where(at => at == row) else 0
       @current = Visit { screen: Frozen.of(Screen.comparison(toggled)), selected }
     }
-    :groups(_) | :requests(_) | :timeline(_) | :clocks | :evidence(_) => {}
+    :groups(_) | :services(_) | :requests(_) | :timeline(_) | :clocks | :evidence(_) => {}
   }
 }
 

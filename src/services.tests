@@ -113,3 +113,25 @@ test "at any size, a group is described in full, or else the screen names the ke
 
   expect wanted == []
 }
+
+test "going back keeps the selection and the filter" {
+  var terminal = Terminal(marketplace())
+  before = terminal.press("p" + down + "\r" + "d100us\r" + down)
+  expect before[1] == "/p · 100 µs or more · 4 requests"
+  expect terminal.press("v").last() == "escape back  q quit"
+  expect terminal.press(each("\x1b", "\x1b[D")) == before
+}
+
+test "the key isn't named if nothing is cut, and does nothing if there's no group" {
+  var terminal = Terminal(calling("r", 100, numbered(0, 19)))
+  expect terminal.press("")[22].ends_with("service-18 web")
+
+  empty = terminal.press("d1s\r")
+  expect terminal.press("v") == empty
+}
+
+test "a name isn't broken at its hyphen" {
+  services = numbered(0, 50).map(service => "{service}-read-replica")
+  var terminal = Terminal(calling("r", 100, services))
+  expect Set.of(terminal.read_through()).has_all(Set.of(services))
+}

@@ -61,6 +61,9 @@ fn handle_keys(edit app: App) {
     if ui.is_pressed(:char('w'), help: "why") { app.compare() }
     handle_filter_keys(edit app)
     if ui.is_pressed(:char('c'), help: "clocks") { app.list_clocks() }
+
+    // That row has no room for this key, so the lines under the table name it when it's needed.
+    if ui.is_pressed(:char('v')) { app.list_services() }
   }
 
   if ui.is_pressed(:char('q'), help: "quit") { ui.quit() }
@@ -110,6 +113,10 @@ fn show_screen(app: App, columns: Size, rows: Size) -> Size {
     :groups(groups) => {
       if rows >= rows_for_histogram { histogram.show(app.selection.value) }
       group_list.show(capture, groups, selected, columns)
+    }
+    :services(shape) => {
+      group_list.show_in_full(capture, shape, columns)
+      selected
     }
     :level(level) => ranking.show(level, selected)
     :requests(group) => request_list.show(capture.requests, group, selected)

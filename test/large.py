@@ -195,7 +195,9 @@ explore(deep_chain, [
 ])
 explore(wide_request, [
     ("", "200,001 calls in 1 request"),
-    ("\r", "(own time) 100.0 ms 10%"),
+    (WANDER + "v", "escape back"),
+    (END, "s99998 s99999 web"),
+    (LEFT + "\r", "(own time) 100.0 ms 10%"),
     (END, "(parent missing)"),
     ("r\r" + END, "There's no record of its parent, lost99999"),
 ])

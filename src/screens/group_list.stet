@@ -1,6 +1,6 @@
 // The first screen: groups of requests that are alike.
 import extra/term_ui as ui
-import extra/tui
+import extra/tui { Style }
 import ../capture { Capture }
 import ../groups { Group, Shape }
 import ../request { unknown_page }
@@ -47,10 +47,32 @@ pub fn show(capture: Capture, groups: [Group], selected: Size, width: Size) -> S
   now_selected
 }
 
+// Gives as much of the description as there's room for, and the key for any more.
 fn describe(capture: Capture, shape: Shape) {
-  contrast = capture.pages[shape.page].contrast(shape.services)
-  ui.label("{title(shape)}: {contrast}", style: look.heading)
-  ui.text("{shape.services.size.with_noun("service", "services")}: {shape.services.join(" ")}")
+  ui.with_size((columns, room) => {
+    rows = description(capture, shape, columns)
+    is_cut = rows.size > room
+    for (text, style) in rows.first_items(if is_cut { max(room - 1, 0) } else { room }) {
+      ui.label(text, style: style)
+    }
+
+    if is_cut { ui.label("… Press v to read the rest.", style: look.faint) }
+  })
+}
+
+// The screen that has all of a group's description.
+pub fn show_in_full(capture: Capture, shape: Shape, width: Size) {
+  // The last column is for the scroll bar.
+  rows = description(capture, shape, max(width - 1, 0))
+  ui.scroll_list("description", rows.size, at => ui.label(rows[at].0, style: rows[at].1))
+}
+
+// Returns the rows that give a group's first call, how its services differ, and all of them.
+fn description(capture: Capture, shape: Shape, columns: Size) -> List<(Text, Style)> {
+  heading = "{title(shape)}: {capture.pages[shape.page].contrast(shape.services)}"
+  services = "{shape.services.size.with_noun("service", "services")}: {shape.services.join(" ")}"
+  look.wrap_names(heading, columns).map(row => (row, look.heading))
+    + look.wrap_names(services, columns).map(row => (row, Style {}))
 }
 
 // Names the first call, whose operation is the page if that's known.

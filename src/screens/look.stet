@@ -1,4 +1,5 @@
 // Styles and small pieces that the screens share.
+import unicode
 import extra/term_ui as ui
 import extra/tui { Style }
 import ../span { Micros }
@@ -46,6 +47,40 @@ pub fn label_keeping_end(text: Str, style: Style) {
       ui.label(text, style: style, width: :fill, first_column: excess + 1)
     })
   })
+}
+
+// Splits text into rows at its spaces. A name is only broken if it's longer than a row, where
+// `ui.text` would break one at any hyphen or slash.
+pub fn wrap_names(text: Str, columns: Size) -> List<Text> {
+  var rows = List<Text>(), row = "", used = 0
+  for word in text.replace("\t", " ").split(' ') {
+    width = tui.display_width(word)
+    if used > 0 and used + 1 + width > columns {
+      rows.push(replace(edit row, ""))
+      used = 0
+    } else if used > 0 {
+      row.push(' ')
+      used += 1
+    }
+
+    if width <= columns {
+      row.add(word)
+      used += width
+      continue
+    }
+
+    for letter in unicode.graphemes(word) {
+      if used > 0 and used + tui.display_width(letter) > columns {
+        rows.push(replace(edit row, ""))
+        used = 0
+      }
+
+      row.add(letter)
+      used += tui.display_width(letter)
+    }
+  }
+
+  rows + [row]
 }
 
 const eighths: List<Text> = ["", "▏", "▎", "▍", "▌", "▋", "▊", "▉"]
