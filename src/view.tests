@@ -1,6 +1,7 @@
 // A Session runs the view with no terminal.
 import ./capture { Capture }
 import ./groups
+import ./records { Record }
 import ./samples
 import ./units
 
@@ -255,6 +256,41 @@ test "p narrows to one page, and widens again" {
   expect screen_after(cart)[2] == "cart the usual 4 1 3.0 ms 100% 67% cart cart"
   expect filter_after(cart + "p\r") == filter_after(cart)
   expect filter_after(cart + "p\x1b[H\r") == filter_after("")
+}
+
+// Returns what's inside the borders of the dialog that lists these pages, after some keys.
+fn page_dialog(names: [Text], keys: Str, size: (Int, Int)) -> List<Text> {
+  root = samples.request("r", "web - 0 9")[0]
+  records =
+    List.filled_by(names.size, at => Record { ..root, request: "r{at}", operation: names[at] })
+  var app = App(Capture(records)), session = ui.Session.new(size)
+  session.send_keys("p{keys}")
+  frame = session.render((edit provider) => with ui.View = edit provider { show(edit app) })
+  frame.text()
+    .lines()
+    .filter_map(line => (try line.split_text("│").get(1)).words().list().join(" "))
+}
+
+test "p lists long names whole, if the terminal has room" {
+  stem = "/api/v2/marketplace/storefront/products/\{id}"
+  expect page_dialog(["{stem}/reviews", "{stem}/offers"], "", (each(80, 200), 24)) == [
+    "Page Requests",
+    "All pages 2",
+    "{stem}/offers 1",
+    "{stem}/reviews 1",
+    "enter choose escape cancel",
+  ]
+}
+
+test "p gives the selected name in full if the list cuts it, and Enter chooses that page" {
+  names = ["a", "b"].map(last => "/" + "x".repeat(118) + last)
+  at = each(0, 1)
+  keys = down.repeat(at + 1)
+  expect page_dialog(names, keys, (80, 24)).join("").contains(names[at])
+
+  requests = names.map(name => "web - 0 9 ={name}")
+  expect whole_screen_after("p{keys}\r", requests.map(text => text[..]), 200)[1]
+    == "{names[at]} · any duration · 1 request"
 }
 
 test "d narrows to a range, and a group then has only the requests in it" {
