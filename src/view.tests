@@ -1,4 +1,5 @@
 // A Session runs the view with no terminal.
+import extra/tui
 import ./capture { Capture }
 import ./groups
 import ./records { Record }
@@ -291,6 +292,33 @@ test "p gives the selected name in full if the list cuts it, and Enter chooses t
   requests = names.map(name => "web - 0 9 ={name}")
   expect whole_screen_after("p{keys}\r", requests.map(text => text[..]), 200)[1]
     == "{names[at]} · any duration · 1 request"
+}
+
+type NameLength = Int where 0 <= it <= 250
+type Width = Int where 40 <= it <= 220
+type Height = Int where 20 <= it <= 40
+
+// The dialog's borders, its count and its scroll bar take 14 columns.
+test "p lists each name whole that the terminal has room for, and the selected one in any case" (
+  first: NameLength,
+  rest: List<NameLength>,
+  is_wide: Bool,
+  choice: u8,
+  size: (Width, Height),
+) {
+  lengths = [first] + rest.first_items(20)
+  names = List.filled_by(lengths.size, at => {
+    "{at.zero_pad(2)}{(if is_wide { "商" } else { "/x" }).repeat(lengths[at] / 2)}."
+  })
+
+  at = choice % names.size
+  rows = page_dialog(names, down.repeat(at + 1), size)
+  expect rows.join("").contains(names[at]) and rows.last() == "enter choose escape cancel"
+  for name in names {
+    if rows.first_where(row => row.starts_with(name[..2])) is some(row) {
+      expect row.starts_with(name) or tui.display_width(name) > size.0 - 14
+    }
+  }
 }
 
 test "d narrows to a range, and a group then has only the requests in it" {
