@@ -109,6 +109,8 @@
 - `v` works on any group. The screen only names it when the lines under the table are cut, in the
   last of them. A name there is only split between rows at a space, or if it's longer than a row.
 - Calls on a level are merged if they have the same service and operation.
+- The list of pages is as wide as its longest name, if the terminal is. It gives up all but one of
+  its rows to show a selected name that's still cut. One that's too long for that ends in "…".
 - A duration range includes both ends. "The slowest 10%" is of the chosen page, is rounded up, and
   includes ties.
 - A call is moved apart if its final shift differs from the correction of the machine that it ran

@@ -37,7 +37,7 @@ is refused if a heading differs from `async` only by capitals or the spaces arou
 | Up, Down, Page Up, Page Down, Home, End | Select a row |
 | Enter or Right | Open a group, a call, an operation, a machine or a request |
 | Escape or Left | Go back |
-| `p` | Narrow the groups to one page |
+| `p` | Narrow the groups to one page. If the selected name is too long for the terminal, it's given in full below the list |
 | `d` | Narrow them by duration, such as `200ms`, `200ms-1.5s` or `-50ms` |
 | `s` | Step through the slowest 50%, 10%, 5% and 1%, and back to all |
 | `v` | From the groups, view all of the selected one's services, and its whole difference from the usual ones |

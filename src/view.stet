@@ -18,6 +18,14 @@ const rows_for_histogram = 16
 
 // This runs again after every key, so the state only changes inside a handler.
 pub fn show(edit app: App) {
+  ui.with_size((columns, rows) => {
+    show_behind_dialogs(edit app)
+    handle_keys(edit app)
+    prompts.show(edit app, columns, rows)
+  })
+}
+
+fn show_behind_dialogs(edit app: App) {
   ui.column(padding: (1, 0), () => {
     title_bar(app)
     ui.label(filter_text(app), style: look.filter)
@@ -29,9 +37,6 @@ pub fn show(edit app: App) {
 
     if app.prompt is none { ui.key_help() } else { ui.label("") }
   })
-
-  handle_keys(edit app)
-  prompts.show(edit app)
 }
 
 fn handle_keys(edit app: App) {
@@ -75,7 +80,10 @@ fn handle_off_path_key(edit app: App, shows_off_path: Bool) {
 }
 
 fn handle_filter_keys(edit app: App) {
-  if ui.is_pressed(:char('p'), help: "page") { app.ask_for_page() }
+  if ui.is_pressed(:char('p'), help: "page") {
+    app.ask_for_page(prompts.widest_name(app.capture.value))
+  }
+
   if ui.is_pressed(:char('d'), help: "duration") { app.prompt = :durations("", none) }
   if ui.is_pressed(:char('s'), help: "slowest") {
     app.narrow(Filter { ..app.filter, durations: filter.next_slower(app.filter.durations) })

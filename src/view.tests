@@ -294,6 +294,16 @@ test "p gives the selected name in full if the list cuts it, and Enter chooses t
     == "{names[at]} · any duration · 1 request"
 }
 
+test "the list of pages gives up all but one row for the selected name, which is then cut" {
+  others = List.filled_by(20, at => "/z{at}")
+  longest = "/" + "x".repeat(19 * 76 - 1)
+  expect page_dialog([longest] + others, down, (80, 24))[2..21].join("") == longest
+
+  rows = page_dialog([longest + "x"] + others, down, (80, 24))
+  expect rows[1].starts_with("/xxx") and rows[20].ends_with("x…")
+  expect rows[21..] == ["enter choose escape cancel"]
+}
+
 type NameLength = Int where 0 <= it <= 250
 type Width = Int where 40 <= it <= 220
 type Height = Int where 20 <= it <= 40
