@@ -1,10 +1,7 @@
 # Notes
 
 ## Open questions
-- What should `b` do when a chosen request is itself in the page's fastest half, as with no filter,
-  or when "the slowest 50%" takes in the median? The ticket would put it on both sides, which rule
-  10 forbids. For now it stays chosen, and is left out of the fastest half, which may leave that
-  side empty. The median is still of all the page's requests.
+None.
 
 ## Rules that must always hold
 1. The pieces of a request's critical path add up exactly to its duration, and the rows of each
@@ -127,7 +124,8 @@
   ones are the page's that are shorter than it allows. Longer ones are on neither side.
 - On the list of operations, `b` switches the faster side to the page's fastest half, and back. That
   is the page's loaded requests that take no longer than its median, less any that are chosen. It
-  takes in those that are too long for the filter, so the gap can be negative.
+  takes in those that are too long for the filter, so the gap can be negative. The median is of all
+  the page's requests, chosen or not, and the side may be left empty.
 - `b` keeps the selection on its operation, or goes to the first row if that's no longer shown, and
   leaves `a` as it was. A list of machines has the baseline that it was opened from, and going back
   keeps it. `w` always opens on the faster requests.
