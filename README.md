@@ -137,7 +137,7 @@ in that request alone. Async calls don't count, and calls on the caller's own ma
 - If one starts **before** its caller, which no timeout or queue can explain, they're moved whenever
   that makes more of them fit, however many there are.
 - If they only start **late**, the move has to make more than a twentieth more of them fit. So one
-  late call among twenty or more stays where it is.
+  late call stays where it is, if there are nineteen or more others and they all fit.
 
 The request's timeline shows how far they moved. In the list of clocks, **Moved apart** counts each
 machine's calls whose final shift differs from its correction, in all of the loaded requests. A
@@ -151,7 +151,8 @@ Times alone can't always give the right answer:
   without knowing when the others' calls ran. One bad clock is enough, if it's the page's own.
 - When a clock is corrected, its calls that timed out are fitted inside their callers too, if
   they're short enough. So even one timeout can pull all of that machine's calls too early. Timeouts
-  can decide which way a bad clock moves, as well as how far.
+  can decide which way a bad clock moves, as well as how far. A stray call that started late is
+  fitted in the same way.
 
 Any of these can take a call off the path, and show its time as the caller's own. If a caller's own
 time is surprisingly large, press `c` to see the clocks, and `r` to look at a request's timeline.
@@ -230,7 +231,8 @@ are checked as it runs, wherever the compiler can't rule out a fault.
   is right, and which calls one machine with a bad one, that's compared with a slow model that tries
   every shift.
 - That one call which starts outside gets no clock corrected, if twenty at each step link its
-  machines, and that with forty, two such calls don't sway the correction of clocks that are bad.
+  machines. With forty that fill their callers, two such calls sway no correction, even if some of
+  the clocks are bad.
 - That a clock which is far out takes no call off the path, but only where a page makes its calls
   in turn, they make none of their own, none times out, and the one bad clock isn't the page's.
   **With a timeout, or with the page's own clock wrong, a call can be lost from the path,** as
