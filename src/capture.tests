@@ -37,7 +37,7 @@ test "a callee's clock that's far out takes none of the calls made in turn off t
     "web - 0 {now + 30} @m0{calls}"
   })
 
-  for request in Capture(samples.requests(texts.map(text => text[..]))).requests {
+  for request in Capture(samples.requests(texts)).requests {
     for at, charge in request.charges() {
       expect charge.total == request.calls[at].record.duration_us
     }

@@ -1,12 +1,12 @@
 import ./samples { Few, Instant, Messy, Several }
 import ./tree
 
-fn assembled(texts: [Str]) -> List<List<Call>> {
+fn assembled(texts: [Text]) -> List<List<Call>> {
   texts.map(text => tree.assemble(samples.request("r", text)))
 }
 
 // Returns the shift of each call in each request.
-fn shifts_of(texts: [Str]) -> List<List<Int>> {
+fn shifts_of(texts: [Text]) -> List<List<Int>> {
   var requests = assembled(texts)
   _ = adjust(edit requests)
   requests.map(calls => calls.map(call => Int(call.shift)))
@@ -46,7 +46,7 @@ test "a call that timed out stays where it is" {
 }
 
 // Returns what's added to one machine's clock.
-fn correction_of(machine: Str, texts: [Str]) -> Int {
+fn correction_of(machine: Str, texts: [Text]) -> Int {
   var requests = assembled(texts)
   found = adjust(edit requests).first_where(correction => correction.machine == machine)
   Int(found?.shift else panic("a call ran on it"))
@@ -97,7 +97,7 @@ test "a call that starts early stays there if no move makes more fit, or if it's
 test "a sibling counts by its corrected time" {
   // x is set before y, since one of its calls fits.
   text = "web - 0 100, a web 701 751 @x, b web 5052 5098 @y, c a 702 750 @z"
-  anchored = ["web - 0 100, a web 700 800 @x", "web - 0 100, a web 1 99 @anchor", text]
+  anchored: List<Text> = ["web - 0 100, a web 700 800 @x", "web - 0 100, a web 1 99 @anchor", text]
   expect shifts_of(anchored)[2] == [0, -700, -5001, -700]
 }
 
@@ -299,7 +299,7 @@ test "if one shift can fit all of a caller's calls to a machine, none is left st
     }
   }
 
-  var requests = assembled([text[..]] + List.filled(steady_count, steady))
+  var requests = assembled([text] + List.filled(steady_count, steady))
   _ = adjust(edit requests)
   caller = requests[0][1].span()
   expect requests[0][2..].all(call => call.span().start >= caller.start)
@@ -378,6 +378,5 @@ test "a clock is corrected as a slow model says" (pages: Pages, error: ClockErro
 
   // This request makes sure that the page's clock is taken as right, and that x has a call.
   anchor: Str = "web - 0 60, a web 1 2 @anchor, b web 0 0 @x async"
-  expect correction_of("x", [anchor] + texts.map(text => text[..]))
-    == model_correction(pages, error)
+  expect correction_of("x", [anchor] + texts) == model_correction(pages, error)
 }

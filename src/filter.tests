@@ -3,7 +3,9 @@ import ./samples
 
 // Returns the durations of the requests that pass.
 fn passing(filter: Filter) -> List<Int> {
-  texts = ["home - 0 10", "home - 0 20", "home - 0 30", "home - 0 30", "cart - 0 25", "cart - 0 90"]
+  texts: List<Text> = [
+    "home - 0 10", "home - 0 20", "home - 0 30", "home - 0 30", "cart - 0 25", "cart - 0 90",
+  ]
   requests = Capture(samples.requests(texts)).requests
   filter.apply(requests).chosen.map(at => Int(requests[at].duration()))
 }

@@ -1,7 +1,7 @@
 import ./capture { Capture }
 import ./samples { Messy }
 
-fn grouped(texts: [Str]) -> List<Group> {
+fn grouped(texts: [Text]) -> List<Group> {
   requests = Capture(samples.requests(texts)).requests
   find(requests, List<Size>.filled_by(requests.size, at => at))
 }

@@ -3,7 +3,7 @@ import ./critical_path
 import ./groups
 import ./samples { Messy }
 
-fn merged(texts: [Str]) -> Profile {
+fn merged(texts: [Text]) -> Profile {
   requests = Capture(samples.requests(texts)).requests
   Profile(requests, List<Size>.filled_by(requests.size, at => at))
 }
@@ -137,7 +137,7 @@ fn Profile.chain_to(self, at: Size) -> Chain {
 // Messy requests are seldom alike, so each of these gets the same main call, which is the longest.
 test "each call's time goes to the row that a model names" (messy: List<Messy>) {
   requests = Capture(
-    samples.requests(List.filled(3, "c0 - 0 100"[..])) + messy.map(call => call.record())
+    samples.requests(List.filled(3, "c0 - 0 100")) + messy.map(call => call.record())
   ).requests
 
   members = List<Size>.filled_by(requests.size, at => at)

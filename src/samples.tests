@@ -25,7 +25,7 @@ pub fn request(name: Str, calls: Str) -> List<Record> {
 }
 
 // Reads several requests, which are named r0, r1 and so on.
-pub fn requests(texts: [Str]) -> List<Record> {
+pub fn requests(texts: [Text]) -> List<Record> {
   List.filled_by(texts.size, at => request("r{at}", texts[at])).join([])
 }
 

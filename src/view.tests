@@ -8,7 +8,7 @@ import ./units
 
 // Two home pages, of which one missed the cache, and a cart page with a lost record. The ads are
 // the longest call of the slow home page, but they aren't what it waited for.
-const shop = [
+const shop: List<Text> = [
   "home - 0 10000, ads home 0 9000, item home 0 6000, db item 501000 505000 @x, price home 6000 9500",
   "home - 0 4000, ads home 0 3000, item home 0 1000, price home 1000 2000",
   "home - 0 2000, ads home 0 1000, item home 0 1000, price home 1000 2000",
@@ -16,7 +16,7 @@ const shop = [
 ]
 
 // Returns the screen after these keys, less its blank rows and its runs of spaces.
-fn whole_screen_after(keys: Str, requests: [Str] = shop, columns: Int = 80) -> List<Text> {
+fn whole_screen_after(keys: Str, requests: [Text] = shop, columns: Int = 80) -> List<Text> {
   var app = App(Capture(samples.requests(requests))), session = ui.Session.new((columns, 24))
   session.send_keys(keys)
   frame = session.render((edit provider) => with ui.View = edit provider { show(edit app) })
@@ -25,7 +25,7 @@ fn whole_screen_after(keys: Str, requests: [Str] = shop, columns: Int = 80) -> L
 }
 
 // Leaves out the rows that describe the filter, which are the second and any histogram.
-fn screen_after(keys: Str, requests: [Str] = shop, columns: Int = 80) -> List<Text> {
+fn screen_after(keys: Str, requests: [Text] = shop, columns: Int = 80) -> List<Text> {
   rows = whole_screen_after(keys, requests, columns)
   axis = rows.find_where(row => row.contains("on a log scale"))
   rows[..1] + rows[(axis else 1) + 1..]
@@ -80,7 +80,7 @@ test "a call opens on the next level, and going back keeps the selection" {
 
 // One group, in which only three requests call a from the page. It calls db twice in the first,
 // once without waiting in the second, and never in the third.
-const uneven = [
+const uneven: List<Text> = [
   "web - 0 400, a web 0 200, db1 a 0 80, db2 a 100 160",
   "web - 0 300, a web 0 100, db a 10 70 async",
   "web - 0 200, db web 0 40, a web 100 200",
@@ -88,7 +88,7 @@ const uneven = [
 ]
 
 // Leaves out the bars.
-fn figures_after(keys: Str, requests: [Str]) -> List<Text> {
+fn figures_after(keys: Str, requests: [Text]) -> List<Text> {
   screen_after(keys, requests).map(row => {
     row.words().filter(word => not word.chars.all(char => char is '█'..='▏')).join(" ")
   })
@@ -202,7 +202,7 @@ test "a request with no root says so" {
 }
 
 // The load balancer that called these keeps no records.
-const lost_roots = [
+const lost_roots: List<Text> = [
   "web lb 0 100000 =/product, catalog web 1000 91000 @cat-1",
   "web lb 0 100000 =/search, catalog web 1000 91000 @cat-1",
 ]
@@ -218,11 +218,10 @@ test "groups whose roots were lost are told apart by their first calls" {
 test "an unknown page's first call takes the room that there is, and a page's name doesn't" {
   name = "/" + "x".repeat(60)
   requests: List<Text> = ["web lb 0 9 ={name}", "web - 0 5 ={name}"]
-  texts = requests.map(text => text[..])
-  wide = screen_after("", texts, 200)
+  wide = screen_after("", requests, 200)
   expect wide[2].starts_with("(unknown page) web {name} the usual 1 1 9 µs 64% ")
   expect wide[3].starts_with("{name[..19]}… the usual 1 1 5 µs 36% ")
-  expect screen_after("", texts)[2].starts_with("(unknown page) web … the usual 1 1 9 µs 64% ")
+  expect screen_after("", requests)[2].starts_with("(unknown page) web … the usual 1 1 9 µs 64% ")
 }
 
 test "the lines under the table give all that sets a group apart, so no two read the same" (
@@ -290,7 +289,7 @@ test "p gives the selected name in full if the list cuts it, and Enter chooses t
   expect page_dialog(names, keys, (80, 24)).join("").contains(names[at])
 
   requests = names.map(name => "web - 0 9 ={name}")
-  expect whole_screen_after("p{keys}\r", requests.map(text => text[..]), 200)[1]
+  expect whole_screen_after("p{keys}\r", requests, 200)[1]
     == "{names[at]} · any duration · 1 request"
 }
 
@@ -387,7 +386,7 @@ fn page(calls: [Str]) -> Text {
 
 // Returns the name and the time of each row on the first level that held the page up.
 fn first_level(requests: [Text]) -> Text {
-  rows = screen_after("\r", requests.map(text => text[..]))[4..].filter(row => row.contains("%"))
+  rows = screen_after("\r", requests)[4..].filter(row => row.contains("%"))
   rows
     .map(row => row.trim_prefix("› ").words().list()[1..4].join(" ").replace("time)", "own"))
     .join(", ")
@@ -395,7 +394,7 @@ fn first_level(requests: [Text]) -> Text {
 
 // Returns each clock that was corrected, and by how much.
 fn corrected(requests: [Text]) -> List<Text> {
-  rows = screen_after("c", requests.map(text => text[..]))
+  rows = screen_after("c", requests)
   rows
     .filter(row => row.contains(" ahead ") or row.contains(" behind "))
     .map(row => row.words().list()[..4].join(" "))
@@ -497,7 +496,7 @@ fn pricing_requests(usual: Int, odd: Int, has_more: Bool = false) -> List<Text> 
 
 // Returns the heading and the rows of the list of clocks, after these keys have set a filter.
 fn clock_list_for(requests: [Text], keys: Str = "") -> List<Text> {
-  rows = screen_after(keys + "c", requests.map(text => text[..]))
+  rows = screen_after(keys + "c", requests)
   note = rows.find_where(row => row.starts_with("Each clock is")) else panic("there's a note")
   rows[1..2] + rows[3..note]
 }
@@ -683,7 +682,7 @@ test "every table shows a time of any size in full" (digits: Digits) {
 }
 
 test "the title gives way to the counts" {
-  requests = samples.requests(List.filled(1000, "web - 0 9"[..]))
+  requests = samples.requests(List.filled(1000, "web - 0 9"))
   var app = App(Capture(requests + requests)), session = ui.Session.new((80, 24))
   text = session.render((edit provider) => with ui.View = edit provider { show(edit app) }).text()
   expect text.contains("1,000 calls in 1,000 requests (1,000 copies ignored)")
