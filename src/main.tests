@@ -3,6 +3,7 @@ import sockets { FakeSignals }
 import system { FakeDisk, FakeEnv, FakeLog, FakeStdin, FakeStdout }
 import unix { FakeTerminal }
 import extra/tui
+import ./driver { Screen }
 
 const header = "request,id,parent,service,operation,machine,start_us,duration_us\n"
 
@@ -22,17 +23,17 @@ with Env = FakeEnv { vars: Map(), arguments: ["web.csv", "cart.csv"] },
   Terminal = FakeTerminal.new()
 
 // Returns what the terminal showed just before the program gave it back.
-fn last_screen() -> Text {
+fn last_screen() -> Screen {
   var pane = tui.Pane.new(80, 24, 0)
   _ = pane.push(Stdout.out.cut_bytes("\x1b[?1049l").0)
-  pane.frame(0).text()
+  Screen(pane.frame(0))
 }
 
 test "every file is loaded, q quits, and the terminal is put back" {
   run_as_written()  // If the q were lost, the program would rightly keep running.
   Stdin.after(1s, "q")
   expect main() == 0 and Terminal.mode is :normal
-  expect last_screen().contains("2 calls")
+  expect last_screen().title().contains("2 calls")
 }
 
 test "Ctrl-C isn't a success" {
@@ -65,13 +66,13 @@ fn give_files(texts: [Text]) {
   for at, text in texts { Fs.files["{at}.csv"] = concat([text]) }
 }
 
-// Runs the program and presses these keys. Returns the screen, less its bars and runs of spaces.
-fn screen_after(keys: Str) -> Text {
+// Runs the program, presses these keys, and returns the screen that it quit from.
+fn run_and_press(keys: Str) -> Screen {
   run_as_written()
   Stdin.after(1s, keys)
   Stdin.after(2s, "q")
   expect main() == 0
-  last_screen().words().filter(word => not word.chars.all(char => char is '█'..='▏')).join(" ")
+  last_screen()
 }
 
 // The page waits for the catalog, but not for the analytics. `extra` is one more column's heading.
@@ -96,7 +97,8 @@ test "a near miss for the async heading is refused, even beside the right one" {
 
 test "the async column is heeded, and one that only starts with that word is ignored" {
   give_files([each(with_analytics("async"), with_analytics("async", "async_depth"))])
-  expect screen_after("\r").contains("catalog get 90.0 ms 90% 100% 90.0 ms (own time) 10.0 ms 10%")
+  expect run_and_press("\r").rows()[..2]
+    == ["catalog get 90.0 ms 90% 100% 90.0 ms", "(own time) 10.0 ms 10%"]
 }
 
 // The page calls the catalog, which calls its database.
@@ -123,20 +125,21 @@ fn give_overlapping_files() {
 
 test "a record is a copy, though one file says false and the other has no async column" {
   give_overlapping_files()
-  screen = screen_after("\r")
-  expect screen.contains("3 calls in 1 request (3 copies ignored)")
-  expect not screen.contains("extra root")
+  screen = run_and_press("\r")
+  expect screen.title().contains("3 calls in 1 request (3 copies ignored)")
+  expect not screen.text().contains("extra root")
 }
 
 test "such a copy doesn't turn a child's time into its caller's own" {
   give_overlapping_files()
-  expect screen_after("\r\r").contains("db select 80.0 ms 89% 100% 80.0 ms (own time) 10.0 ms 11%")
+  expect run_and_press("\r\r").rows()
+    == ["db select 80.0 ms 89% 100% 80.0 ms", "(own time) 10.0 ms 11%"]
 }
 
 test "a true async makes a record different" {
   give_files([unmarked(chain), marked(chain[2..], "true")])
-  screen = screen_after("")
-  expect screen.contains("4 calls in 1 request") and not screen.contains("ignored")
+  screen = run_and_press("")
+  expect screen.title().contains("4 calls in 1 request") and not screen.text().contains("ignored")
 }
 
 test "a file that isn't UTF-8 is named, with the line of its bad byte" {
@@ -208,5 +211,5 @@ test "the demo needs no files, and takes none" {
 
   Env.arguments = ["--demo"]
   Stdin.after(1s, "q")
-  expect main() == 0 and last_screen().contains("calls")
+  expect main() == 0 and last_screen().title().contains("calls")
 }

@@ -1,13 +1,7 @@
 // Reading all of a group's services, driven by the keys.
-import extra/term_ui as ui
-import ./app { App }
-import ./capture { Capture }
+import ./driver { Driver, Screen, bare_escape, down, left, page_down }
 import ./records { Record }
 import ./samples
-import ./view
-
-const down = "\x1b[B"
-const page_down = "\x1b[6~"
 
 // A request for web /p that takes this long, and calls each of the services.
 fn calling(id: Str, duration: Int, services: [Text]) -> List<Record> {
@@ -26,25 +20,12 @@ fn marketplace() -> List<Record> {
     + calling("b", 99, numbered(0, 40) + ["service-49"])
 }
 
-type Terminal { app: App, session: ui.Session }
-
-fn Terminal.new(take records: List<Record>, size: (Int, Int) = (80, 24)) -> Terminal {
-  Terminal { app: App(Capture(records)), session: ui.Session.new(size) }
-}
-
-// Returns the rows of the screen after these keys.
-fn Terminal.press(edit self, keys: Str) -> List<Text> {
-  @session.send_keys(keys)
-  frame = @session.render((edit provider) => with ui.View = edit provider { view.show(edit @app) })
-  frame.text().lines().map(line => Text(line.trim()))
-}
-
 // Presses v, and returns the words on each screen down to the last.
-fn Terminal.read_through(edit self) -> List<Text> {
-  var rows = @press("v"), words = List<Text>()
+fn read_through(edit driver: Driver) -> List<Text> {
+  var screen = driver.press("v"), words = List<Text>()
   loop {
-    words.append(rows.join(" ").words().map(word => Text(word)))
-    if replace(edit rows, @press(page_down)) == rows { return words }
+    words.append(screen.text().words().map(word => Text(word)))
+    if replace(edit screen, driver.press(page_down)) == screen { return words }
   }
 }
 
@@ -57,18 +38,18 @@ test "each of fifty services can be read at 80 by 24, and each difference to its
   ]
 
   row = each(0..3)
-  var terminal = Terminal(marketplace())
-  expect terminal.press(down.repeat(row)).has("… Press v to read the rest.")
+  var driver = Driver(marketplace())
+  expect driver.press(down.repeat(row)).details().has("… Press v to read the rest.")
 
   (difference, services) = expected[row]
-  read = terminal.read_through().join(" ")
+  read = read_through(edit driver).join(" ")
   expect read.contains("web /p: {difference} services: {services.join(" ")} web")
 }
 
 test "each of a thousand services can be read" {
   services = numbered(0, 1000, 3)
-  var terminal = Terminal(calling("r", 100, services))
-  expect Set.of(terminal.read_through()).has_all(Set.of(services + ["web"]))
+  var driver = Driver(calling("r", 100, services))
+  expect Set.of(read_through(edit driver)).has_all(Set.of(services + ["web"]))
 }
 
 // Names of up to 120 columns, with hyphens, spaces and characters that are two columns wide.
@@ -82,8 +63,8 @@ const pieces: List<Text> = ["", "a", "db", "-cache", "/v2", " x", "商品", "sto
 fn Service.name(self, at: Size) -> Text { "s{at}{pieces[@piece].repeat(@repeats)}." }
 
 // A name that runs on to another row is whole in this.
-fn squeezed(rows: [Text]) -> Text {
-  rows.join("").replace(" ", "").replace("│", "").replace("┃", "")
+fn squeezed(screen: Screen) -> Text {
+  screen.text().replace(" ", "").replace("│", "").replace("┃", "")
 }
 
 test "at any size, a group is described in full, or else the screen names the key that does it" (
@@ -101,37 +82,37 @@ test "at any size, a group is described in full, or else the screen names the ke
   }
 
   records = calling("r", 100, called) + calling("a", 1, usual) + calling("b", 1, usual)
-  var terminal = Terminal(records, size), rows = terminal.press("")
-  is_cut = rows.has("… Press v to read the rest.")
-  if is_cut { rows = terminal.press("v") }
+  var driver = Driver(records, size), screen = driver.press("")
+  is_cut = screen.details().has("… Press v to read the rest.")
+  if is_cut { screen = driver.press("v") }
 
   loop {
-    shown = squeezed(rows)
+    shown = squeezed(screen)
     wanted.retain(name => not shown.contains(name.replace(" ", "")))
-    if not is_cut or replace(edit rows, terminal.press(down)) == rows { break }
+    if not is_cut or replace(edit screen, driver.press(down)) == screen { break }
   }
 
   expect wanted == []
 }
 
 test "going back keeps the selection and the filter" {
-  var terminal = Terminal(marketplace())
-  before = terminal.press("p" + down + "\r" + "d100us\r" + down)
-  expect before[1] == "/p · 100 µs or more · 4 requests"
-  expect terminal.press("v").last() == "escape back  q quit"
-  expect terminal.press(each("\x1b", "\x1b[D")) == before
+  var driver = Driver(marketplace())
+  before = driver.press("p" + down + "\r" + "d100us\r" + down)
+  expect before.filter() == "/p · 100 µs or more · 4 requests"
+  expect driver.press("v").keys() == "escape back q quit"
+  expect driver.press(each(bare_escape, left)) == before
 }
 
 test "the key isn't named if nothing is cut, and does nothing if there's no group" {
-  var terminal = Terminal(calling("r", 100, numbered(0, 19)))
-  expect terminal.press("")[22].ends_with("service-18 web")
+  var driver = Driver(calling("r", 100, numbered(0, 19)))
+  expect driver.press("").details()[3].ends_with("service-18 web")
 
-  empty = terminal.press("d1s\r")
-  expect terminal.press("v") == empty
+  empty = driver.press("d1s\r")
+  expect driver.press("v") == empty
 }
 
 test "a name isn't broken at its hyphen" {
   services = numbered(0, 50).map(service => "{service}-read-replica")
-  var terminal = Terminal(calling("r", 100, services))
-  expect Set.of(terminal.read_through()).has_all(Set.of(services))
+  var driver = Driver(calling("r", 100, services))
+  expect Set.of(read_through(edit driver)).has_all(Set.of(services))
 }
