@@ -74,6 +74,9 @@ pub fn Screen.body(self) -> List<Text> { tidy_rows(@lines[@body_start()..]) }
 // The rows of the body that are above the table.
 pub fn Screen.heading(self) -> List<Text> { tidy_rows(@lines[@body_start()..@column_titles_at()]) }
 
+// The second of those, which gives the times for a whole level or comparison.
+pub fn Screen.summary(self) -> Text { @heading()[1] }
+
 pub fn Screen.column_titles(self) -> Text { tidy(@lines[@column_titles_at()]) }
 
 // The table's rows less their bars, and any count of hidden ones.

@@ -24,6 +24,15 @@ pub fn request(name: Str, calls: Str) -> List<Record> {
   })
 }
 
+// The same, with the times in milliseconds.
+pub fn request_in_ms(name: Str, calls: Str) -> List<Record> {
+  request(name, calls).map(call => Record {
+    ..call,
+    start_us: call.start_us * 1000,
+    duration_us: call.duration_us * 1000,
+  })
+}
+
 // Reads several requests, which are named r0, r1 and so on.
 pub fn requests(texts: [Text]) -> List<Record> {
   List.filled_by(texts.size, at => request("r{at}", texts[at])).join([])
