@@ -40,6 +40,17 @@ pub fn requests(texts: [Text]) -> List<Record> {
 
 const digits = ascii_set("0123456789")
 
+// Two home pages, of which one missed the cache, and a cart page with a lost record. The ads are
+// the longest call of the slow home page, but they aren't what it waited for.
+pub fn shop() -> List<Record> {
+  requests([
+    "home - 0 10000, ads home 0 9000, item home 0 6000, db item 501000 505000 @x, price home 6000 9500",
+    "home - 0 4000, ads home 0 3000, item home 0 1000, price home 1000 2000",
+    "home - 0 2000, ads home 0 1000, item home 0 1000, price home 1000 2000",
+    "cart - 0 3000, price cart 1000 2000, tax lost 1200 1800, rates tax 1300 1700",
+  ])
+}
+
 pub type Few = Int where 0 <= it <= 2
 pub type Several = Int where 0 <= it <= 7
 pub type Instant = Int where 0 <= it <= 60

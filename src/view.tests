@@ -1,45 +1,17 @@
-// A Session runs the view with no terminal.
 import extra/tui
 import ./capture { Capture }
+import ./driver { Digits, Driver, Extent, bare_escape, down, home_key, left, screen_after }
 import ./groups
 import ./records { Record }
-import ./samples
+import ./samples { shop }
 import ./units
 
-// Two home pages, of which one missed the cache, and a cart page with a lost record. The ads are
-// the longest call of the slow home page, but they aren't what it waited for.
-const shop: List<Text> = [
-  "home - 0 10000, ads home 0 9000, item home 0 6000, db item 501000 505000 @x, price home 6000 9500",
-  "home - 0 4000, ads home 0 3000, item home 0 1000, price home 1000 2000",
-  "home - 0 2000, ads home 0 1000, item home 0 1000, price home 1000 2000",
-  "cart - 0 3000, price cart 1000 2000, tax lost 1200 1800, rates tax 1300 1700",
-]
-
-// Returns the screen after these keys, less its blank rows and its runs of spaces.
-fn whole_screen_after(keys: Str, requests: [Text] = shop, columns: Int = 80) -> List<Text> {
-  var app = App(Capture(samples.requests(requests))), session = ui.Session.new((columns, 24))
-  session.send_keys(keys)
-  frame = session.render((edit provider) => with ui.View = edit provider { show(edit app) })
-  rows = frame.text().lines().map(line => line.words().list().join(" "))
-  rows.filter(row => not row.is_empty() and not row.starts_with("──"))
-}
-
-// Leaves out the rows that describe the filter, which are the second and any histogram.
-fn screen_after(keys: Str, requests: [Text] = shop, columns: Int = 80) -> List<Text> {
-  rows = whole_screen_after(keys, requests, columns)
-  axis = rows.find_where(row => row.contains("on a log scale"))
-  rows[..1] + rows[(axis else 1) + 1..]
-}
-
-fn filter_after(keys: Str) -> Text { whole_screen_after(keys)[1] }
-
-const down = "\x1b[B"
-const left = "\x1b[D"
-
 test "the groups are ranked by their total time" {
-  expect screen_after("")[..5] == [
-    "What the request waited for 17 calls in 4 requests",
-    "Page Services Requests Median Time Waited most for",
+  screen = screen_after("", shop())
+  expect screen.title() == "What the request waited for 17 calls in 4 requests"
+  expect screen.heading() == []
+  expect screen.column_titles() == "Page Services Requests Median Time Waited most for"
+  expect screen.rows() == [
     "home +db 1 10.0 ms 53% 40% db db",
     "home the usual 4 2 2.0 ms 32% 50% ads ads",
     "cart the usual 4 1 3.0 ms 16% 67% cart cart",
@@ -47,15 +19,17 @@ test "the groups are ranked by their total time" {
 }
 
 test "the selected group's services are listed" {
-  expect screen_after("").has("5 services: ads db home item price")
-  expect screen_after(down + down).has("4 services: cart price rates tax")
+  expect screen_after("", shop()).details().has("5 services: ads db home item price")
+  expect screen_after(down + down, shop()).details().has("4 services: cart price rates tax")
 }
 
 test "a group opens on the calls that held up the answer" {
-  expect screen_after("\r")[1..8] == [
-    "home home",
-    "10.0 ms on the path (100% of the answer), on average over 1 request",
-    "Call On path Share Held up Length",
+  screen = screen_after("\r", shop())
+  expect screen.heading()
+    == ["home home", "10.0 ms on the path (100% of the answer), on average over 1 request"]
+
+  expect screen.column_titles() == "Call On path Share Held up Length"
+  expect screen.rows_with_bars() == [
     "› item item 6.0 ms 60% ██████▌ 100% 6.0 ms",
     "price price 3.5 ms 35% ███▊ 100% 3.5 ms",
     "(own time) 500 µs 5% ▌",
@@ -64,83 +38,77 @@ test "a group opens on the calls that held up the answer" {
 }
 
 test "a shows and hides the calls that held nothing up" {
-  expect screen_after("\ra").has("ads ads - 9.0 ms")
-  expect screen_after("\raa") == screen_after("\r")
+  expect screen_after("\ra", shop()).rows_with_bars().has("ads ads - 9.0 ms")
+  expect screen_after("\raa", shop()) == screen_after("\r", shop())
 }
 
 test "a call opens on the next level, and going back keeps the selection" {
-  expect screen_after("\r\r")[1..3] == [
+  expect screen_after("\r\r", shop()).heading() == [
     "home home › item item",
     "6.0 ms on the path (60% of the answer), on average over 1 request",
   ]
-  expect screen_after("\r\r")[4].starts_with("db db 4.0 ms 67%")
-  expect screen_after(down + "\r" + left) == screen_after(down)
-  expect screen_after("\r\r\x1b") == screen_after("\r")
+  expect screen_after("\r\r", shop()).rows()[0].starts_with("db db 4.0 ms 67%")
+  expect screen_after(down + "\r" + left, shop()) == screen_after(down, shop())
+  expect screen_after("\r\r" + bare_escape, shop()) == screen_after("\r", shop())
 }
 
 // One group, in which only three requests call a from the page. It calls db twice in the first,
 // once without waiting in the second, and never in the third.
-const uneven: List<Text> = [
-  "web - 0 400, a web 0 200, db1 a 0 80, db2 a 100 160",
-  "web - 0 300, a web 0 100, db a 10 70 async",
-  "web - 0 200, db web 0 40, a web 100 200",
-  "web - 0 100, db web 0 20, a db 0 8",
-]
-
-// Leaves out the bars.
-fn figures_after(keys: Str, requests: [Text]) -> List<Text> {
-  screen_after(keys, requests).map(row => {
-    row.words().filter(word => not word.chars.all(char => char is '█'..='▏')).join(" ")
-  })
+fn uneven() -> List<Record> {
+  samples.requests([
+    "web - 0 400, a web 0 200, db1 a 0 80, db2 a 100 160",
+    "web - 0 300, a web 0 100, db a 10 70 async",
+    "web - 0 200, db web 0 40, a web 100 200",
+    "web - 0 100, db web 0 20, a db 0 8",
+  ])
 }
 
 test "On path and Held up are over all of the group's requests, and Length is for one call" {
-  expect figures_after("\r", uneven)[2..7] == [
-    "250 µs on the path (100% of the answer), on average over 4 requests",
-    "Call On path Share Held up Length",
-    "(own time) 135 µs 54%",
-    "› a a 100 µs 40% 75% 133 µs",
-    "› db db 15 µs 6% 50% 30 µs",
-  ]
+  first = screen_after("\r", uneven())
+  expect first.summary() == "250 µs on the path (100% of the answer), on average over 4 requests"
+  expect first.rows()
+    == ["(own time) 135 µs 54%", "› a a 100 µs 40% 75% 133 µs", "› db db 15 µs 6% 50% 30 µs"]
 
-  expect figures_after("\r" + down + "\r" + down, uneven)[2..7] == [
-    "100 µs on the path (40% of the answer), on average over 4 requests",
-    "Call On path Share Held up Length",
-    "(own time) 65 µs 65%",
-    "db db 35 µs 35% 25% 66 µs",
-    "db db: 3 calls in 2 requests. It held up 1, by 140 µs on average.",
-  ]
+  second = screen_after("\r" + down + "\r" + down, uneven())
+  expect second.summary() == "100 µs on the path (40% of the answer), on average over 4 requests"
+  expect second.rows() == ["(own time) 65 µs 65%", "db db 35 µs 35% 25% 66 µs"]
+  expect second.details() == ["db db: 3 calls in 2 requests. It held up 1, by 140 µs on average."]
+  expect each(first, second).column_titles() == "Call On path Share Held up Length"
 }
 
 test "a keeps the selection on its row, or goes to the first if that's hidden" {
-  expect screen_after("\r" + down + "aa") == screen_after("\r" + down)
+  expect screen_after("\r" + down + "aa", shop()) == screen_after("\r" + down, shop())
 
   on_ads = "\ra" + down.repeat(3)
-  expect screen_after(on_ads).has("ads ads: 1 call in 1 request. It held up none.")
-  expect screen_after(on_ads + "a") == screen_after("\r")
+  expect screen_after(on_ads, shop())
+    .details()
+    .has("ads ads: 1 call in 1 request. It held up none.")
+  expect screen_after(on_ads + "a", shop()) == screen_after("\r", shop())
 }
 
 test "a call whose parent is missing is listed, and can be opened" {
   cart = down + down + "\r"
-  expect screen_after(cart).has("› (parent missing) tax tax - 600 µs")
+  expect screen_after(cart, shop()).rows_with_bars().has("› (parent missing) tax tax - 600 µs")
 
-  inside = screen_after(cart + down + down + "\r")
-  expect inside[1] == "(parent missing) tax tax"
-  expect inside[2] == "600 µs on average over 1 request, not charged to the answer"
-  expect inside[4].starts_with("rates rates 400 µs 67%")
+  inside = screen_after(cart + down + down + "\r", shop())
+  expect inside.heading()[0] == "(parent missing) tax tax"
+  expect inside.summary() == "600 µs on average over 1 request, not charged to the answer"
+  expect inside.rows()[0].starts_with("rates rates 400 µs 67%")
 }
 
 test "r lists a group's requests, from the list of groups or from inside one" {
-  listed = screen_after(down + "r")
-  expect listed[1] == "2 requests for home"
-  expect listed[3].starts_with("r1 4 4.0 ms █") and listed[4].starts_with("r2 4 2.0 ms █")
-  expect screen_after(down + "\rr") == listed
+  listed = screen_after(down + "r", shop())
+  expect listed.heading() == ["2 requests for home"]
+  expect listed.rows_with_bars()[0].starts_with("r1 4 4.0 ms █")
+  expect listed.rows_with_bars()[1].starts_with("r2 4 2.0 ms █")
+  expect screen_after(down + "\rr", shop()) == listed
 }
 
 test "a timeline shows every call, and picks out the path" {
-  expect screen_after("r\r")[1..8] == [
-    "r0: home in 10.0 ms",
-    "Call Length On path █ critical path ─ running",
+  screen = screen_after("r\r", shop())
+  expect screen.heading() == ["r0: home in 10.0 ms"]
+  expect screen.column_titles() == "Call Length On path █ critical path ─ running"
+  expect screen.rows_with_bars() == [
     "home home 10.0 ms 10.0 ms ────────────────────────────█",
     "ads ads 9.0 ms - ───────────────────────────",
     "item item 6.0 ms 6.0 ms ███───────────███─",
@@ -150,18 +118,18 @@ test "a timeline shows every call, and picks out the path" {
 }
 
 test "a timeline says how far a call was moved" {
-  expect screen_after("r\r" + down.repeat(3))
-    .join(" ")
+  expect screen_after("r\r" + down.repeat(3), shop())
+    .text()
     .contains("db db (db) on x, from 1.0 ms. Moved 500.0 ms earlier to correct the clock.")
 
-  expect screen_after("r\r" + down, ["web - 1000 1100, db web 0 100 @x"])
-    .join(" ")
+  expect screen_after("r\r" + down, samples.requests(["web - 1000 1100, db web 0 100 @x"]))
+    .text()
     .contains("Moved 1.0 ms later")
 }
 
 test "a timeline gives a call's own time, unless it's a stray" {
-  expect screen_after("r\r" + down + down).join(" ").contains("Own time on the path: 2.0 ms.")
-  expect not screen_after(down + down + "r\r" + down + down).join(" ").contains("Own time")
+  expect screen_after("r\r" + down + down, shop()).text().contains("Own time on the path: 2.0 ms.")
+  expect not screen_after(down + down + "r\r" + down + down, shop()).text().contains("Own time")
 }
 
 test "a timeline picks out one call in each column, and never a stray" (
@@ -171,70 +139,71 @@ test "a timeline picks out one call in each column, and never a stray" (
   var records = [first.record()] + rest.first_items(15).map(call => call.record())
   for edit record in records { record.request = "r" }
 
-  var app = App(Capture(records)), session = ui.Session.new((140, 30))
-  session.send_keys("r\r")
-  frame = session.render((edit provider) => with ui.View = edit provider { show(edit app) })
-  lines = frame.text().lines()
-  rows = lines[4..4 + app.capture.call_count].map(line => line.char_list())
+  var driver = Driver(records, (140, 30))
+  screen = driver.press("r\r")
+  capture = driver.app.capture
+  table_lines = screen.lines[screen.column_titles_at()..].map(line => line.char_list())
+  rows = table_lines[1..1 + capture.call_count]
 
   // The bars run from the legend, in the row of titles, to all but the last two columns.
-  left_edge = lines[3].char_list().find('█') else panic("there's a legend")
-  expected = if app.capture.requests[0].duration() == 0 { 0 } else { 1 }
+  left_edge = table_lines[0].find('█') else panic("there's a legend")
+  expected = if capture.requests[0].duration() == 0 { 0 } else { 1 }
   for column in left_edge..138 { expect rows.count(row => row.get(column) == '█') == expected }
 
-  first_stray = lines[5..].find_where(line => line.trim_start().starts_with("("))
+  first_stray = screen.rows()[1..].find_where(row => row.starts_with("("))
   if first_stray is some(at) { expect not rows[at + 1..].any(row => row.has('█')) }
 }
 
 test "a timeline shows a call whose parent is missing, and doesn't charge it" {
-  shown = screen_after(down + down + "r\r" + down + down)
-  expect shown[5].starts_with("(parent missing) tax tax 600 µs - ─")
-  expect shown[6].starts_with("rates rates 400 µs - ─")
-  expect shown.join(" ").contains("There's no record of its parent, lost.")
+  shown = screen_after(down + down + "r\r" + down + down, shop())
+  expect shown.rows_with_bars()[2].starts_with("(parent missing) tax tax 600 µs - ─")
+  expect shown.rows_with_bars()[3].starts_with("rates rates 400 µs - ─")
+  expect shown.text().contains("There's no record of its parent, lost.")
 }
 
 test "a request with no root says so" {
-  expect screen_after("\r", ["cart lost 0 500"])[1] == "(parent missing) cart cart"
+  records = samples.requests(["cart lost 0 500"])
+  expect screen_after("\r", records).heading()[0] == "(parent missing) cart cart"
 
-  shown = screen_after("r\r", ["cart lost 0 500"])
-  expect shown[1] == "r0: (unknown page) in 500 µs"
-    and shown[3].starts_with("(parent missing) cart")
+  shown = screen_after("r\r", records)
+  expect shown.heading() == ["r0: (unknown page) in 500 µs"]
+  expect shown.rows()[0].starts_with("(parent missing) cart")
 }
 
 // The load balancer that called these keeps no records.
-const lost_roots: List<Text> = [
-  "web lb 0 100000 =/product, catalog web 1000 91000 @cat-1",
-  "web lb 0 100000 =/search, catalog web 1000 91000 @cat-1",
-]
+fn lost_roots() -> List<Record> {
+  samples.requests([
+    "web lb 0 100000 =/product, catalog web 1000 91000 @cat-1",
+    "web lb 0 100000 =/search, catalog web 1000 91000 @cat-1",
+  ])
+}
 
 test "groups whose roots were lost are told apart by their first calls" {
-  rows = screen_after("", lost_roots, 120)
-  expect rows[2].starts_with("(unknown page) web /product the usual 2 ")
-  expect rows[3].starts_with("(unknown page) web /search the usual 2 ")
-  expect screen_after("", lost_roots)[4] == "(unknown page) web /product: the usual 2"
-  expect screen_after(down, lost_roots)[4] == "(unknown page) web /search: the usual 2"
+  rows = screen_after("", lost_roots(), (120, 24)).rows()
+  expect rows[0].starts_with("(unknown page) web /product the usual 2 ")
+  expect rows[1].starts_with("(unknown page) web /search the usual 2 ")
+  expect screen_after("", lost_roots()).details()[0] == "(unknown page) web /product: the usual 2"
+  expect screen_after(down, lost_roots()).details()[0] == "(unknown page) web /search: the usual 2"
 }
 
 test "an unknown page's first call takes the room that there is, and a page's name doesn't" {
   name = "/" + "x".repeat(60)
-  requests: List<Text> = ["web lb 0 9 ={name}", "web - 0 5 ={name}"]
-  wide = screen_after("", requests, 200)
-  expect wide[2].starts_with("(unknown page) web {name} the usual 1 1 9 µs 64% ")
-  expect wide[3].starts_with("{name[..19]}… the usual 1 1 5 µs 36% ")
-  expect screen_after("", requests)[2].starts_with("(unknown page) web … the usual 1 1 9 µs 64% ")
+  records = samples.requests(["web lb 0 9 ={name}", "web - 0 5 ={name}"])
+  (wide, narrow) = (screen_after("", records, (200, 24)), screen_after("", records))
+  expect wide.rows()[0].starts_with("(unknown page) web {name} the usual 1 1 9 µs 64% ")
+  expect wide.rows()[1].starts_with("{name[..19]}… the usual 1 1 5 µs 36% ")
+  expect narrow.rows()[0].starts_with("(unknown page) web … the usual 1 1 9 µs 64% ")
 }
 
 test "the lines under the table give all that sets a group apart, so no two read the same" (
   first: samples.Messy,
   rest: List<samples.Messy>,
 ) {
-  capture = Capture([first.record()] + rest.map(call => call.record()))
+  records = [first.record()] + rest.map(call => call.record())
+  capture = Capture(records)
   var seen = Set<Text>()
   for row, group in groups.find(capture.requests, Filter {}.apply(capture.requests).chosen) {
-    var app = App(capture), session = ui.Session.new((80, 24))
-    session.send_keys(down.repeat(row))
-    frame = session.render((edit provider) => with ui.View = edit provider { show(edit app) })
-    details = frame.text().split_text("─").last() else panic("there's a separator")
+    details = screen_after(down.repeat(row), records).details().join("\n")
     request = capture.requests[group.members[0]]
     call = request.main_call().record
     expect details.contains(request.page()) and details.contains("{call.service} {call.operation}")
@@ -244,18 +213,19 @@ test "the lines under the table give all that sets a group apart, so no two read
 }
 
 test "requests whose roots were lost are one page, whatever their first calls" {
-  expect screen_after("p", lost_roots).join(" ").contains("│ (unknown page) 2 │")
-  expect whole_screen_after("p" + down + "\r", lost_roots)[1].ends_with(" 2 requests")
-  expect screen_after("w", lost_roots)[2].starts_with("2 chosen")
+  expect screen_after("p", lost_roots()).dialog().has("(unknown page) 2")
+  expect screen_after("p" + down + "\r", lost_roots()).filter().ends_with(" 2 requests")
+  expect screen_after("w", lost_roots()).summary().starts_with("2 chosen")
 }
 
 test "p narrows to one page, and widens again" {
   cart = "p" + down + down + "\r"
-  expect filter_after("") == "All pages · any duration · 4 requests"
-  expect filter_after(cart) == "cart · any duration · 1 request"
-  expect screen_after(cart)[2] == "cart the usual 4 1 3.0 ms 100% 67% cart cart"
-  expect filter_after(cart + "p\r") == filter_after(cart)
-  expect filter_after(cart + "p\x1b[H\r") == filter_after("")
+  expect screen_after("", shop()).filter() == "All pages · any duration · 4 requests"
+  expect screen_after(cart, shop()).filter() == "cart · any duration · 1 request"
+  expect screen_after(cart, shop()).rows() == ["cart the usual 4 1 3.0 ms 100% 67% cart cart"]
+  expect screen_after(cart + "p\r", shop()).filter() == screen_after(cart, shop()).filter()
+  expect screen_after(cart + "p" + home_key + "\r", shop()).filter()
+    == screen_after("", shop()).filter()
 }
 
 // Returns what's inside the borders of the dialog that lists these pages, after some keys.
@@ -263,12 +233,7 @@ fn page_dialog(names: [Text], keys: Str, size: (Int, Int)) -> List<Text> {
   root = samples.request("r", "web - 0 9")[0]
   records =
     List.filled_by(names.size, at => Record { ..root, request: "r{at}", operation: names[at] })
-  var app = App(Capture(records)), session = ui.Session.new(size)
-  session.send_keys("p{keys}")
-  frame = session.render((edit provider) => with ui.View = edit provider { show(edit app) })
-  frame.text()
-    .lines()
-    .filter_map(line => (try line.split_text("│").get(1)).words().list().join(" "))
+  screen_after("p{keys}", records, size).dialog()
 }
 
 test "p lists long names whole, if the terminal has room" {
@@ -289,7 +254,7 @@ test "p gives the selected name in full if the list cuts it, and Enter chooses t
   expect page_dialog(names, keys, (80, 24)).join("").contains(names[at])
 
   requests = names.map(name => "web - 0 9 ={name}")
-  expect whole_screen_after("p{keys}\r", requests, 200)[1]
+  expect screen_after("p{keys}\r", samples.requests(requests), (200, 24)).filter()
     == "{names[at]} · any duration · 1 request"
 }
 
@@ -331,46 +296,48 @@ test "p lists each name whole that the terminal has room for, and the selected o
 }
 
 test "d narrows to a range, and a group then has only the requests in it" {
-  expect filter_after("d3ms-4ms\r") == "All pages · 3.0 ms to 4.0 ms · 2 requests"
-  expect screen_after("d3ms-4ms\r")[2].starts_with("home the usual 4 1 4.0 ms")
-  expect screen_after("d3ms-4ms\r\r")[2].starts_with("4.0 ms on the path")
-  expect filter_after("d3ms\rd\r") == filter_after("")
+  expect screen_after("d3ms-4ms\r", shop()).filter() == "All pages · 3.0 ms to 4.0 ms · 2 requests"
+  expect screen_after("d3ms-4ms\r", shop()).rows()[0].starts_with("home the usual 4 1 4.0 ms")
+  expect screen_after("d3ms-4ms\r\r", shop()).summary().starts_with("4.0 ms on the path")
+  expect screen_after("d3ms\rd\r", shop()).filter() == screen_after("", shop()).filter()
 }
 
 test "a mistyped range is explained, and Escape changes nothing" {
-  expect screen_after("dquick\r").join(" ").contains("A time is a number with us, ms or s")
-  expect whole_screen_after(each("dquick\r\x1b", "d3ms\x1b", "p" + down + "\x1b"))
-    == whole_screen_after("")
+  expect screen_after("dquick\r", shop()).text().contains("A time is a number with us, ms or s")
+  expect screen_after(each("dquick\r", "d3ms", "p" + down) + bare_escape, shop())
+    == screen_after("", shop())
 }
 
 test "s steps through the slowest requests" {
-  expect filter_after("s") == "All pages · slowest 50%, 4.0 ms or more · 2 requests"
-  expect filter_after("ssss") == "All pages · slowest 1%, 10.0 ms or more · 1 request"
-  expect filter_after("sssss") == filter_after("")
+  expect screen_after("s", shop()).filter()
+    == "All pages · slowest 50%, 4.0 ms or more · 2 requests"
+  expect screen_after("ssss", shop()).filter()
+    == "All pages · slowest 1%, 10.0 ms or more · 1 request"
+  expect screen_after("sssss", shop()).filter() == screen_after("", shop()).filter()
 }
 
 test "narrowing by page keeps the durations, and narrowing by duration keeps the page" {
   home = "p" + down + "\r"
-  expect filter_after(each(home + "d3ms-4ms\r", "d3ms-4ms\r" + home))
+  expect screen_after(each(home + "d3ms-4ms\r", "d3ms-4ms\r" + home), shop()).filter()
     == "home · 3.0 ms to 4.0 ms · 1 request"
-  expect filter_after(each(home + "s", "s" + home))
+  expect screen_after(each(home + "s", "s" + home), shop()).filter()
     == "home · slowest 50%, 4.0 ms or more · 2 requests"
 }
 
 test "when nothing matches, it says so and there's nothing to open" {
-  expect screen_after("d1s\r")[1].starts_with("No request matches.")
-  expect screen_after("d1s\r\rr") == screen_after("d1s\r")
+  expect screen_after("d1s\r", shop()).body()[0].starts_with("No request matches.")
+  expect screen_after("d1s\r\rr", shop()) == screen_after("d1s\r", shop())
 }
 
 test "c lists the clocks, with the largest correction first" {
-  expect screen_after("c")[1..5] == [
-    "Corrected 1 of 2 clocks",
-    "Machine Clock Calls Out of place Moved apart",
-    "x 500.0 ms ahead 1 1 0",
-    "main left alone 1 1 0",
-  ]
-  expect screen_after("c", ["web - 1000 1100, db web 0 100 @x"])[3] == "x 1.0 ms behind 1 1 0"
-  expect screen_after("c", ["web - 0 9"])[3] == "main no evidence 0 0 0"
+  screen = screen_after("c", shop())
+  expect screen.heading() == ["Corrected 1 of 2 clocks"]
+  expect screen.column_titles() == "Machine Clock Calls Out of place Moved apart"
+  expect screen.rows() == ["x 500.0 ms ahead 1 1 0", "main left alone 1 1 0"]
+
+  behind = samples.requests(["web - 1000 1100, db web 0 100 @x"])
+  expect screen_after("c", behind).rows()[0] == "x 1.0 ms behind 1 1 0"
+  expect screen_after("c", samples.requests(["web - 0 9"])).rows() == ["main no evidence 0 0 0"]
 }
 
 // A request whose page runs from 0 to 100 ms, and makes these calls. Each is written as "SERVICE
@@ -386,7 +353,7 @@ fn page(calls: [Str]) -> Text {
 
 // Returns the name and the time of each row on the first level that held the page up.
 fn first_level(requests: [Text]) -> Text {
-  rows = screen_after("\r", requests)[4..].filter(row => row.contains("%"))
+  rows = screen_after("\r", samples.requests(requests)).rows().filter(row => row.contains("%"))
   rows
     .map(row => row.trim_prefix("› ").words().list()[1..4].join(" ").replace("time)", "own"))
     .join(", ")
@@ -394,8 +361,8 @@ fn first_level(requests: [Text]) -> Text {
 
 // Returns each clock that was corrected, and by how much.
 fn corrected(requests: [Text]) -> List<Text> {
-  rows = screen_after("c", requests)
-  rows
+  screen_after("c", samples.requests(requests))
+    .rows()
     .filter(row => row.contains(" ahead ") or row.contains(" behind "))
     .map(row => row.words().list()[..4].join(" "))
 }
@@ -417,7 +384,8 @@ test "timeouts aren't taken for a bad clock, even if every request has one" {
 }
 
 test "a call that timed out is still counted as out of place" {
-  expect screen_after("c", [page(["pricing 60 140"])])[3] == "pricing left alone 1 1 0"
+  expect screen_after("c", samples.requests([page(["pricing 60 140"])])).rows()[0]
+    == "pricing left alone 1 1 0"
 }
 
 test "a corrected call doesn't land on the call before it, or the one after it" {
@@ -475,7 +443,8 @@ test "a call that was given up on is charged throughout, if it outlasts its fall
 }
 
 test "a filter for slow requests can miss one whose root was lost" {
-  expect whole_screen_after("d80ms\r", ["a lost 0 50000, b lost 50000 100000"])[1]
+  expect screen_after("d80ms\r", samples.requests(["a lost 0 50000, b lost 50000 100000"]))
+    .filter()
     .ends_with(" 0 requests")
 }
 
@@ -496,9 +465,8 @@ fn pricing_requests(usual: Int, odd: Int, has_more: Bool = false) -> List<Text> 
 
 // Returns the heading and the rows of the list of clocks, after these keys have set a filter.
 fn clock_list_for(requests: [Text], keys: Str = "") -> List<Text> {
-  rows = screen_after(keys + "c", requests)
-  note = rows.find_where(row => row.starts_with("Each clock is")) else panic("there's a note")
-  rows[1..2] + rows[3..note]
+  screen = screen_after(keys + "c", samples.requests(requests))
+  screen.heading() + screen.rows()
 }
 
 test "a clock varies if it has no correction but calls were moved, whatever the filter is" {
@@ -612,8 +580,8 @@ test "one call that starts late doesn't move twenty that fit" {
 }
 
 test "the note below the clocks explains the last column, and fits" {
-  expect screen_after("c")
-    .join(" ")
+  expect screen_after("c", shop())
+    .text()
     .contains("Moved apart counts a machine's calls whose final shift differs from its correction.")
 }
 
@@ -625,12 +593,11 @@ test "the list of clocks accounts for every call's shift" (
 ) {
   (from, to, start) = drifted
   steady = "web - 0 30 @m{from}, a web 0 30 @m{to}"
-  capture = Capture(
-    messy.map(call => call.record())
-      + samples.request("steady", steady)
-      + samples.request("drifted", "web - 0 30 @m{from}, a web {start} {start + 9} @m{to}")
-  )
+  records = messy.map(call => call.record())
+    + samples.request("steady", steady)
+    + samples.request("drifted", "web - 0 30 @m{from}, a web {start} {start + 9} @m{to}")
 
+  capture = Capture(records)
   calls = capture.requests.flat_map(request => request.calls)
   ranked = calls
     .group_by(call => copy call.record.machine)
@@ -641,12 +608,9 @@ test "the list of clocks accounts for every call's shift" (
     })
     .sorted()
 
-  var app = App(capture), session = ui.Session.new((80, 24))
-  session.send_keys("c")
-  frame = session.render((edit provider) => with ui.View = edit provider { show(edit app) })
-  lines = frame.text().lines().map(line => line.trim())
+  screen = screen_after("c", records)
   for at, (size, apart, machine) in ranked {
-    row = lines[4 + at]
+    row = screen.rows()[at]
     expect row.starts_with("{machine} ") and row.ends_with(" {-apart}")
     expect row.contains(" {units.time(-size)} ") == (size != 0)
     expect row.contains(" varies ") == (size == 0 and apart != 0)
@@ -654,52 +618,52 @@ test "the list of clocks accounts for every call's shift" (
 
   total = -ranked.sum(clock => clock.1)
   note: Text = if total == 0 { "" } else { ", and moved {total.with_noun("call", "calls")} apart" }
-  expect lines[2].ends_with("of {ranked.size.with_noun("clock", "clocks")}{note}")
+  expect screen.heading()[0].ends_with("of {ranked.size.with_noun("clock", "clocks")}{note}")
 }
 
 test "the title counts the records that were copies" {
-  expect screen_after("", ["web - 0 9, web - 0 9"])[0]
+  expect screen_after("", samples.requests(["web - 0 9, web - 0 9"]))
+    .title()
     .ends_with("1 call in 1 request (1 copy ignored)")
 }
 
 test "a long time keeps its unit, and a clock that was reset to 1970 says which way it's out" {
-  expect screen_after("", ["web - 0 1234567000"])[2].contains(" 1234.57 s ")
-  expect screen_after("c", ["web - 1800000000000000 1800000000000100, db web 0 100 @x"])[3]
-    == "x 1800000000.00 s behind 1 1 0"
+  expect screen_after("", samples.requests(["web - 0 1234567000"]))
+    .rows()[0]
+    .contains(" 1234.57 s ")
+  expect screen_after("c", samples.requests([
+    "web - 1800000000000000 1800000000000100, db web 0 100 @x",
+  ])).rows()[0] == "x 1800000000.00 s behind 1 1 0"
 }
-
-type Digits = Int where 1 <= it <= 18
 
 test "every table shows a time of any size in full" (digits: Digits) {
   length = 10.pow(digits) - 1
-  request = "web - 0 {length}, db web {2 * length} {3 * length} @x"
+  records = samples.requests(["web - 0 {length}, db web {2 * length} {3 * length} @x"])
   time = units.time(length)
-  expect figures_after("", [request])[2].starts_with("web the usual 2 1 {time} 100% ")
-  expect figures_after("\r", [request])[4] == "db db {time} 100% 100% {time}"
-  expect figures_after("r", [request])[3] == "r0 2 {time}"
-  expect figures_after("r\r", [request])[4] == "db db {time} {time}"
-  expect figures_after("c", [request])[3] == "x {units.time(2 * length)} ahead 1 1 0"
+  expect screen_after("", records).rows()[0].starts_with("web the usual 2 1 {time} 100% ")
+  expect screen_after("\r", records).rows()[0] == "db db {time} 100% 100% {time}"
+  expect screen_after("r", records).rows()[0] == "r0 2 {time}"
+  expect screen_after("r\r", records).rows_with_bars()[1].replace("█", "").trim()
+    == "db db {time} {time}"
+  expect screen_after("c", records).rows()[0] == "x {units.time(2 * length)} ahead 1 1 0"
 }
 
 test "the title gives way to the counts" {
-  requests = samples.requests(List.filled(1000, "web - 0 9"))
-  var app = App(Capture(requests + requests)), session = ui.Session.new((80, 24))
-  text = session.render((edit provider) => with ui.View = edit provider { show(edit app) }).text()
-  expect text.contains("1,000 calls in 1,000 requests (1,000 copies ignored)")
+  records = samples.requests(List.filled(1000, "web - 0 9"))
+  expect screen_after("", records + records)
+    .title()
+    .ends_with("1,000 calls in 1,000 requests (1,000 copies ignored)")
 }
 
 test "the histogram spans all of the page's requests, whatever range is chosen" {
-  expect whole_screen_after(each("", "d4ms\r"))[2..5]
+  expect screen_after(each("", "d4ms\r"), shop()).histogram()
     == ["█ █ █ █", "█ █ █ █", "2.0 ms durations, on a log scale 10.0 ms"]
 }
 
 test "a short terminal gives its rows to the groups" {
-  var app = App(Capture(samples.requests(shop))), session = ui.Session.new((80, 12))
-  text = session.render((edit provider) => with ui.View = edit provider { show(edit app) }).text()
-  expect text.contains("cart cart") and not text.contains("log scale")
+  screen = screen_after("", shop(), (80, 12))
+  expect screen.text().contains("cart cart") and screen.histogram() == []
 }
-
-type Extent = Int where 1 <= it <= 100
 
 test "no keys or clicks break any screen, at any size" (
   first: samples.Messy,
@@ -707,32 +671,21 @@ test "no keys or clicks break any screen, at any size" (
   choices: List<u8>,
   size: (Extent, Extent),
 ) {
-  var app = App(Capture([first.record()] + rest.map(call => call.record())))
-  var session = ui.Session.new(size)
-  _ = session.render((edit provider) => with ui.View = edit provider { show(edit app) })
-  for choice in choices.first_items(60) {
-    events = session.active_events().filter(event => event is not :key(:char('q'), _))
-    session.send_event(events[choice % events.size])
-    _ = session.render((edit provider) => with ui.View = edit provider { show(edit app) })
-  }
+  var driver = Driver([first.record()] + rest.map(call => call.record()), size)
+  _ = driver.press("")
+  for choice in choices.first_items(60) { driver.press_any(choice) }
 }
 
 test "every call is on its request's timeline" (first: samples.Messy, rest: List<samples.Messy>) {
-  capture = Capture([first.record()] + rest.first_items(30).map(call => call.record()))
+  records = [first.record()] + rest.first_items(30).map(call => call.record())
+  capture = Capture(records)
   var seen = 0
   for group_row, group in groups.find(capture.requests, Filter {}.apply(capture.requests).chosen) {
     for request_row in 0..group.members.size {
-      var app = App(capture), session = ui.Session.new((140, 45))
-      session.send_keys(down.repeat(group_row) + "r" + down.repeat(request_row) + "\r")
-      frame = session.render((edit provider) => with ui.View = edit provider { show(edit app) })
-      seen += frame.text()
-        .lines()
-        .count(
-          line => line.contains(" op")
-            and line.contains(" µs ")
-            and not line.contains(" on m")
-            and not line.contains(" in ")
-        )
+      keys = down.repeat(group_row) + "r" + down.repeat(request_row) + "\r"
+      seen += screen_after(keys, records, (140, 45))
+        .rows()
+        .count(row => row.contains(" op") and row.contains(" µs "))
     }
   }
 
@@ -746,15 +699,12 @@ fn micros_on(line: Str) -> Int {
 
 // Checks the level that these keys lead to, and opens each row that's marked as having more.
 // Returns the service of each call that has a row on those levels.
-fn walk_levels(capture: Capture, keys: Str, opened: Int?) -> List<Text> {
-  var app = App(capture), session = ui.Session.new((140, 30))
-  session.send_keys(keys)
-  frame = session.render((edit provider) => with ui.View = edit provider { show(edit app) })
-  lines = frame.text().lines().map(line => line.words().list().join(" "))
-  rows = lines[5..lines.find_where(line => line.is_empty()) else panic("the rows fit")]
+fn walk_levels(records: [Record], keys: Str, opened: Int?) -> List<Text> {
+  screen = screen_after(keys, records, (140, 30))
+  rows = screen.rows()
 
   // A row that has no share shows no time on the path, but only a length.
-  whole = micros_on(lines[3])
+  whole = micros_on(screen.summary())
   expect rows.filter(row => row.contains("%")).sum(row => micros_on(row)) == whole
   expect opened is none or opened == whole
 
@@ -770,7 +720,7 @@ fn walk_levels(capture: Capture, keys: Str, opened: Int?) -> List<Text> {
         0
       }
 
-      found.append(walk_levels(capture, keys + down.repeat(at) + "\r", time))
+      found.append(walk_levels(records, keys + down.repeat(at) + "\r", time))
     }
   }
 
@@ -789,14 +739,14 @@ test "on the screens, each level adds up, and every call can be opened down to" 
     record.service = "call{at}"
   }
 
-  capture = Capture(records)
-  main = capture.requests[0].main_call().record
-  found = walk_levels(capture, "\ra", main.duration_us) + [Text(main.service)]
+  main = Capture(records).requests[0].main_call().record
+  found = walk_levels(records, "\ra", main.duration_us) + [Text(main.service)]
   expect found.sorted() == records.map(record => Text(record.service)).sorted()
 }
 
 test "a trail that's too long keeps its end" {
   (long, longer) = ("a".repeat(20), "b".repeat(20))
-  shown = screen_after("\r\r", ["{long} - 0 90, {longer} {long} 0 90, db {longer} 1 2"])
-  expect shown[1].starts_with("…aaa") and shown[1].ends_with(" › {longer} {longer}")
+  records = samples.requests(["{long} - 0 90, {longer} {long} 0 90, db {longer} 1 2"])
+  trail = screen_after("\r\r", records).heading()[0]
+  expect trail.starts_with("…aaa") and trail.ends_with(" › {longer} {longer}")
 }
