@@ -20,7 +20,8 @@ test "the path is found after the clocks are corrected" {
 // A call that its caller made some time after the last one had ended.
 data Step { machine: Few, pause: Instant, length: Instant }
 
-// The page's own clock is right, and no call times out. view.tests shows that both matter.
+// The page's own clock is right, and no call times out. clocks_on_screen.tests shows that both
+// matter.
 test "a callee's clock that's far out takes none of the calls made in turn off the path" (
   drawn: List<List<Step>>,
   is_ahead: Bool,

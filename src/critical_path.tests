@@ -1,3 +1,4 @@
+import ./driver { first_level }
 import ./records { Record }
 import ./samples { Few, Messy, Several }
 import ./tree
@@ -41,6 +42,11 @@ test "the path goes down into children" {
 
 test "a call that outlives its caller is charged until the caller gave up" {
   expect path("web - 0 100, a web 10 500, db a 20 490, late a 491 499") == "web 10, a 10, db 80"
+}
+
+test "a call that was given up on is charged throughout, if it outlasts its fallback" {
+  request = "web - 0 100 @web, pricing web 1 140 @pricing, fallback web 50 99 @fallback"
+  expect first_level(samples.requests_in_ms([request])) == "pricing 99.0 ms, own 1.0 ms"
 }
 
 test "an async call is never waited for" {

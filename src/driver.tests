@@ -25,6 +25,16 @@ pub fn screen_after(keys: Str, records: [Record], size: (Int, Int) = (80, 24)) -
   driver.press(keys)
 }
 
+// Opens the first group, and returns the operation and the time of each row that held the page up,
+// as in "item 58.0 ms, own 2.0 ms".
+pub fn first_level(records: [Record]) -> Text {
+  screen_after("\r", records)
+    .rows()
+    .filter(row => row.contains("%"))
+    .map(row => row.trim_prefix("› ").words().list()[1..4].join(" ").replace("time)", "own"))
+    .join(", ")
+}
+
 // A running program, for a test that looks at one screen before it presses more keys.
 pub type Driver { pub readonly app: App, session: ui.Session }
 

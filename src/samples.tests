@@ -24,18 +24,22 @@ pub fn request(name: Str, calls: Str) -> List<Record> {
   })
 }
 
-// The same, with the times in milliseconds.
-pub fn request_in_ms(name: Str, calls: Str) -> List<Record> {
-  request(name, calls).map(call => Record {
+// Reads several requests, which are named r0, r1 and so on.
+pub fn requests(texts: [Text]) -> List<Record> {
+  List.filled_by(texts.size, at => request("r{at}", texts[at])).join([])
+}
+
+// These two read the same notation, with the times in milliseconds.
+pub fn request_in_ms(name: Str, calls: Str) -> List<Record> { in_ms(request(name, calls)) }
+
+pub fn requests_in_ms(texts: [Text]) -> List<Record> { in_ms(requests(texts)) }
+
+fn in_ms(records: [Record]) -> List<Record> {
+  records.map(call => Record {
     ..call,
     start_us: call.start_us * 1000,
     duration_us: call.duration_us * 1000,
   })
-}
-
-// Reads several requests, which are named r0, r1 and so on.
-pub fn requests(texts: [Text]) -> List<Record> {
-  List.filled_by(texts.size, at => request("r{at}", texts[at])).join([])
 }
 
 const digits = ascii_set("0123456789")

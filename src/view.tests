@@ -329,296 +329,10 @@ test "when nothing matches, it says so and there's nothing to open" {
   expect screen_after("d1s\r\rr", shop()) == screen_after("d1s\r", shop())
 }
 
-test "c lists the clocks, with the largest correction first" {
-  screen = screen_after("c", shop())
-  expect screen.heading() == ["Corrected 1 of 2 clocks"]
-  expect screen.column_titles() == "Machine Clock Calls Out of place Moved apart"
-  expect screen.rows() == ["x 500.0 ms ahead 1 1 0", "main left alone 1 1 0"]
-
-  behind = samples.requests(["web - 1000 1100, db web 0 100 @x"])
-  expect screen_after("c", behind).rows()[0] == "x 1.0 ms behind 1 1 0"
-  expect screen_after("c", samples.requests(["web - 0 9"])).rows() == ["main no evidence 0 0 0"]
-}
-
-// A request whose page runs from 0 to 100 ms, and makes these calls. Each is written as "SERVICE
-// START END", in milliseconds, and perhaps "async". Each service has a machine of its own.
-fn page(calls: [Str]) -> Text {
-  written = calls.map(call => {
-    words = call.words().list()
-    ", {words[0]} web {words[1]}000 {words[2]}000 @{words[0]} {words[3..].join(" ")}"
-  })
-
-  "web - 0 100000 @web" + written.join("")
-}
-
-// Returns the name and the time of each row on the first level that held the page up.
-fn first_level(requests: [Text]) -> Text {
-  rows = screen_after("\r", samples.requests(requests)).rows().filter(row => row.contains("%"))
-  rows
-    .map(row => row.trim_prefix("› ").words().list()[1..4].join(" ").replace("time)", "own"))
-    .join(", ")
-}
-
-// Returns each clock that was corrected, and by how much.
-fn corrected(requests: [Text]) -> List<Text> {
-  screen_after("c", samples.requests(requests))
-    .rows()
-    .filter(row => row.contains(" ahead ") or row.contains(" behind "))
-    .map(row => row.words().list()[..4].join(" "))
-}
-
-// Returns each call that was moved, and by how many microseconds.
-fn moved(request: Str) -> List<Text> {
-  Capture(samples.requests([request])).requests[0].calls
-    .filter(call => call.shift != 0)
-    .map(call => "{call.record.service} by {call.shift}")
-}
-
-test "timeouts aren't taken for a bad clock, even if every request has one" {
-  on_time = page(["catalog 1 59", "pricing 60 99"])
-  timed_out = page(["catalog 1 59", "pricing 60 140"])
-  ten = List.filled(9, on_time) + [timed_out]
-  expect corrected(ten) == [] and corrected([timed_out]) == []
-  expect first_level(ten) == "catalog 58.0 ms, pricing 39.1 ms, own 2.9 ms"
-  expect first_level([timed_out]) == "catalog 58.0 ms, pricing 40.0 ms, own 2.0 ms"
-}
-
-test "a call that timed out is still counted as out of place" {
-  expect screen_after("c", samples.requests([page(["pricing 60 140"])])).rows()[0]
-    == "pricing left alone 1 1 0"
-}
-
-test "a corrected call doesn't land on the call before it, or the one after it" {
-  ahead = page(["catalog 1 51", "pricing 5052 5098"])
-  behind = page(["catalog -4999 -4949", "pricing 52 98"])
-  with_async = page(["catalog 1 51", "pricing 5052 5098", "analytics 53 353 async"])
-  expect first_level([each(ahead, behind, with_async)])
-    == "catalog 50.0 ms, pricing 46.0 ms, own 4.0 ms"
-
-  expect moved(ahead) == ["pricing by -5001000"] and moved(with_async) == ["pricing by -5001000"]
-  expect moved(behind) == ["catalog by 5001000"]
-}
-
-test "a call is centered if every shift that fits overlaps its sibling" {
-  crowded = page(["catalog 1 99", "pricing 5001 5041"])
-  expect moved(crowded) == ["pricing by -4971000"]
-  expect first_level([crowded]) == "catalog 98.0 ms, own 2.0 ms"
-}
-
-test "a call isn't moved more than twice the least to clear its sibling" {
-  early = page(["catalog 1 31", "pricing -2 8"])
-  expect moved(early) == ["pricing by 4000"]
-  expect first_level([early]) == "own 70.0 ms, catalog 30.0 ms"
-}
-
-// The next two show where the clock rules give the wrong answer, as README.md warns. In truth the
-// page waited 50 ms for the catalog, and then for pricing.
-test "if the page's own clock is the bad one, a correction can hide a call" {
-  request: Text = "web - 5000000 5100000 @web, catalog web 1000 51000 @catalog, "
-    + "pricing web 52000 98000 @pricing"
-
-  // Every clock is as far out of place as the others, so the caller's is taken as right.
-  expect corrected([request]) == ["catalog 5.02 s behind", "pricing 4.98 s behind"]
-  expect first_level([request]) == "own 50.0 ms, catalog 50.0 ms"
-}
-
-test "timeouts on a bad clock can pull its calls onto the one before them" {
-  on_time = page(["catalog 1 51", "pricing 5052 5098"])
-  timed_out = page(["catalog 1 51", "pricing 5052 5130"])
-  ten = List.filled(9, on_time) + [timed_out]
-  expect corrected(ten) == ["pricing 5.04 s ahead"]
-  expect first_level(ten) == "own 50.8 ms, pricing 49.2 ms"
-}
-
-test "timeouts can decide which way a bad clock moves" {
-  fitting = List.filled(82, page(["pricing 52 98"]))
-  early = List.filled(6, page(["pricing -1 45"]))
-  timed_out = List.filled(12, page(["pricing 52 144"]))
-  expect corrected(fitting + early) == ["pricing 1.5 ms behind"]
-  expect corrected(fitting + early + timed_out) == ["pricing 48.0 ms ahead"]
-}
-
-test "a call that was given up on is charged throughout, if it outlasts its fallback" {
-  expect first_level([page(["pricing 1 140", "fallback 50 99"])]) == "pricing 99.0 ms, own 1.0 ms"
-}
-
 test "a filter for slow requests can miss one whose root was lost" {
   expect screen_after("d80ms\r", samples.requests(["a lost 0 50000, b lost 50000 100000"]))
     .filter()
     .ends_with(" 0 requests")
-}
-
-// 100 requests that each call pricing from 30 to 70 ms. Its clock is `usual` ms ahead, or `odd` in
-// three of them. With `has_more`, pricing calls a cache on its own machine, and the page calls ads.
-fn pricing_requests(usual: Int, odd: Int, has_more: Bool = false) -> List<Text> {
-  List.filled_by(100, at => {
-    start = 30_000 + 1000 * if at < 3 { odd } else { usual }
-    var text = "web - 0 100000 @web-1, pricing web {start} {start + 40_000} @pricing-1"
-    if has_more {
-      text.add(", cache pricing {start + 1000} {start + 11_000} @pricing-1")
-      text.add(", ads web 1000 11000 @ads-1")
-    }
-
-    text
-  })
-}
-
-// Returns the heading and the rows of the list of clocks, after these keys have set a filter.
-fn clock_list_for(requests: [Text], keys: Str = "") -> List<Text> {
-  screen = screen_after(keys + "c", samples.requests(requests))
-  screen.heading() + screen.rows()
-}
-
-test "a clock varies if it has no correction but calls were moved, whatever the filter is" {
-  expect clock_list_for(pricing_requests(0, 5000), each("", "ssss", "d1s\r", "p" + down + "\r"))
-    == [
-      "Corrected 0 of 2 clocks, and moved 3 calls apart",
-      "pricing-1 varies 100 3 3",
-      "web-1 left alone 100 3 0",
-    ]
-}
-
-test "a call that only moved along with its caller is moved apart too" {
-  expect clock_list_for(pricing_requests(0, 5000, has_more: true)) == [
-    "Corrected 0 of 3 clocks, and moved 6 calls apart",
-    "pricing-1 varies 100 3 6",
-    "ads-1 left alone 100 0 0",
-    "web-1 left alone 200 3 0",
-  ]
-}
-
-test "on a corrected clock, only the calls with another shift are moved apart" {
-  expect clock_list_for(pricing_requests(5000, 10_000)) == [
-    "Corrected 1 of 2 clocks, and moved 3 calls apart",
-    "pricing-1 5.00 s ahead 100 100 3",
-    "web-1 left alone 100 100 0",
-  ]
-
-  expect clock_list_for(pricing_requests(5000, 5000))
-    == ["Corrected 1 of 2 clocks", "pricing-1 5.00 s ahead 100 100 0", "web-1 left alone 100 100 0"]
-}
-
-test "async calls and calls in strays are moved apart too, and the most come first" {
-  steady: Text = "web - 0 100 @w, a web 1 99 @x, b web 1 99 @y"
-  with_async: Text = "web - 0 100 @w, b web 530 570 @y, mail web 600 900 @y async"
-  with_stray: Text = "web - 0 100 @w, lost gone 0 100 @w, a lost 530 570 @x"
-  expect clock_list_for([steady, with_async, with_stray]) == [
-    "Corrected 0 of 3 clocks, and moved 3 calls apart",
-    "y varies 2 1 2",
-    "x varies 2 1 1",
-    "w left alone 4 2 0",
-  ]
-
-  expect clock_list_for([steady, with_stray])[0]
-    == "Corrected 0 of 3 clocks, and moved 1 call apart"
-}
-
-test "a correction comes before any number of calls moved apart" {
-  requests = pricing_requests(0, 5000) + ["web - 0 100 @web-1, tax web -1 99 @tax-1"]
-  expect clock_list_for(requests)[1..3] == ["tax-1 1 µs behind 1 1 0", "pricing-1 varies 100 3 3"]
-}
-
-// 1,000 requests in which the page calls the catalog and then pricing, which calls the database.
-// Just once, the catalog calls the database too, and that call starts after the catalog has ended.
-fn with_one_late_call(timeouts: Size, more_calls: Str = "") -> List<Text> {
-  List.filled_by(1000, at => {
-    pricing_end = if 0 < at <= timeouts { 125_000 } else { 95_000 }
-    late: Str = if at == 0 { ", db2 catalog 42000 72000 @db-1" } else { "" }
-    "web - 0 100000 @web-1, catalog web 1000 41000 @cat-1, pricing web 45000 {pricing_end} "
-      + "@price-1, db pricing 47000 92000 @db-1{late}{more_calls}"
-  })
-}
-
-test "one late call doesn't move right clocks in every request" {
-  requests = with_one_late_call(timeouts: 2)
-  expect clock_list_for(requests)[0] == "Corrected 0 of 4 clocks, and moved 1 call apart"
-  expect first_level(requests) == "pricing 50.0 ms, catalog 40.0 ms, own 10.0 ms"
-}
-
-test "one late call doesn't move a right clock beside a bad one" {
-  requests = with_one_late_call(timeouts: 0, more_calls: ", ads web 5002000 5002500 @ads-1")
-  expect corrected(requests) == ["ads-1 4.96 s ahead"]
-  expect first_level(requests) == "pricing 50.0 ms, catalog 40.0 ms, own 9.5 ms, ads 500 µs"
-}
-
-test "machines that share a bad clock are corrected, though nearly all of their calls agree" {
-  queries = List.filled_by(30, at => ", db{at} pricing {5053 + at}000 {5053 + at}500 @db")
-  requests = List.filled(100, page(["catalog 1 51", "pricing 5052 5098"]) + queries.join(""))
-  expect clock_list_for(requests)[0] == "Corrected 2 of 4 clocks"
-  expect corrected(requests) == ["pricing 5.00 s ahead", "db 4.99 s ahead"]
-  expect first_level(requests) == "catalog 50.0 ms, pricing 46.0 ms, own 4.0 ms"
-}
-
-// This many lookups of 0.5 ms, a millisecond apart.
-fn lookups(count: Size, first_ms: Int) -> Text {
-  List
-    .filled_by(count, at => ", db{at} web {first_ms + at}000 {first_ms + at}500 =lookup @db")
-    .join("")
-}
-
-// 200 requests whose search is recorded as starting 60 ms before the page did.
-fn early_searches(lookup_count: Size) -> List<Text> {
-  List.filled(200, page(["db -60 0 =search"]) + lookups(lookup_count, 1))
-}
-
-test "a call that starts before its caller is moved, however many others fit" {
-  expect first_level(early_searches(19)) == "search 60.0 ms, own 30.5 ms, lookup 9.5 ms"
-  expect first_level(early_searches(30)) == "search 60.0 ms, own 25.0 ms, lookup 15.0 ms"
-  expect clock_list_for(early_searches(19))[..2]
-    == ["Corrected 0 of 2 clocks, and moved 4,000 calls apart", "db varies 4,000 200 4,000"]
-}
-
-test "if more than a twentieth start before their callers, it's the clock that's corrected" {
-  expect clock_list_for(early_searches(18))[..2]
-    == ["Corrected 1 of 2 clocks", "db 70.8 ms behind 3,800 200 0"]
-}
-
-test "one call that starts late doesn't move twenty that fit" {
-  request = page(["catalog 1 59", "db 101 106 =write"]) + lookups(20, 62)
-  expect moved(request) == []
-  expect first_level([request]) == "catalog 58.0 ms, own 32.0 ms, lookup 10.0 ms"
-}
-
-test "the note below the clocks explains the last column, and fits" {
-  expect screen_after("c", shop())
-    .text()
-    .contains("Moved apart counts a machine's calls whose final shift differs from its correction.")
-}
-
-// The list is worked out here from where each call ended up. The steady and drifted requests
-// often disagree about a clock, so that a call is moved apart even if there are few messy ones.
-test "the list of clocks accounts for every call's shift" (
-  messy: List<samples.Messy>,
-  drifted: (samples.Few, samples.Few, samples.Instant),
-) {
-  (from, to, start) = drifted
-  steady = "web - 0 30 @m{from}, a web 0 30 @m{to}"
-  records = messy.map(call => call.record())
-    + samples.request("steady", steady)
-    + samples.request("drifted", "web - 0 30 @m{from}, a web {start} {start + 9} @m{to}")
-
-  capture = Capture(records)
-  calls = capture.requests.flat_map(request => request.calls)
-  ranked = calls
-    .group_by(call => copy call.record.machine)
-    .map((machine, own) => {
-      clock = capture.corrections.first_where(clock => clock.machine == machine)
-        else panic("every machine is listed")
-      (-clock.shift.abs(), -own.count(call => call.shift != clock.shift), copy machine)
-    })
-    .sorted()
-
-  screen = screen_after("c", records)
-  for at, (size, apart, machine) in ranked {
-    row = screen.rows()[at]
-    expect row.starts_with("{machine} ") and row.ends_with(" {-apart}")
-    expect row.contains(" {units.time(-size)} ") == (size != 0)
-    expect row.contains(" varies ") == (size == 0 and apart != 0)
-  }
-
-  total = -ranked.sum(clock => clock.1)
-  note: Text = if total == 0 { "" } else { ", and moved {total.with_noun("call", "calls")} apart" }
-  expect screen.heading()[0].ends_with("of {ranked.size.with_noun("clock", "clocks")}{note}")
 }
 
 test "the title counts the records that were copies" {
