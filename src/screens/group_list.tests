@@ -1,7 +1,80 @@
-// Reading all of a group's services, driven by the keys.
-import ./driver { Driver, Screen, bare_escape, down, left, page_down }
-import ./records { Record }
-import ./samples
+// The list of groups, and a group's description: under the table, and in full after v.
+import ../capture { Capture }
+import ../driver { Driver, Screen, bare_escape, down, left, page_down, screen_after }
+import ../filter { Filter }
+import ../groups
+import ../records { Record }
+import ../samples { shop }
+
+test "the groups are ranked by their total time" {
+  screen = screen_after("", shop())
+  expect screen.title() == "What the request waited for 17 calls in 4 requests"
+  expect screen.heading() == []
+  expect screen.column_titles() == "Page Services Requests Median Time Waited most for"
+  expect screen.rows() == [
+    "home +db 1 10.0 ms 53% 40% db db",
+    "home the usual 4 2 2.0 ms 32% 50% ads ads",
+    "cart the usual 4 1 3.0 ms 16% 67% cart cart",
+  ]
+}
+
+test "the selected group's services are listed" {
+  expect screen_after("", shop()).details().has("5 services: ads db home item price")
+  expect screen_after(down + down, shop()).details().has("4 services: cart price rates tax")
+}
+
+test "a short terminal gives its rows to the groups" {
+  screen = screen_after("", shop(), (80, 12))
+  expect screen.text().contains("cart cart") and screen.histogram() == []
+}
+
+// The load balancer that called these keeps no records.
+fn lost_roots() -> List<Record> {
+  samples.requests([
+    "web lb 0 100000 =/product, catalog web 1000 91000 @cat-1",
+    "web lb 0 100000 =/search, catalog web 1000 91000 @cat-1",
+  ])
+}
+
+test "groups whose roots were lost are told apart by their first calls" {
+  rows = screen_after("", lost_roots(), (120, 24)).rows()
+  expect rows[0].starts_with("(unknown page) web /product the usual 2 ")
+  expect rows[1].starts_with("(unknown page) web /search the usual 2 ")
+  expect screen_after("", lost_roots()).details()[0] == "(unknown page) web /product: the usual 2"
+  expect screen_after(down, lost_roots()).details()[0] == "(unknown page) web /search: the usual 2"
+}
+
+test "an unknown page's first call takes the room that there is, and a page's name doesn't" {
+  name = "/" + "x".repeat(60)
+  records = samples.requests(["web lb 0 9 ={name}", "web - 0 5 ={name}"])
+  (wide, narrow) = (screen_after("", records, (200, 24)), screen_after("", records))
+  expect wide.rows()[0].starts_with("(unknown page) web {name} the usual 1 1 9 µs 64% ")
+  expect wide.rows()[1].starts_with("{name[..19]}… the usual 1 1 5 µs 36% ")
+  expect narrow.rows()[0].starts_with("(unknown page) web … the usual 1 1 9 µs 64% ")
+}
+
+test "the lines under the table give all that sets a group apart, so no two read the same" (
+  first: samples.Messy,
+  rest: List<samples.Messy>,
+) {
+  records = [first.record()] + rest.map(call => call.record())
+  capture = Capture(records)
+  var seen = Set<Text>()
+  for row, group in groups.find(capture.requests, Filter {}.apply(capture.requests).chosen) {
+    details = screen_after(down.repeat(row), records).details().join("\n")
+    request = capture.requests[group.members[0]]
+    call = request.main_call().record
+    expect details.contains(request.page()) and details.contains("{call.service} {call.operation}")
+    expect request.calls.all(other => details.contains(other.record.service))
+    expect seen.add(details)
+  }
+}
+
+test "requests whose roots were lost are one page, whatever their first calls" {
+  expect screen_after("p", lost_roots()).dialog().has("(unknown page) 2")
+  expect screen_after("p" + down + "\r", lost_roots()).filter().ends_with(" 2 requests")
+  expect screen_after("w", lost_roots()).summary().starts_with("2 chosen")
+}
 
 // A request for web /p that takes this long, and calls each of the services.
 fn calling(id: Str, duration: Int, services: [Text]) -> List<Record> {

@@ -1,8 +1,8 @@
 // The screens that compare slow requests with faster ones, driven by their keys.
-import ./driver { Digits, Driver, Extent, down, escape, left, right, screen_after }
-import ./records { Record }
-import ./samples { request_in_ms }
-import ./units
+import ../driver { Digits, Driver, Extent, down, escape, left, right, screen_after }
+import ../records { Record }
+import ../samples { request_in_ms }
+import ../units
 
 const one_hidden = "Hidden: 1 operation that held nothing up"
 
