@@ -12,6 +12,12 @@ test "records are gathered by request, and the slowest request is first" {
   expect summary == ["slow cart 1", "quick home 2"]
 }
 
+test "a request id that's used twice makes one request, timed by the longer" {
+  request = only_request("web - 0 100, db web 1 99, web - 9000 9300, db web 9001 9299")
+  expect request.calls.size == 4 and request.duration() == 300
+  expect request.path.all(piece => piece.call == request.main)
+}
+
 test "the path is found after the clocks are corrected" {
   request = only_request("web - 0 100, db web 510 590 @x")
   expect request.path.map(piece => Int(piece.span.length())) == [10, 80, 10]

@@ -2,7 +2,7 @@
 import ./capture { Capture }
 import ./driver { first_level, screen_after }
 import ./records { Record }
-import ./samples { requests, requests_in_ms }
+import ./samples { page, requests, requests_in_ms }
 
 // Returns each clock that was corrected, and by how much.
 fn corrected(records: [Record]) -> List<Text> {
@@ -19,9 +19,6 @@ fn moved(records: [Record]) -> List<Text> {
     .filter(call => call.shift != 0)
     .map(call => "{call.record.service} by {call.shift}")
 }
-
-// It runs for 100 ms.
-const page = "web - 0 100 @web"
 
 test "timeouts aren't taken for a bad clock, even if every request has one" {
   on_time = "{page}, catalog web 1 59 @catalog, pricing web 60 99 @pricing"
@@ -149,4 +146,37 @@ test "timeouts can decide which way a bad clock moves" {
   timed_out = List.filled(12, "{page}, pricing web 52 144 @pricing")
   expect corrected(requests_in_ms(fitting + early)) == ["pricing 1.5 ms behind"]
   expect corrected(requests_in_ms(fitting + early + timed_out)) == ["pricing 48.0 ms ahead"]
+}
+
+test "a bad clock behind a gateway can hide a call" {
+  web = "gateway - 0 100 @gate, web gateway 5001 5099 @web"
+  records = requests_in_ms(["{web}, catalog web 2 52 @catalog, pricing web 53 99 @pricing"])
+  expect corrected(records)
+    == ["catalog 5.02 s behind", "gate 5.00 s behind", "pricing 4.97 s behind"]
+
+  expect screen_after("\r\r", records).rows() == [
+    "catalog catalog 50.0 ms 51% 100% 50.0 ms",
+    "(own time) 48.0 ms 49%",
+    "Hidden: 1 operation that held nothing up",
+  ]
+}
+
+test "a clock that's reset partway hides a call in the requests that it was wrong for" {
+  right = "{page}, catalog web 1 59 =item @cat-1, pricing web 60 99 =quote @price-1"
+  ahead = "{page}, catalog web 1 59 =item @cat-1, pricing web 5060 5099 =quote @price-1"
+  records = requests_in_ms(List.filled(50, right) + List.filled(50, ahead))
+  expect screen_after("\r", records).rows() == [
+    "pricing quote 39.0 ms 39% 100% 39.0 ms",
+    "(own time) 32.0 ms 32%",
+    "catalog item 29.0 ms 29% 50% 58.0 ms",
+  ]
+
+  clocks = screen_after("c", records)
+  expect clocks.heading() == ["Corrected 0 of 3 clocks, and moved 50 calls apart"]
+  expect clocks.rows()[0] == "price-1 varies 100 50 50"
+}
+
+test "a call that lacks its async mark can be moved inside its caller, and take the blame" {
+  records = requests_in_ms(["{page}, catalog web 1 99 @cat-1, mail web 150 249 @mail-1"])
+  expect first_level(records) == "mail 99.0 ms, own 1.0 ms"
 }

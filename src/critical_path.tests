@@ -1,6 +1,6 @@
-import ./driver { first_level }
+import ./driver { first_level, screen_after }
 import ./records { Record }
-import ./samples { Few, Messy, Several }
+import ./samples { Few, Messy, Several, page }
 import ./tree
 
 // Returns the path below the first call, from its first piece to its last.
@@ -45,8 +45,24 @@ test "a call that outlives its caller is charged until the caller gave up" {
 }
 
 test "a call that was given up on is charged throughout, if it outlasts its fallback" {
-  request = "web - 0 100 @web, pricing web 1 140 @pricing, fallback web 50 99 @fallback"
+  request = "{page}, pricing web 1 140 @pricing, fallback web 50 99 @fallback"
   expect first_level(samples.requests_in_ms([request])) == "pricing 99.0 ms, own 1.0 ms"
+}
+
+test "the wait before a retry shows as the caller's own time" {
+  request = "{page}, catalog1 web 1 80 =item @cat-1, catalog2 web 51 99 =item @cat-1"
+  expect screen_after("\r", samples.requests_in_ms([request])).rows()
+    == ["(own time) 52.0 ms 52%", "catalog item 48.0 ms 48% 100% 63.5 ms"]
+}
+
+test "of two timeouts, the short one can hide the long one" {
+  request = "{page}, catalog web 1 150 =item @cat-1, pricing web 90 160 =quote @price-1"
+  records = samples.requests_in_ms([request])
+  on_path: List<Text> = ["(own time) 90.0 ms 90%", "pricing quote 10.0 ms 10% 100% 70.0 ms"]
+  expect screen_after("\r", records).rows()
+    == on_path + ["Hidden: 1 operation that held nothing up"]
+
+  expect screen_after("\ra", records).rows() == on_path + ["catalog item - 149.0 ms"]
 }
 
 test "an async call is never waited for" {

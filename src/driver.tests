@@ -132,6 +132,12 @@ fn tidy_rows(lines: [Text]) -> List<Text> {
   lines.map(line => tidy(line)).filter(row => not row.is_empty())
 }
 
+// A scroll bar touches the last figure, so it isn't a word of its own.
 fn without_bars(row: Str) -> Text {
-  row.words().filter(word => not word.chars.all(char => char is '─'..='▏')).join(" ")
+  row
+    .trim_suffix("┃")
+    .trim_suffix("│")
+    .words()
+    .filter(word => not word.chars.all(char => char is '─'..='▏'))
+    .join(" ")
 }

@@ -75,6 +75,57 @@ fn run_and_press(keys: Str) -> Screen {
   last_screen()
 }
 
+// README.md walks a newcomer through this file.
+const readme_calls = """
+  request,id,parent,service,operation,machine,start_us,duration_us,async
+  r1,a,,web,/product,web-1,0,100000,
+  r1,b,a,ads,select,web-1,2000,80000,
+  r1,c,a,catalog,item,web-1,2000,50000,
+  r1,d,c,catalog-db,select,db-1,5007000,40000,
+  r1,e,a,pricing,quote,web-1,53000,45000,
+  r1,f,a,analytics,track,web-1,99000,300000,true
+  r1,g,lost,tax,estimate,web-1,60000,9000,
+  """
+
+test "README.md's calls open on the catalog and pricing" {
+  give_files([readme_calls])
+  expect run_and_press("\r").rows() == [
+    "› catalog item 50.0 ms 50% 100% 50.0 ms",
+    "pricing quote 45.0 ms 45% 100% 45.0 ms",
+    "(own time) 5.0 ms 5%",
+    "(parent missing) tax estimate - 9.0 ms",
+    "Hidden: 2 operations that held nothing up",
+  ]
+}
+
+test "README.md's catalog opens on its database" {
+  give_files([readme_calls])
+  expect run_and_press("\r\r").rows()
+    == ["catalog-db select 40.0 ms 80% 100% 40.0 ms", "(own time) 10.0 ms 20%"]
+}
+
+test "README.md's database has its clock corrected" {
+  give_files([readme_calls])
+  screen = run_and_press("c")
+  expect screen.heading() == ["Corrected 1 of 2 clocks"]
+  expect screen.rows() == ["db-1 5.00 s ahead 1 1 0", "web-1 left alone 1 1 0"]
+}
+
+test "the demo's slowest requests compare as README.md shows" {
+  Env.arguments = ["--demo"]
+  screen = run_and_press("sssw")
+  expect screen.heading() == [
+    "Why slower: /checkout",
+    "51 chosen, average 712.5 ms · 149 faster, average 233.8 ms · gap 478.7 ms",
+  ]
+
+  expect screen.rows()[..3] == [
+    "fraud review 417.9 ms 11.9 ms +406.0 ms 0.86 vs 0.05",
+    "warehouse poll 77.4 ms 8.6 ms +68.9 ms 0.20 vs 0.03",
+    "price-db select 18.3 ms 9.8 ms +8.4 ms 0.16 vs 0.08",
+  ]
+}
+
 // The page waits for the catalog, but not for the analytics. `extra` is one more column's heading.
 fn with_analytics(heading: Str, extra: Str? = none) -> Text {
   (last_heading, last_cell) = if extra is some(name) { (",{name}", ",") } else { ("", "") }
@@ -99,6 +150,18 @@ test "the async column is heeded, and one that only starts with that word is ign
   give_files([each(with_analytics("async"), with_analytics("async", "async_depth"))])
   expect run_and_press("\r").rows()[..2]
     == ["catalog get 90.0 ms 90% 100% 90.0 ms", "(own time) 10.0 ms 10%"]
+}
+
+test "a column such as is_async is ignored, so the call that it marks takes the blame" {
+  give_files([with_analytics("is_async")])
+  expect run_and_press("\r").rows()[0] == "analytics track 98.0 ms 98% 100% 300.0 ms"
+}
+
+test "a file that's cut just before its last true loads, and that call is charged" {
+  rows = "r1,a,,web,/p,web-1,0,100000,\nr1,b,a,mail,send,web-1,60000,300000,"
+  give_files(["{header.trim()},async\n{rows}"])
+  expect run_and_press("\r").rows()
+    == ["(own time) 60.0 ms 60%", "mail send 40.0 ms 40% 100% 300.0 ms"]
 }
 
 // The page calls the catalog, which calls its database.

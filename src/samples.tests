@@ -42,6 +42,9 @@ fn in_ms(records: [Record]) -> List<Record> {
   })
 }
 
+// A first call that runs for 100 ms, for requests that are written in milliseconds.
+pub const page = "web - 0 100 =/p @web-1"
+
 const digits = ascii_set("0123456789")
 
 // Two home pages, of which one missed the cache, and a cart page with a lost record. The ads are
@@ -53,6 +56,12 @@ pub fn shop() -> List<Record> {
     "home - 0 2000, ads home 0 1000, item home 0 1000, price home 1000 2000",
     "cart - 0 3000, price cart 1000 2000, tax lost 1200 1800, rates tax 1300 1700",
   ])
+}
+
+// Two strays, one with no parent and one that's its own, and an async call that outlives the page.
+pub fn unjoined() -> List<Record> {
+  strays = "ping - 10 15 =send @web-1, cache cache 20 27 =get @web-1"
+  requests_in_ms(["{page}, {strays}, mail web 60 360 =send @web-1 async"])
 }
 
 pub type Few = Int where 0 <= it <= 2

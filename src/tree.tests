@@ -1,4 +1,5 @@
-import ./samples { Messy }
+import ./driver { screen_after }
+import ./samples { Messy, page }
 
 // Draws every tree, with a dot for each level of depth.
 fn drawn(text: Str) -> Text {
@@ -25,6 +26,13 @@ test "a loop is cut once, and what hangs from it stays attached" {
 
 test "calls with the same id are both kept, and the first gets the children" {
   expect drawn("web - 0 9, a web 1 4, a web 5 8, db a 2 3") == "web .a ..db .a"
+}
+
+test "a retry that reuses its call's id loses its children's time" {
+  tries = "catalog web 1 21 =item @cat-1, catalog web 25 99 =item @cat-1"
+  queries = "db1 catalog 2 20 =select @db-1, db2 catalog 26 98 =select @db-1"
+  expect screen_after("w", samples.requests_in_ms(["{page}, {tries}, {queries}"])).rows()
+    == ["catalog item 76.0 ms - - 2.00", "db select 18.0 ms - - 2.00", "web /p 6.0 ms - - 1.00"]
 }
 
 test "every call is in exactly one tree" (messy: List<Messy>) {

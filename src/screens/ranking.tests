@@ -77,6 +77,15 @@ test "a call whose parent is missing is listed, and can be opened" {
   expect inside.rows()[0].starts_with("rates rates 400 µs 67%")
 }
 
+test "each stray is marked with why it isn't joined, and the longest is first" {
+  expect screen_after("\r", samples.unjoined()).rows() == [
+    "(own time) 100.0 ms 100%",
+    "(parents loop) cache get - 7.0 ms",
+    "(extra root) ping send - 5.0 ms",
+    "Hidden: 1 operation that held nothing up",
+  ]
+}
+
 test "a trail that's too long keeps its end" {
   (long, longer) = ("a".repeat(20), "b".repeat(20))
   records = samples.requests(["{long} - 0 90, {longer} {long} 0 90, db {longer} 1 2"])

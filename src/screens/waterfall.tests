@@ -62,6 +62,14 @@ test "a timeline shows a call whose parent is missing, and doesn't charge it" {
   expect shown.text().contains("There's no record of its parent, lost.")
 }
 
+test "a timeline shows that an async call runs on, and says that nothing waited for it" {
+  screen = screen_after("r\r" + down, samples.unjoined())
+  mail = screen.rows_with_bars()[1]
+  expect mail.starts_with("mail send 300.0 ms - ─") and mail.ends_with("─›")
+  expect screen.details()
+    == ["mail send (mail) on web-1, from 60.0 ms. It's async, so nothing waited for it."]
+}
+
 test "a request with no root says so" {
   records = samples.requests(["cart lost 0 500"])
   expect screen_after("\r", records).heading()[0] == "(parent missing) cart cart"
