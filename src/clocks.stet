@@ -4,7 +4,7 @@
 // each machine's error is estimated from all of the calls to and from it, in every request.
 part proofs/clocks
 
-import ./leeway { Leeway, best_shift, is_enough_to_move }
+import ./leeway { Leeway, is_more_than_a_few }
 import ./records { Record }
 import ./siblings { Place }
 import ./span { Micros }
@@ -239,7 +239,7 @@ type Finding {
 }
 
 // A call that ends late may have timed out, so only the starts can show that a clock is wrong.
-fn Finding.is_suspect(self) -> Bool { is_enough_to_move(@started_outside, @judged_by) }
+fn Finding.is_suspect(self) -> Bool { is_more_than_a_few(@started_outside, @judged_by) }
 
 // A clock that looks right is taken as it is, though its turn to be set may not have come.
 fn Finding.known_shift(self) -> Micros? {
@@ -253,7 +253,7 @@ type Turn = (Bool, Int, Size)
 // behind the rest, since its other calls may yet show it to be right. Of those that wait, the first
 // is the one that's judged by the most.
 fn Finding.turn(self, machine: Machine, rank: Size) -> Turn {
-  waits = @is_suspect() and not is_enough_to_move(@started_outside, machine.crossings.size)
+  waits = @is_suspect() and not is_more_than_a_few(@started_outside, machine.crossings.size)
   (waits, if waits { -@judged_by } else { 0 }, rank)
 }
 
@@ -288,7 +288,7 @@ fn estimate(requests: [List<Call>], machines: [Machine]) -> List<Correction> {
           siblings.allowance_for(suspects),
           machine => findings[positions[machine]].known_shift(),
         )
-        shift = best_shift(machines[at].leeways(findings), 0, overlaps)
+        shift = leeway.correction(machines[at].leeways(findings), overlaps)
       }
 
       findings[at].shift = shift

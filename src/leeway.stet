@@ -33,7 +33,20 @@ fn Leeway.within(self, other: Leeway) -> Leeway? {
 fn Leeway.distance_from(self, shift: Micros) -> Micros { max(max(@low - shift, shift - @high), 0) }
 
 // A few odd calls say nothing about a clock. It takes more than a twentieth of them.
-pub fn is_enough_to_move(count: Int, total: Size) -> Bool { count > total / 20 }
+pub fn is_more_than_a_few(count: Int, total: Size) -> Bool { count > total / 20 }
+
+// Returns the correction for a clock that looks wrong. It's the shift that the most of its calls
+// allow, or 0 if that's nearly as good.
+pub fn correction(leeways: [Leeway], overlaps: [Leeway]) -> Micros {
+  // Calls that agree aren't moved.
+  claim if all_allow(leeways, 0) { result == 0 }
+
+  // If they can all be made to agree, any move does that.
+  claim if can_agree(leeways) and overlaps.is_empty() and result != 0 { all_allow(leeways, result) }
+
+  move = best_move(leeways, 0) else return 0
+  if is_more_than_a_few(move.gain, leeways.size) { move.clear_of(overlaps) } else { 0 }
+}
 
 // Returns the shift for the calls that `caller` waited for on one machine.
 //
@@ -49,9 +62,11 @@ pub fn shift_after_drift(caller: Span, calls: [Span], usual: Micros) -> Micros {
 
   if calls.all(call => caller.start <= call.start + usual <= caller.end) { return usual }
 
+  move = best_move(calls.map(call => Leeway.between(caller, call)), usual) else return usual
+
   // A queue can start a call late, but only a clock can start one early.
   is_surely_wrong = calls.any(call => call.start + usual < caller.start)
-  best_shift(calls.map(call => Leeway.between(caller, call)), usual, [], is_surely_wrong)
+  if is_surely_wrong or is_more_than_a_few(move.gain, calls.size) { move.middle } else { usual }
 }
 
 // With this shift, the call starts inside its caller, and ends there too unless it's too long to.
@@ -60,42 +75,43 @@ spec fn fits(caller: Span, call: Span, shift: Int) -> Bool {
     and (call.end + shift <= caller.end or call.end - call.start > caller.end - caller.start)
 }
 
-// Returns the shift that most of the calls allow, or `current` if that's nearly as good. If
-// `current` is surely wrong, it has to be just as good. Of the shifts that are equally good, it's
-// one that's in the fewest of `overlaps`.
-pub fn best_shift(
-  leeways: [Leeway],
-  current: Micros,
-  overlaps: [Leeway] = [],
-  is_surely_wrong: Bool = false,
-) -> Micros {
+// Where a clock could go, to fit as many of its calls as any shift can.
+type Move {
+  from: Micros,
+  gain: Int,           // How many more calls would fit.
+  runs: List<Leeway>,  // All of the shifts that fit that many.
+  reach: Leeway,       // The shifts that move it no more than twice the least that would do.
+  middle: Micros,      // The one to use if nothing else counts.
+}
+
+// Returns none if no shift fits more of the calls than `from` does. It's for the caller to decide
+// whether the gain is worth a move.
+fn best_move(leeways: [Leeway], from: Micros) -> Move? {
   // Calls that agree aren't moved.
-  claim if leeways.all(leeway => leeway.low <= current <= leeway.high) { result == current }
+  claim if all_allow(leeways, from) { result is none }
 
-  // If they can all be made to agree, any move does that.
-  claim if can_agree(leeways) and overlaps.is_empty() and (is_surely_wrong or result != current) {
-    every leeway in leeways { leeway.low <= result <= leeway.high }
-  }
+  // If they can all be made to agree, they do already, or else the move does that.
+  claim if can_agree(leeways) { all_allow(leeways, result?.middle else from) }
 
-  fitting = leeways.count(leeway => leeway.allows(current))
-  if fitting == leeways.size { return current }
+  fitting = leeways.count(leeway => leeway.allows(from))
+  if fitting == leeways.size { return none }
 
-  (best, votes) = Coverage(leeways).most_covered()
-  gain = votes - fitting
-  is_worth_it = if is_surely_wrong { gain > 0 } else { is_enough_to_move(gain, leeways.size) }
-  if not is_worth_it { return current }
+  (runs, votes) = Coverage(leeways).most_covered()
+  if votes <= fitting { return none }
 
   // The middle assumes that the network is as quick one way as the other. But a call that's only
   // just out of place shouldn't be sent to the middle of a long caller, so the move is at most
   // twice what's needed.
-  nearest = best.min_by(run => run.distance_from(current)) else panic("a call fits somewhere")
-  least = nearest.distance_from(current)
+  nearest = runs.min_by(run => run.distance_from(from)) else panic("a call fits somewhere")
+  least = nearest.distance_from(from)
   margin = min((nearest.high - nearest.low) / 2, least)
-  middle = if current < nearest.low { nearest.low + margin } else { nearest.high - margin }
-  if not overlaps.any(overlap => overlap.allows(middle)) { return middle }
+  middle = if from < nearest.low { nearest.low + margin } else { nearest.high - margin }
+  reach = Leeway { low: from - 2 * least, high: from + 2 * least }
+  Move { from, gain: votes - fitting, runs, reach, middle }
+}
 
-  reach = Leeway { low: current - 2 * least, high: current + 2 * least }
-  least_overlapping(best.filter_map(run => run.within(reach)), overlaps, middle, current)
+spec fn all_allow(leeways: [Leeway], shift: Int) -> Bool {
+  every leeway in leeways { leeway.low <= shift <= leeway.high }
 }
 
 // Some shift is in all of them.
@@ -105,23 +121,21 @@ spec fn can_agree(leeways: [Leeway]) -> Bool {
   }
 }
 
-// Of the shifts in `choices` that are in the fewest of `overlaps`, returns the nearest to `middle`,
-// and in a tie the nearer to `current`.
-fn least_overlapping(
-  choices: [Leeway],
-  overlaps: [Leeway],
-  middle: Micros,
-  current: Micros,
-) -> Micros {
+// Of the move's shifts that are within reach and in the fewest of `overlaps`, returns the nearest
+// to the middle, and in a tie the smaller move.
+fn Move.clear_of(self, overlaps: [Leeway]) -> Micros {
+  if not overlaps.any(overlap => overlap.allows(@middle)) { return @middle }
+
   // Any other shift could come nearer to the middle without entering an overlap.
-  candidates = [middle]
+  choices = @runs.filter_map(run => run.within(@reach))
+  candidates = [@middle]
     + choices.flat_map(choice => [choice.low, choice.high])
     + overlaps.flat_map(overlap => [overlap.low - 1, overlap.high + 1])
 
   (allowed, overlapped) = (Coverage(choices), Coverage(overlaps))
   candidates
       .filter(shift => allowed.count(shift) > 0)
-      .min_by(shift => (overlapped.count(shift), (shift - middle).abs(), (shift - current).abs()))
+      .min_by(shift => (overlapped.count(shift), (shift - @middle).abs(), (shift - @from).abs()))
     else panic("the middle is among the choices")
 }
 
