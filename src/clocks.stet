@@ -39,6 +39,10 @@ fn Machine.leeways(self, findings: [Finding]) -> List<Leeway> {
   @crossings.filter_map(crossing => crossing.leeway.plus(try findings[crossing.other].shift))
 }
 
+fn Machine.correction(self, shift: Micros) -> Correction {
+  Correction { machine: @name, shift, crossings: @crossings.size, misfits: @misfits() }
+}
+
 // Corrects every call of every request, and returns what was done to each machine's clock.
 pub fn adjust(edit requests: List<List<Call>>) -> List<Correction> {
   claim requests.size == (old requests).size
@@ -231,6 +235,31 @@ fn by_trust(machines: [Machine]) -> List<Size> {
   List<Size>.filled_by(machines.size, at => at).sorted_by(at => keys[at])
 }
 
+// Takes the most trustworthy clock as right, and spreads out from it. Each step sets one of the
+// neighboring clocks by those that are already set, so a bad clock is set late, by many. One that
+// looks wrong by only a few of its calls waits until the others have been set.
+fn estimate(requests: [List<Call>], machines: [Machine]) -> List<Correction> {
+  claim if no_start_is_outside(machines) {
+    every correction in result { correction.shift == 0 }
+  }
+
+  order = by_trust(machines)
+  var progress = Progress(machines, order)
+
+  // Machines that no call links to those that are set start again from their own most trustworthy.
+  for first in order {
+    progress.enqueue(first)
+    while progress.next_clock() is some(at) {
+      shift = progress.choose_shift(requests, at)
+      progress.set_clock(at, shift)
+    }
+  }
+
+  order.map(at => {
+    machines[at].correction(progress.findings[at].shift else panic("every machine is reached"))
+  })
+}
+
 // What's known so far about one machine's clock.
 type Finding {
   shift: Micros? = none,      // This is none until the clock is set.
@@ -241,72 +270,94 @@ type Finding {
 // A call that ends late may have timed out, so only the starts can show that a clock is wrong.
 fn Finding.is_suspect(self) -> Bool { is_more_than_a_few(@started_outside, @judged_by) }
 
+// A clock that's suspect for only a few of all its calls may yet be shown right by the others.
+fn Finding.must_wait(self, machine: Machine) -> Bool {
+  @is_suspect() and not is_more_than_a_few(@started_outside, machine.crossings.size)
+}
+
 // A clock that looks right is taken as it is, though its turn to be set may not have come.
 fn Finding.known_shift(self) -> Micros? {
   if @shift is none and @judged_by > 0 and not @is_suspect() { 0 } else { @shift }
 }
 
-// A clock's place in the queue to be set, where the least goes first.
-type Turn = (Bool, Int, Size)
+// A clock's place in the queue to be set, by what was known when it joined.
+type Turn { machine: Size, rank: Size, waits: Bool, judged_by: Size }
 
-// Clocks go by their `rank` in trust. But one that's suspect for only a few of all its calls waits
-// behind the rest, since its other calls may yet show it to be right. Of those that wait, the first
-// is the one that's judged by the most.
-fn Finding.turn(self, machine: Machine, rank: Size) -> Turn {
-  waits = @is_suspect() and not is_more_than_a_few(@started_outside, machine.crossings.size)
-  (waits, if waits { -@judged_by } else { 0 }, rank)
+// Clocks go by their rank in trust, except that those that wait go last. The first of those is the
+// one that's judged by the most calls.
+fn Turn.is_before(self, other: Turn) -> Bool {
+  if @waits != other.waits { return other.waits }
+  if @waits and @judged_by != other.judged_by { return @judged_by > other.judged_by }
+  @rank < other.rank
 }
 
-// Takes the most trustworthy clock as right, and spreads out from it. Each step sets the best of
-// the neighboring clocks by those that are already set, so a bad clock is set late, by many.
-fn estimate(requests: [List<Call>], machines: [Machine]) -> List<Correction> {
-  claim if no_start_is_outside(machines) {
-    every correction in result { correction.shift == 0 }
+// The clocks, partway through being set. The lists have an item for each machine.
+type Progress {
+  machines: [Machine],
+  positions: Map<Text, Size>,  // Each machine's, by its name.
+  ranks: List<Size>,           // The most trustworthy is 0.
+  findings: List<Finding>,
+  queue: Heap<Turn> = Heap(),
+  suspects: Size = 0,  // How many clocks have been suspect when their turns came.
+}
+  // If every call starts inside its caller, no clock is suspected or moved.
+  claim if no_start_is_outside(@machines) {
+    every finding in @findings { finding.started_outside == 0 and (finding.shift else 0) == 0 }
   }
 
-  order = by_trust(machines)
+fn Progress.new(machines: [Machine], most_trusted_first: [Size]) -> Progress {
   var ranks = List<Size>.filled(machines.size, 0)
-  for rank, at in order { ranks[at] = rank }
+  for rank, at in most_trusted_first { ranks[at] = rank }
 
-  positions = Map.of(order, at => (machines[at].name, at))
-  var findings = List.filled(machines.size, Finding {}), suspects = 0
-  var queue = Heap<(Turn, Size)>()
-  for first in order {
-    queue.push((findings[first].turn(machines[first], ranks[first]), first), (a, b) => a < b)
-    while queue.pop((a, b) => a < b) is some((turn, at)) {
-      // A clock is queued again whenever a neighbor is set, and only its latest turn counts.
-      if findings[at].shift is not none or turn != findings[at].turn(machines[at], ranks[at]) {
-        continue
-      }
+  Progress {
+    machines,
+    positions: Map.of(most_trusted_first, at => (machines[at].name, at)),
+    ranks,
+    findings: List.filled(machines.size, Finding {}),
+  }
+}
 
-      var shift: Micros = 0
-      if findings[at].is_suspect() {
-        suspects += 1
-        overlaps = siblings.overlaps(
-          requests,
-          machines[at].places,
-          siblings.allowance_for(suspects),
-          machine => findings[positions[machine]].known_shift(),
-        )
-        shift = leeway.correction(machines[at].leeways(findings), overlaps)
-      }
+fn Progress.enqueue(edit self, at: Size) {
+  finding = @findings[at]
+  waits = finding.must_wait(@machines[at])
+  turn = Turn { machine: at, rank: @ranks[at], waits, judged_by: finding.judged_by }
+  @queue.push(turn, (a, b) => a.is_before(b))
+}
 
-      findings[at].shift = shift
-      for crossing in machines[at].crossings {
-        findings[crossing.other].judged_by += 1
-        if not crossing.start.allows(shift) { findings[crossing.other].started_outside += 1 }
-      }
-
-      for other in Set.of(machines[at].crossings.map(crossing => crossing.other)) {
-        queue.push((findings[other].turn(machines[other], ranks[other]), other), (a, b) => a < b)
-      }
-    }
+// A clock is queued again whenever it's judged by more calls, and only its latest turn counts.
+fn Progress.next_clock(edit self) -> Size? {
+  while @queue.pop((a, b) => a.is_before(b)) is some(turn) {
+    finding = @findings[turn.machine]
+    if finding.shift is none and finding.judged_by == turn.judged_by { return turn.machine }
   }
 
-  order.map(at => Correction {
-    machine: machines[at].name,
-    shift: findings[at].shift else panic("every machine is reached"),
-    crossings: machines[at].crossings.size,
-    misfits: machines[at].misfits(),
-  })
+  none
+}
+
+fn Progress.choose_shift(edit self, requests: [List<Call>], at: Size) -> Micros {
+  if not @findings[at].is_suspect() { return 0 }
+
+  @suspects += 1
+  overlaps = siblings.overlaps(
+    requests,
+    @machines[at].places,
+    siblings.allowance_for(@suspects),
+    machine => @findings[@positions[machine]].known_shift(),
+  )
+
+  leeway.correction(@machines[at].leeways(@findings), overlaps)
+}
+
+// Its neighbors are now judged by their calls with it too, and so they're queued.
+fn Progress.set_clock(edit self, at: Size, shift: Micros) {
+  proved require if no_start_is_outside(@machines) { shift == 0 }
+
+  @findings[at].shift = shift
+  for crossing in @machines[at].crossings {
+    edit neighbor = @findings[crossing.other]
+    neighbor.judged_by += 1
+    if not crossing.start.allows(shift) { neighbor.started_outside += 1 }
+  }
+
+  for other in Set.of(@machines[at].crossings.map(crossing => crossing.other)) { @enqueue(other) }
 }
