@@ -24,7 +24,7 @@ pub type Screen =
 pub data Visit { screen: Frozen<Screen>, selected: Size = 0 }
 
 // An open dialog, with what's been chosen or typed in it so far.
-pub type Prompt = page(selected: Size, widest_name: Size) | durations(Text, BadRange?)
+pub type Prompt = page(selected: Text?) | durations(Text, BadRange?)
 
 pub type App {
   pub readonly capture: Frozen<Capture>,
@@ -98,12 +98,6 @@ pub fn App.narrow(edit self, take filter: Filter) {
   claim @current.screen.value is :groups(_)
 
   self = App.at_groups(@capture, filter)
-}
-
-// The dialog starts on the page that's in force. Its first row is for all pages.
-pub fn App.ask_for_page(edit self, widest_name: Size) {
-  at = if @filter.page is some(page) { @capture.pages.position(page) } else { none }
-  @prompt = :page(at.map(position => position + 1) else 0, widest_name)
 }
 
 pub fn App.select(edit self, row: Size) { @current.selected = row }

@@ -80,10 +80,7 @@ fn handle_off_path_key(edit app: App, shows_off_path: Bool) {
 }
 
 fn handle_filter_keys(edit app: App) {
-  if ui.is_pressed(:char('p'), help: "page") {
-    app.ask_for_page(prompts.widest_name(app.capture.value))
-  }
-
+  if ui.is_pressed(:char('p'), help: "page") { app.prompt = :page(app.filter.page) }
   if ui.is_pressed(:char('d'), help: "duration") { app.prompt = :durations("", none) }
   if ui.is_pressed(:char('s'), help: "slowest") {
     app.narrow(Filter { ..app.filter, durations: filter.next_slower(app.filter.durations) })

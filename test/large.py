@@ -87,6 +87,12 @@ def many_names():
             yield f"r{request},c{call},top,{called},{call * 1000},900"
 
 
+def many_pages():
+    """Each of 200,000 requests is for a page of its own, whose name is slow to measure."""
+    for request in range(200_000):
+        yield f"r{request},top,,web,/商品/{request:06}/レビュー,web-1,0,1000"
+
+
 def long_loop():
     """One request makes a million calls in turn, so its own time is in a million pieces."""
     yield "fast,top,,web,/p,web-1,0,5"
@@ -114,7 +120,7 @@ def time_keys(keyboard, keys, text):
 
 def explore(rows, steps):
     """Returns how many seconds each step took."""
-    with open("calls.csv", "w") as file:
+    with open("calls.csv", "w", encoding="utf-8") as file:
         file.write(HEADER)
         file.writelines(row + "\n" for row in rows())
 
@@ -186,6 +192,14 @@ load, *steps = explore(long_loop, [
     ("\r", "db select (c0) on db-1"),
 ])
 assert max(steps) < load, "a comparison or its timeline took longer than loading"
+
+load, *steps = explore(many_pages, [
+    ("", "200,000 calls in 200,000 requests"),
+    ("p", "Which page?"),
+    (WANDER * 2 + END, "/199999/"),
+    ("\r", "any duration · 1 request"),
+])
+assert max(steps) < load, "moving among the pages took longer than loading"
 
 explore(deep_chain, [
     ("", "100,000 calls in 1 request"),
