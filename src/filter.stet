@@ -1,4 +1,5 @@
 // Narrows the requests by page and by duration.
+import ./durations { Percent, durations_of, is_cut_at, shortest_first, start_of_slowest }
 import ./request { Request }
 import ./span { Micros }
 import ./units
@@ -14,8 +15,6 @@ pub fn Range.text(self) -> Text {
   high = @high else return "{units.time(@low)} or more"
   "{units.time(@low)} to {units.time(high)}"
 }
-
-pub type Percent = Int where 1 <= it <= 100
 
 pub type Durations =
   | all
@@ -39,20 +38,14 @@ pub fn Filter.apply(self, requests: [Request]) -> Selection {
   claim result.chosen.all_distinct(at => at)
   claim @has_range(requests, result.range)
 
-  page_durations = requests
-    .filter_map(request => {
-      if @admits_page(request) { request.duration() } else { none }
-    })
-    .sorted()
-
-  prove is_permutation(page_durations, durations_of(requests, @page))
+  page_durations = shortest_first(requests, @page)
   range = @durations.range(page_durations)
   var chosen = List<Size>()
   for at, request in requests {
     // The claim holds for the requests that have been looked at.
     invariant every done in 0..at { chosen.has(done) == passes(requests[done], @page, range) }
 
-    if @admits_page(request) and range.has(request.duration()) { chosen.push(at) }
+    if request.is_for(@page) and range.has(request.duration()) { chosen.push(at) }
   }
 
   Selection { page_durations, range, chosen }
@@ -69,20 +62,6 @@ pub spec fn Filter.has_range(self, requests: [Request], range: Range) -> Bool {
   }
 }
 
-// At least this share of the times reach `low`, and only those that tie with it take them past
-// that.
-spec fn is_cut_at(times: [Micros], percent: Int, low: Int) -> Bool {
-  share = times.size * percent
-  times.count(time => time >= low) * 100 >= share
-    and (share == 0 or times.count(time => time > low) * 100 < share)
-}
-
-pub spec fn durations_of(requests: [Request], page: Text?) -> List<Micros> {
-  requests
-    .filter(request => page is none or page == request.page())
-    .map(request => i128(request.calls[request.main].record.duration_us))
-}
-
 pub spec fn passes(request: Request, page: Text?, range: Range) -> Bool {
   duration = request.calls[request.main].record.duration_us
   (page is none or page == request.page())
@@ -90,33 +69,17 @@ pub spec fn passes(request: Request, page: Text?, range: Range) -> Bool {
     and if range.high is some(high) { duration <= high } else { true }
 }
 
-fn Filter.admits_page(self, request: Request) -> Bool { @page is none or @page == request.page() }
+fn Durations.range(self, times: [Micros]) -> Range {
+  proved require times.is_sorted()
 
-fn Durations.range(self, shortest_first: [Micros]) -> Range {
-  proved require shortest_first.is_sorted()
-
-  claim if self is :slowest(percent) { is_cut_at(shortest_first, percent, result.low) }
+  claim if self is :slowest(percent) { is_cut_at(times, percent, result.low) }
 
   match self {
     :all => Range {}
     :within(range) => range
-    :slowest(_) if shortest_first.is_empty() => Range {}
-    :slowest(percent) => {
-      count = (shortest_first.size * percent).ceil_div(100)
-      proof counts_around(shortest_first, shortest_first.size - count)
-      Range { low: shortest_first[shortest_first.size - count] }
-    }
+    :slowest(_) if times.is_empty() => Range {}
+    :slowest(percent) => Range { low: start_of_slowest(times, percent) }
   }
-}
-
-proof fn counts_around(times: [Micros], at: Int) {
-  require 0 <= at < times.size
-  require every later in 0..times.size {
-    every earlier in 0..later { times[earlier] <= times[later] }
-  }
-
-  claim times.count(time => time >= times[at]) >= times.size - at
-  claim times.count(time => time > times[at]) < times.size - at
 }
 
 // Steps through ever smaller shares of the slowest requests, and then back to all of them.

@@ -1,4 +1,5 @@
 // Groups requests by the services that they passed through.
+import ./durations { median }
 import ./request { Request }
 import ./span { Micros }
 import ./tree { Label }
@@ -126,12 +127,12 @@ proof fn shapes_match_if_alike(a: Request, b: Request) {
 fn summarize(requests: [Request], members: [Size]) -> Group {
   claim result.members == members
 
-  durations = members.map(at => requests[at].duration()).sorted()
+  times = members.map(at => requests[at].duration()).sorted()
   Group {
     shape: shape_of(requests[members[0]]),
     members,
-    total: durations.sum(),
-    median: durations[(durations.size - 1) / 2],
+    total: times.sum(),
+    median: median(times),
     bottleneck: bottleneck(requests, members),
   }
 }

@@ -2,6 +2,7 @@
 // critical path. Calls are merged if the same chain of operations led to them.
 part proofs/profile
 
+import ./durations { duration_of }
 import ./request { Charge, Request, are_totaled, total_of_calls }
 import ./span { Micros }
 import ./tree { Call, Label, Link, OutlineRow }
@@ -72,11 +73,6 @@ pub fn Profile.new(requests: [Request], members: [Size]) -> Profile {
 pub spec fn Profile.has_all_of(self, requests: [Request], members: [Size]) -> Bool {
   @nodes[0].total == members.sum(at => duration_of(requests, at))
     and @nodes.sum(node => node.calls) == members.sum(at => call_count_of(requests, at))
-}
-
-spec fn duration_of(requests: [Request], at: Size) -> Int {
-  request = requests.get(at) else return 0
-  request.calls[request.main].record.duration_us
 }
 
 spec fn call_count_of(requests: [Request], at: Size) -> Int {

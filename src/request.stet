@@ -103,6 +103,9 @@ pub fn Request.page(self) -> Str {
   if @calls[@main].link is :root { @calls[@main].record.operation } else { unknown_page }
 }
 
+// Every request is for a page of none, which stands for all of them.
+pub fn Request.is_for(self, page: Text?) -> Bool { page is none or page == @page() }
+
 // Lists every call: the main tree, and then each stray one.
 pub fn Request.outline(self) -> List<OutlineRow> {
   claim @is_outlined_by(result)

@@ -1,5 +1,6 @@
 // The two sets of one page's requests that "why slower" compares.
-import ./filter { Range, durations_of, passes }
+import ./durations { duration_of, durations_of, is_in_fastest_half, median, shortest_first }
+import ./filter { Range, passes }
 import ./request { Request }
 import ./span { Micros }
 
@@ -65,30 +66,8 @@ fn Baseline.limit(self, requests: [Request], page: Str, range: Range) -> Micros 
 
   if self is :below_range { return range.low }
 
-  durations = requests
-    .filter_map(request => if request.page() == page { request.duration() } else { none })
-    .sorted()
-
-  prove is_permutation(durations, durations_of(requests, some(page)))
-  if durations.is_empty() { return 0 }
-
-  middle = (durations.size - 1) / 2
-  prove every time: Int {
-    (time <= durations[middle]) == is_in_fastest_half(time, durations)
-  } by {
-    shorter_than(durations, middle, time)
-  }
-
-  durations[middle] + 1
-}
-
-proof fn shorter_than(times: [Micros], at: Int, limit: Int) {
-  require 0 <= at < times.size
-  require every later in 0..times.size {
-    every earlier in 0..later { times[earlier] <= times[later] }
-  }
-
-  claim (limit <= times[at]) == (times.count(time => time < limit) <= at)
+  page_durations = shortest_first(requests, some(page))
+  if page_durations.is_empty() { 0 } else { median(page_durations) + 1 }
 }
 
 fn Side.new(requests: [Request], take members: List<Size>) -> Side {
@@ -121,21 +100,11 @@ spec fn Baseline.has(self, request: Request, requests: [Request], page: Str, ran
   }
 }
 
-// A time is no longer than the lower median exactly when fewer than half of the times are shorter.
-spec fn is_in_fastest_half(duration: Int, times: [Micros]) -> Bool {
-  times.count(time => time < duration) * 2 < times.size
-}
-
 // It lists some of these requests, each once, and has their total.
 pub spec fn Side.is_of(self, requests: [Request]) -> Bool {
   (every at in @members { at < requests.size })
     and @members.all_distinct(at => at)
     and @total == @members.sum(at => duration_of(requests, at))
-}
-
-pub spec fn duration_of(requests: [Request], at: Size) -> Int {
-  request = requests.get(at) else return 0
-  request.calls[request.main].record.duration_us
 }
 
 // Returns the chosen requests' average of some time, less the faster ones' average. To keep that

@@ -2,6 +2,7 @@
 part proofs/tally
 
 import ./critical_path { Piece }
+import ./durations { duration_of }
 import ./request { Request, own_time }
 import ./sides { Sides }
 import ./span { Micros }

@@ -53,8 +53,7 @@ spec fn has_grown_by(
 
 // Every instant of a request is some call's own time.
 pub proof fn all_time_is_duration(requests: [Request], members: [Size]) {
-  claim amount_in(requests, members, none, :time)
-    == members.sum(at => sides.duration_of(requests, at))
+  claim amount_in(requests, members, none, :time) == members.sum(at => duration_of(requests, at))
 
   prove every request in requests {
     amount_before(request, request.calls.size, none, :time)
