@@ -1,5 +1,5 @@
 // The dialog that lists the pages to narrow to. Here, a page of none stands for all of them.
-import bytes { Bytes }
+import bytes
 import extra/term_ui as ui
 import extra/tui
 import ../capture { Capture }
@@ -98,17 +98,14 @@ fn Layout.new(capture: Capture, widest: Size, selected: Str?, columns: Size, row
   Layout { width, listed, name_in_full, room_for_name: max(rows - frame_rows - listed, 0) }
 }
 
-type Measure { widest: Size? = none }
-Measure is Bytes
-
 // Measuring goes through every page, which is too slow to do at each key. So the answer is kept
 // among the widgets' own state, until the dialog closes.
 fn widest_name(capture: Capture) -> Size {
   var widest = 0
-  (decode, encode) = (bytes.try_decode<Measure>, bytes.encode_to<Measure>)
-  ui.with_state("measure", "pages", Measure {}, decode, encode, (edit measure) => {
-    widest = measure.widest else measure_names(capture)
-    measure.widest = widest
+  (decode, encode) = (bytes.try_decode<Size?>, bytes.encode_to<Size?>)
+  ui.with_state("measure", "pages", none, decode, encode, (edit kept) => {
+    widest = kept else measure_names(capture)
+    kept = widest
   })
 
   widest
