@@ -121,14 +121,14 @@ late is taken for a timeout. The correction fits as many calls as it can inside 
 then keeps as many as it can from overlapping their callers' calls to other machines. With very many
 calls, those overlaps are judged by a sample.
 
-So that a stray call or two can't outvote the many, **a clock that looks wrong waits, if the calls
+So that a mistimed call or two can't outvote the many, **a clock that looks wrong waits, if the calls
 that make it look so are at most a twentieth of all its calls** to and from other machines. The
 other clocks are set first, and it's then judged by its calls with them too. When only waiting
 clocks can be judged, as when machines share a bad clock, the one that's judged by the most calls
 goes next.
 
-That has a limit. It takes twenty good calls for each stray, linking the stray's two machines
-directly or at each step through others. With fewer, or with no other link between them, the stray
+That has a limit. It takes twenty good calls for each mistimed one, linking its two machines
+directly or at each step through others. With fewer, or with no other link between them, that call
 may still get a right clock corrected, along with those that are set by it.
 
 If a call still starts outside its caller, that caller's calls to that machine are corrected again,
@@ -151,7 +151,7 @@ Times alone can't always give the right answer:
   without knowing when the others' calls ran. One bad clock is enough, if it's the page's own.
 - When a clock is corrected, its calls that timed out are fitted inside their callers too, if
   they're short enough. So even one timeout can pull all of that machine's calls too early. Timeouts
-  can decide which way a bad clock moves, as well as how far. A stray call that started late is
+  can decide which way a bad clock moves, as well as how far. A call that started late is
   fitted in the same way.
 
 Any of these can take a call off the path, and show its time as the caller's own. If a caller's own

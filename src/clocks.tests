@@ -266,7 +266,7 @@ test "a call or two that start outside sway no correction, whichever clocks are 
 
 // The page's machine calls m1 and m2, and m2 calls m3, each this many times. Twice, m1 calls m3
 // too late.
-fn corrected_beside_two_strays(calls: Size) -> List<Text> {
+fn corrected_beside_two_late_calls(calls: Size) -> List<Text> {
   var requests = List.filled(2, one_call(1, 3, 70, 5))
   for (from, to) in [(0, 1), (0, 2), (2, 3)] { requests.grow_by(calls, one_call(from, to, 0, 60)) }
 
@@ -276,8 +276,8 @@ fn corrected_beside_two_strays(calls: Size) -> List<Text> {
 }
 
 test "a clock only waits if at most a twentieth of all its calls have started outside" {
-  expect corrected_beside_two_strays(38) == []
-  expect corrected_beside_two_strays(37).has("m3")
+  expect corrected_beside_two_late_calls(38) == []
+  expect corrected_beside_two_late_calls(37).has("m3")
 }
 
 // Some calls that truly ran inside their caller, from `start` to `end` or the other way round.

@@ -6,12 +6,12 @@ import ./evidence { Evidence }
 import ./filter { Range }
 import ./request { Request }
 import ./sides { Sides, split_is_unique }
-import ./tally { Breakdown, Row, are_tallied }
+import ./tally { Breakdown, ComparisonRow, are_tallied }
 
 pub type Comparison {
   pub readonly sides: Frozen<Sides>,
   pub readonly breakdown: Breakdown,
-  pub readonly rows: Frozen<List<Row>>,
+  pub readonly rows: Frozen<List<ComparisonRow>>,
   pub readonly shown: List<Size>,  // The positions of the rows that aren't hidden, in order.
   pub readonly shows_off_path: Bool,
 }
@@ -23,13 +23,13 @@ pub type Comparison {
     total_extra(@sides, @rows) == @sides.exact_extra(@sides.chosen.total, @sides.faster.total)
   }
 
-spec fn shown_of(rows: [Row], shows_off_path: Bool) -> List<Int> {
+spec fn shown_of(rows: [ComparisonRow], shows_off_path: Bool) -> List<Int> {
   range_list(0, rows.size).filter(at => {
     shows_off_path or (rows.get(at) is some(row) and (row.chosen.time > 0 or row.faster.time > 0))
   })
 }
 
-spec fn total_extra(sides: Sides, rows: [Row]) -> Int {
+spec fn total_extra(sides: Sides, rows: [ComparisonRow]) -> Int {
   rows.sum(row => sides.exact_extra(row.chosen.time, row.faster.time))
 }
 
@@ -65,7 +65,7 @@ pub fn Comparison.new(
   }
 }
 
-fn ranked(take rows: List<Row>, sides: Sides) -> List<Row> {
+fn ranked(take rows: List<ComparisonRow>, sides: Sides) -> List<ComparisonRow> {
   claim is_permutation(result, old rows)
 
   rows.sort_by(row => {
@@ -76,14 +76,14 @@ fn ranked(take rows: List<Row>, sides: Sides) -> List<Row> {
   rows
 }
 
-fn to_show(rows: [Row], shows_off_path: Bool) -> List<Size> {
+fn to_show(rows: [ComparisonRow], shows_off_path: Bool) -> List<Size> {
   claim result == shown_of(rows, shows_off_path)
 
   List<Size>.filled_by(rows.size, at => at).filter(at => shows_off_path or rows[at].is_on_path())
 }
 
 // Returns the row at this place on the screen. There's none if every row is hidden.
-pub fn Comparison.row(self, place: Size) -> read Row? { @rows[try @shown.get(place)] }
+pub fn Comparison.row(self, place: Size) -> read ComparisonRow? { @rows[try @shown.get(place)] }
 
 // Compares the machines that ran the operation at this place on the screen.
 pub fn Comparison.machines(self, requests: [Request], place: Size) -> Comparison? {
@@ -149,7 +149,7 @@ pub fn Comparison.with_baseline_switched(self, requests: [Request], range: Range
 }
 
 // Each of the others that has any time or calls on the chosen side has a row with just the same.
-spec fn has_chosen_of(rows: [Row], others: [Row]) -> Bool {
+spec fn has_chosen_of(rows: [ComparisonRow], others: [ComparisonRow]) -> Bool {
   every other in others {
     (other.chosen.time == 0 and other.chosen.calls == 0)
       or any row in rows { row.subject == other.subject and row.chosen == other.chosen }

@@ -64,7 +64,7 @@ fn model_rows(chosen: [Request], faster: [Request], names: [Name]) -> List<Figur
 
 fn Comparison.figures(self) -> List<Figures> {
   @shown.map(at => {
-    Row { subject, chosen, faster } = @rows[at]
+    ComparisonRow { subject, chosen, faster } = @rows[at]
     name: Name = (subject.label.service, subject.label.operation, subject.machine else "")
     (name, (Int(chosen.time), Int(chosen.calls)), (Int(faster.time), Int(faster.calls)))
   })

@@ -1,6 +1,6 @@
 // One level of a group: an opened call, and what its time on the critical path went to.
 import ./groups { Group }
-import ./profile { Node, Profile, Row, time_of }
+import ./profile { Node, Profile, LevelRow, time_of }
 import ./request { Request }
 import ./span { Micros }
 
@@ -8,7 +8,7 @@ pub type Level {
   pub readonly group: Frozen<Group>,
   pub readonly profile: Frozen<Profile>,
   pub readonly trail: List<Size>,  // The nodes from the top of a tree down to the opened one.
-  pub readonly rows: List<Row>,
+  pub readonly rows: List<LevelRow>,
   pub readonly shows_off_path: Bool,
 }
   // The rows add up to the opened call, and leave out none of its children but those she has
@@ -40,7 +40,7 @@ pub fn Level.opened(self) -> read Node { @profile.nodes[@trail[@trail.size - 1]]
 pub fn Level.top(self) -> read Node { @profile.nodes[@trail[0]] }
 
 // Returns the node that a row stands for, which for its own time is the opened one.
-pub fn Level.node_of(self, row: Row) -> read Node {
+pub fn Level.node_of(self, row: LevelRow) -> read Node {
   match row {
     :own => @opened()
     :awaited(at) | :off_path(at) | :stray(at) => @profile.nodes[at]
@@ -48,7 +48,7 @@ pub fn Level.node_of(self, row: Row) -> read Node {
 }
 
 // Returns the time that a row shows, if it shows any.
-pub fn Level.time_on_path(self, row: Row) -> Micros? {
+pub fn Level.time_on_path(self, row: LevelRow) -> Micros? {
   claim (result else 0) == time_of(@profile.nodes, @trail[@trail.size - 1], row)
 
   match row {
@@ -59,7 +59,7 @@ pub fn Level.time_on_path(self, row: Row) -> Micros? {
 }
 
 // Returns the level below a row, or none if nothing is below it.
-pub fn Level.below(self, row: Row) -> Level? {
+pub fn Level.below(self, row: LevelRow) -> Level? {
   // Any call that made others can be opened.
   claim if row is :awaited(at) | :off_path(at) | :stray(at)
       and @profile.nodes[at].children.size > 0 {

@@ -221,12 +221,12 @@ table Sound   | text: Str                          | lines: Int {
   quoted_line | "r1,a,,web,\"/p\n/q\",web-1,0,5\n" | 2
 }
 
-type Damage = latin1 | stray_tail | cut_character | overlong | surrogate | not_a_number | extra_cell
+type Damage = latin1 | lone_tail | cut_character | overlong | surrogate | not_a_number | extra_cell
 
 fn Damage.bytes(self) -> List<u8> {
   match self {
     :latin1 => [0xe9]
-    :stray_tail => [0x80]
+    :lone_tail => [0x80]
     :cut_character => [0xe6, 0x97]
     :overlong => [0xc0, 0x80]
     :surrogate => [0xed, 0xa0, 0x80]

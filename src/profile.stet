@@ -190,7 +190,7 @@ fn Merger.find_or_add(edit self, link: Link, label: Label) -> Size {
   at
 }
 
-pub type Row =
+pub type LevelRow =
   | own             // The time when the opened call wasn't waiting for any other.
   | awaited(Size)   // A child that was on the critical path.
   | off_path(Size)  // A child that held nothing up.
@@ -198,7 +198,7 @@ pub type Row =
 
 // The rows' times add up to the opened node's. Each child has a row, unless it's hidden for holding
 // nothing up, and the first level has a row for each stray.
-pub spec fn Profile.is_level(self, opened: Size, shows_off_path: Bool, rows: [Row]) -> Bool {
+pub spec fn Profile.is_level(self, opened: Size, shows_off_path: Bool, rows: [LevelRow]) -> Bool {
   node = @nodes.get(opened) else return false
   rows.sum(row => time_of(@nodes, opened, row)) == node.total
     and (every child in node.children {
@@ -212,7 +212,7 @@ pub spec fn Profile.is_level(self, opened: Size, shows_off_path: Bool, rows: [Ro
     and (opened != 0 or every stray in @strays { rows.has(:stray(stray)) })
 }
 
-pub spec fn time_of(nodes: [Node], opened: Size, row: Row) -> Int {
+pub spec fn time_of(nodes: [Node], opened: Size, row: LevelRow) -> Int {
   match row {
     :own => nodes.get(opened)?.own else 0
     :awaited(child) => nodes.get(child)?.total else 0
@@ -222,12 +222,12 @@ pub spec fn time_of(nodes: [Node], opened: Size, row: Row) -> Int {
 
 // Lists what a node's time on the path went to, with the most first. Strays are always listed on
 // the first level, since nothing says whether they were waited for.
-pub fn Profile.level(self, at: Size, shows_off_path: Bool) -> List<Row> {
+pub fn Profile.level(self, at: Size, shows_off_path: Bool) -> List<LevelRow> {
   claim @is_level(at, shows_off_path, result)
 
   node = @nodes[at]
   children = node.children.sorted_by(child => (-@nodes[child].total, -@nodes[child].length))
-  var rows = children.filter(child => @nodes[child].total > 0).map(child => Row.awaited(child))
+  var rows = children.filter(child => @nodes[child].total > 0).map(child => LevelRow.awaited(child))
   prove children.sum(child => @nodes[child].total) == total_of(@nodes, node.children)
   prove rows.sum(row => time_of(@nodes, at, row)) == children.sum(child => @nodes[child].total)
   prove unexplained(@nodes, at) == 0

@@ -23,9 +23,9 @@ Record is csv.Csv { skip is_async }
 
 // A file may leave `async` blank, or leave it out. A Record keeps no trace of that, since two that
 // mean the same have to be equal to count as copies.
-data Row { record: format.Flat<Record>, is_async: Bool? }
+data CsvRow { record: format.Flat<Record>, is_async: Bool? }
 
-Row is csv.Csv { is_async as "async" }
+CsvRow is csv.Csv { is_async as "async" }
 
 pub data NearMiss { heading: Text, line: Size }
 
@@ -65,7 +65,7 @@ fn as_text(contents: [u8]) -> Str {
 pub fn parse(contents: [u8]) -> List<Record> {
   text = as_text(contents)
   refuse_near_miss(text)
-  rows = csv.decode<Row>(text, ',', csv.RecordOptions { allow_missing: ["async"] })
+  rows = csv.decode<CsvRow>(text, ',', csv.RecordOptions { allow_missing: ["async"] })
   var records = List<Record>()
   for row in take rows {
     records.push(Record { ..row.record.value, is_async: row.is_async == true })

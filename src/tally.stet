@@ -37,9 +37,9 @@ fn Breakdown.subject_of(self, call: Call) -> Subject? {
 // Some calls on one side: their own time on their requests' critical paths, and their number.
 pub data Tally { time: Micros = 0, calls: Size = 0 }
 
-pub data Row { subject: Subject, chosen: Tally, faster: Tally }
+pub data ComparisonRow { subject: Subject, chosen: Tally, faster: Tally }
 
-pub fn Row.is_on_path(self) -> Bool { @chosen.time > 0 or @faster.time > 0 }
+pub fn ComparisonRow.is_on_path(self) -> Bool { @chosen.time > 0 or @faster.time > 0 }
 
 type Which = chosen | faster
 
@@ -52,7 +52,7 @@ fn Tallies.add_call(edit self, which: Which, time: Micros) {
 }
 
 // Returns a row for each operation or machine on either side, in no particular order.
-pub fn rows(requests: [Request], sides: Sides, breakdown: Breakdown) -> List<Row> {
+pub fn rows(requests: [Request], sides: Sides, breakdown: Breakdown) -> List<ComparisonRow> {
   claim are_tallied(requests, sides, breakdown, result)
 
   var found = Map<Subject, Tallies>()
@@ -60,11 +60,11 @@ pub fn rows(requests: [Request], sides: Sides, breakdown: Breakdown) -> List<Row
   add_side(edit found, breakdown, :faster, requests, sides.faster.members)
 
   spec all = found.entry_list()
-  var listed = List<Row>()
+  var listed = List<ComparisonRow>()
   for at, (subject, tallies) in take found.into_list() {
     invariant listed.size == at and every done, row in listed { is_entry(row, all[done]) }
 
-    listed.push(Row { subject, chosen: tallies.chosen, faster: tallies.faster })
+    listed.push(ComparisonRow { subject, chosen: tallies.chosen, faster: tallies.faster })
   }
 
   listed
@@ -148,7 +148,7 @@ pub spec fn are_tallied(
   requests: [Request],
   sides: Sides,
   breakdown: Breakdown,
-  rows: [Row],
+  rows: [ComparisonRow],
 ) -> Bool {
   (chosen, faster) = (sides.chosen.members, sides.faster.members)
   rows.all_distinct(row => row.subject) and every measure: Measure {

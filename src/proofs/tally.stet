@@ -24,7 +24,7 @@ spec fn has_only_rows_of(found: Map<Subject, Tallies>, breakdown: Breakdown) -> 
   }
 }
 
-spec fn is_entry(row: Row, entry: MapEntry<Subject, Tallies>) -> Bool {
+spec fn is_entry(row: ComparisonRow, entry: MapEntry<Subject, Tallies>) -> Bool {
   row.subject == entry.key and row.chosen == entry.value.chosen and row.faster == entry.value.faster
 }
 
@@ -77,8 +77,8 @@ pub proof fn rows_are_unique(
   requests: [Request],
   sides: Sides,
   breakdown: Breakdown,
-  a: [Row],
-  b: [Row],
+  a: [ComparisonRow],
+  b: [ComparisonRow],
 ) {
   require are_tallied(requests, sides, breakdown, a) and are_tallied(requests, sides, breakdown, b)
 

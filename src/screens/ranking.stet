@@ -2,7 +2,7 @@
 import extra/term_ui as ui
 import extra/tui { Style }
 import ../level { Level }
-import ../profile { Row }
+import ../profile { LevelRow }
 import ../span { Micros }
 import ../units
 import ./look
@@ -51,7 +51,7 @@ fn heading(level: Level) {
 
 fn per_request(level: Level, total: Micros) -> Text { units.time(total / level.top().seen_in) }
 
-fn cell(level: Level, row: Row, column: Size) {
+fn cell(level: Level, row: LevelRow, column: Size) {
   node = level.node_of(row)
   whole = level.opened().total
   on_path = level.time_on_path(row)
@@ -72,7 +72,7 @@ fn cell(level: Level, row: Row, column: Size) {
   }
 }
 
-fn title(level: Level, row: Row) -> Text {
+fn title(level: Level, row: LevelRow) -> Text {
   node = level.node_of(row)
   mark = if node.children.is_empty() { " " } else { "›" }
   match row {
@@ -82,7 +82,7 @@ fn title(level: Level, row: Row) -> Text {
   }
 }
 
-fn explanation(level: Level, row: Row) -> Text {
+fn explanation(level: Level, row: LevelRow) -> Text {
   node = level.node_of(row)
   calls = node.calls.with_noun("call", "calls")
   ran = "{node.label.text()}: {calls} in {node.seen_in.with_noun("request", "requests")}"

@@ -4,7 +4,7 @@ import extra/tui { Style }
 import ../comparison { Comparison }
 import ../sides { Side, Sides }
 import ../span { Micros }
-import ../tally { Row }
+import ../tally { ComparisonRow }
 import ../units
 import ./look
 
@@ -71,7 +71,7 @@ fn summary(side: Side, name: Str) -> Text {
   "{side.members.size.with_commas()} {name}, average {units.time(average)}"
 }
 
-fn cell(sides: Sides, row: Row, column: Size) {
+fn cell(sides: Sides, row: ComparisonRow, column: Size) {
   style = if row.is_on_path() { Style {} } else { look.faint }
   match column {
     0 => ui.label(row.subject.name(), style: style)
@@ -86,18 +86,18 @@ fn average_text(side: Side, time: Micros) -> Text {
   side.average(time).map(average => units.time(average)) else "-"
 }
 
-fn extra_text(sides: Sides, row: Row) -> Text {
+fn extra_text(sides: Sides, row: ComparisonRow) -> Text {
   sides.extra(row.chosen.time, row.faster.time).map(extra => units.signed_time(extra)) else "-"
 }
 
-fn calls_text(sides: Sides, row: Row) -> Text {
+fn calls_text(sides: Sides, row: ComparisonRow) -> Text {
   chosen = units.ratio(row.chosen.calls, sides.chosen.members.size)
   if sides.faster.members.is_empty() { return chosen }
   "{chosen} vs {units.ratio(row.faster.calls, sides.faster.members.size)}"
 }
 
 // This has the whole of a name that the table cuts short, and counts too small for it to show.
-fn explanation(sides: Sides, row: Row) -> Text {
+fn explanation(sides: Sides, row: ComparisonRow) -> Text {
   calls = row.chosen.calls.with_noun("call", "calls")
   chosen = "{row.subject.text()}: {calls} in the chosen requests"
   if sides.faster.members.is_empty() { return "{chosen}." }
