@@ -156,7 +156,8 @@ spec fn has_chosen_of(rows: [ComparisonRow], others: [ComparisonRow]) -> Bool {
   }
 }
 
-// Switching twice gives the same sides, and rows with the same figures.
+// Switching twice gives the same sides, and rows with the same figures. This isn't a lemma for
+// another proof, so it isn't in proofs/. It's a claim for users, which takes two calls to state.
 pub proof fn switches_back(
   first: Comparison,
   second: Comparison,

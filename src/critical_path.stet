@@ -3,6 +3,8 @@
 // It works backward from the answer. A caller was last waiting for the child that ended last.
 // Before it made that call, it was waiting for the last child to have ended by then, and so on. Any
 // time between them is the caller's own. The same goes for each child on the chain.
+part proofs/critical_path
+
 import ./span { Micros, Span }
 import ./tree { Call }
 
@@ -173,16 +175,6 @@ pub spec fn may_charge(calls: [Call], top: Size, call: Size, span: Span) -> Bool
   if call == top { return true }
   caller = tree.parent_of(calls, call) else return false
   not calls[call].record.is_async and may_charge(calls, top, caller, span)
-}
-
-proof fn may_charge_part(calls: [Call], top: Size, call: Size, whole: Span, part: Span) {
-  require may_charge(calls, top, call, whole), whole.start <= part.start, part.end <= whole.end
-  decreases tree.rank_of(calls, call)
-  claim may_charge(calls, top, call, part)
-
-  if call != top and tree.parent_of(calls, call) is some(caller) {
-    may_charge_part(calls, top, caller, whole, part)
-  }
 }
 
 // A call's own time never hides a child that it was waiting for. If a child was running then, the

@@ -1,4 +1,6 @@
 // Groups requests by the services that they passed through.
+part proofs/groups
+
 import ./durations { median }
 import ./request { Request }
 import ./span { Micros }
@@ -114,14 +116,6 @@ fn by_shape(requests: [Request], chosen: [Size]) -> List<List<Size>> {
   // Each chosen position has now been looked up, which the claims' own lookups rely on.
   prove every at in chosen { at < requests.size }
   grouped.values()
-}
-
-proof fn shapes_match_if_alike(a: Request, b: Request) {
-  claim (shape_of(a) == shape_of(b)) == are_alike(a, b)
-
-  if reaches_all_of(a, b) and reaches_all_of(b, a) {
-    same_members_sorted(a.services, b.services, (x, y) => x < y)
-  }
 }
 
 fn summarize(requests: [Request], members: [Size]) -> Group {

@@ -1,4 +1,6 @@
 // The two sets of one page's requests that "why slower" compares.
+part proofs/sides
+
 import ./durations { duration_of, durations_of, is_in_fastest_half, median, shortest_first }
 import ./filter { Range, passes }
 import ./request { Request }
@@ -135,17 +137,4 @@ pub fn Sides.gap(self) -> Micros? { @extra(@chosen.total, @faster.total) }
 // Returns a time for each of the side's requests, cut toward zero, or none if it has no requests.
 pub fn Side.average(self, time: Micros) -> Micros? {
   if @members.is_empty() { none } else { time / @members.size }
-}
-
-// The requests, the page and the range decide the chosen side, and the baseline the other.
-pub proof fn split_is_unique(requests: [Request], range: Range, a: Sides, b: Sides) {
-  require a.are_split_by(requests, range) and b.are_split_by(requests, range) and a.page == b.page
-
-  claim a.chosen == b.chosen
-  claim if a.baseline == b.baseline { a == b }
-
-  same_members_sorted(a.chosen.members, b.chosen.members, (x, y) => x < y)
-  if a.baseline == b.baseline {
-    same_members_sorted(a.faster.members, b.faster.members, (x, y) => x < y)
-  }
 }
