@@ -1,15 +1,15 @@
 # What the Request Waited For
 
-A terminal program that groups slow requests by the services they passed through, and then drills
-into only the calls that held up the answer. That chain of calls is the *critical path*.
+This terminal program shows an engineer why a web page was slow. One page may call fifty services,
+many of them at once, so the slowest call isn't always the one that held up the answer. The program
+loads timed records of those calls, and groups the requests by the services that they passed
+through. You then drill into only the calls that the answer waited for. That chain of calls is the
+*critical path*.
 
-    stet build
-    tmp/main --demo        # a made-up marketplace, with three bad clocks and some lost records
-    tmp/main calls.csv     # your own records, in one file or several
+## Find the call that held a page up
 
-## Records
-
-Each row is one call, as timed by the machine that ran it. Save this as `calls.csv` to try it:
+Save these records as `calls.csv`. They're the seven calls of one request for the page `/product`,
+which took 100 ms.
 
     request,id,parent,service,operation,machine,start_us,duration_us,async
     r1,a,,web,/product,web-1,0,100000,
@@ -20,36 +20,98 @@ Each row is one call, as timed by the machine that ran it. Save this as `calls.c
     r1,f,a,analytics,track,web-1,99000,300000,true
     r1,g,lost,tax,estimate,web-1,60000,9000,
 
-The ads and the analytics take the longest, but it was the catalog and then pricing that held up the
-page. The database's clock is 5 seconds ahead, and the tax call's parent is missing.
+Build the program, and load the file. The screens below are from a terminal that's 80 columns wide.
 
-Times are whole microseconds. A request's first call has no `parent`, and its `operation` is the
-page. `async` marks a call that nobody waited for. Leaving it blank, or leaving that column out, is
-the same as `false`. Files may overlap, since copies of a record count once.
+    stet build
+    tmp/main calls.csv
+
+1. **The program opens on the groups of requests.** There's only one here, and it's selected.
+
+       Page     Services               Requests   Median Time Waited most for
+       /product the usual 7                   1 100.0 ms 100%  45% pricing quote
+
+2. **Press Enter** to open the group. This is its first *level*, which ranks the page's calls by
+   their time on the critical path.
+
+       web /product
+       100.0 ms on the path (100% of the answer), on average over 1 request
+       Call                               On path Share             Held up   Length
+       › catalog item                     50.0 ms   50% █████▌         100%  50.0 ms
+         pricing quote                    45.0 ms   45% ████▉          100%  45.0 ms
+         (own time)                        5.0 ms    5% ▌
+         (parent missing) tax estimate          -                             9.0 ms
+
+       Hidden: 2 operations that held nothing up
+
+   The page waited 50 ms for the catalog, and then 45 ms for pricing. Its *own time* is the 5 ms
+   when it wasn't waiting for any call. The ads and the analytics took the longest, but they're
+   hidden, since the answer didn't wait for them. The tax call's parent has no record, so that call
+   is listed but isn't charged any time.
+
+3. **Press Enter again** to open the catalog. The `›` beside it means that it made calls of its own.
+
+       web /product › catalog item
+       50.0 ms on the path (50% of the answer), on average over 1 request
+       Call                               On path Share             Held up   Length
+         catalog-db select                40.0 ms   80% ████████▊      100%  40.0 ms
+         (own time)                       10.0 ms   20% ██▏
+
+   Of the catalog's 50 ms, 40 went to `catalog-db select`. So that query is the call that held the
+   catalog up, and the page with it. The list of groups named pricing because it goes by each
+   operation's own time, and pricing has 45 ms of that.
+
+4. **Press Left twice** to go back to the groups, **and then `c`** to list the machines' clocks. The
+   query was recorded as starting about 5 seconds after the page, so the program has corrected the
+   database's clock.
+
+       Corrected 1 of 2 clocks
+       Machine                           Clock        Calls Out of place Moved apart
+       db-1                              5.00 s ahead     1            1           0
+       web-1                             left alone       1            1           0
+
+5. **Press `q`** to quit.
+
+For more to explore, run `tmp/main --demo`. It makes up a marketplace with three bad clocks and some
+lost records.
+
+## Your own records
+
+Give the program one CSV file or several. Each row is one call, as timed by the machine that ran it,
+in whole microseconds. Files may overlap, since copies of a record count once.
+
+A request's first call has no `parent`, and its `operation` is the page. `async` marks a call that
+nobody waited for. Leaving it blank, or leaving that column out, is the same as `false`.
 
 Columns may be in any order. Their names have to match exactly, and others are ignored. But a file
 is refused if a heading differs from `async` only by capitals or the spaces around it.
 
-## Keys
+A call that names no parent is a *root*. A request is timed by its *main call*, which is its longest
+root and gives the page its name. If it has no root, as when that record was lost, the longest call
+at the top of a tree stands in, and the page is "(unknown page)". Either way, an async call is only
+chosen if all of the choices are async. Any tree of calls that isn't joined to the main call is a
+*stray*, as the tax call is above.
+
+## Keys and columns
 
 | Key | What it does |
 |-|-|
-| Up, Down, Page Up, Page Down, Home, End | Select a row |
-| Enter or Right | Open a group, a call, an operation, a machine or a request |
-| Escape or Left | Go back |
-| `p` | Narrow the groups to one page. If the selected name is too long for the terminal, it's given in full below the list |
-| `d` | Narrow them by duration, such as `200ms`, `200ms-1.5s` or `-50ms` |
-| `s` | Step through the slowest 50%, 10%, 5% and 1%, and back to all |
-| `v` | From the groups, view all of the selected one's services, and its whole difference from the usual ones |
-| `c` | From the groups, list the machines' clocks |
-| `w` | From the groups, see [why the page is slower](#why-slower) in the requests that you chose |
-| `a` | In a group or among the operations, show or hide the calls that held nothing up |
-| `b` | Among the operations, switch the baseline to the page's [fastest half](#the-fastest-half), or back |
-| `r` | List the requests of a group, an operation or a machine. Each opens on a timeline of all of its calls |
-| `q` | Quit |
+| Up, Down, Page Up, Page Down, Home, End | These select a row. |
+| Enter or Right | This opens a group, a call, an operation, a machine or a request. |
+| Escape or Left | This goes back. |
+| `p` | This narrows the groups to one page. If the selected name is too long for the terminal, it's given in full below the list. |
+| `d` | This narrows them by duration, such as `200ms`, `200ms-1.5s` or `-50ms`. |
+| `s` | This steps through the slowest 50%, 10%, 5% and 1%, and back to all. |
+| `v` | From the groups, this shows all of the selected one's services, and its whole difference from the usual ones. |
+| `c` | From the groups, this lists the machines' [clocks](#clocks). |
+| `w` | From the groups, this shows [why the page is slower](#why-slower) in the requests that you chose. |
+| `a` | In a group or among the operations, this shows or hides the calls that held nothing up. |
+| `b` | Among the operations, this switches the baseline to the page's [fastest half](#the-fastest-half), or back. |
+| `r` | This lists the requests of a group, an operation or a machine. Each opens on a timeline of all of its calls. |
+| `q` | This quits. |
 
 A group's **Services** are shown by how they differ from the page's usual ones, as in `+fraud`.
-**Time** is its share of all the chosen requests' time. Inside it, **On path** is a call's time on
+**Time** is its share of all the chosen requests' time, and **Waited most for** is the operation, at
+any depth, with the most own time on their paths. Inside a group, **On path** is a call's time on
 the critical path for an average request, **Held up** is the share of requests that waited for it,
 and **Length** is how long one such call took, whether or not it mattered.
 
@@ -64,9 +126,10 @@ A page with many optional services makes many small groups. `w` adds them all up
 page's slow requests with its faster ones. To try it, run `tmp/main --demo`.
 
 1. **Choose the slow requests,** with `d` or `s`. Press `s` three times for the slowest 5%.
-2. **Press `w`** on any group of the page. The *chosen* requests are all of that page's that pass
-   the filter, and the *faster* ones are that page's that are shorter than it allows. Any that are
-   longer are on neither side. The *gap* is the chosen average less the faster one.
+2. **Press `w`** on any group of the page, such as the first, which is already selected. The
+   *chosen* requests are all of that page's that pass the filter, and the *faster* ones are that
+   page's that are shorter than it allows. Any that are longer are on neither side. The *gap* is the
+   chosen average less the faster one.
 
        Why slower: /checkout
        51 chosen, average 712.5 ms · 149 faster, average 233.8 ms · gap 478.7 ms
@@ -115,19 +178,24 @@ to the median:
 
 ## Clocks
 
+Machines' clocks disagree, so the program corrects them before it looks for a path. A call has to
+start while its caller is running, so one that seems to start outside its caller is a sign of a bad
+clock. A correction moves a machine's calls, and never changes their lengths. The rest of this
+section is for when an answer surprises you.
+
 Clocks are set one at a time, and each is judged by its calls to and from those already set. It's
 corrected only if more than a twentieth of those start outside their callers. A call that just ends
 late is taken for a timeout. The correction fits as many calls as it can inside their callers, and
 then keeps as many as it can from overlapping their callers' calls to other machines. With very many
 calls, those overlaps are judged by a sample.
 
-So that a mistimed call or two can't outvote the many, **a clock that looks wrong waits, if the calls
-that make it look so are at most a twentieth of all its calls** to and from other machines. The
-other clocks are set first, and it's then judged by its calls with them too. When only waiting
+So that a mistimed call or two can't outvote the many, **a clock that looks wrong waits, if the
+calls that make it look so are at most a twentieth of all its calls** to and from other machines.
+The other clocks are set first, and it's then judged by its calls with them too. When only waiting
 clocks can be judged, as when machines share a bad clock, the one that's judged by the most calls
 goes next.
 
-That has a limit. It takes twenty good calls for each mistimed one, linking its two machines
+That has a limit. For each mistimed call, it takes twenty good ones that link its two machines,
 directly or at each step through others. With fewer, or with no other link between them, that call
 may still get a right clock corrected, along with those that are set by it.
 
@@ -151,37 +219,62 @@ Times alone can't always give the right answer:
   without knowing when the others' calls ran. One bad clock is enough, if it's the page's own.
 - When a clock is corrected, its calls that timed out are fitted inside their callers too, if
   they're short enough. So even one timeout can pull all of that machine's calls too early. Timeouts
-  can decide which way a bad clock moves, as well as how far. A call that started late is
-  fitted in the same way.
+  can decide which way a bad clock moves, as well as how far. A call that started late is fitted in
+  the same way.
+- A bad clock behind a gateway can hide a service. If the gateway calls a web server whose clock is
+  wrong, that clock may be taken as right, and those of the gateway and the services moved to match
+  it, one by one.
+- A clock that's reset partway through the records can hide a service too. Its calls from the time
+  when it was wrong are moved in each request alone, and may land on top of the call beside them.
 
 Any of these can take a call off the path, and show its time as the caller's own. If a caller's own
 time is surprisingly large, press `c` to see the clocks, and `r` to look at a request's timeline.
 
 ## Other limits
 
+The records don't say when a caller gave up on a call, so the path can be wrong after a timeout:
+
 - If a caller gives up on a call and tries a fallback, and the first call outlasts the fallback, the
-  first is charged throughout.
+  first is charged throughout, and the fallback gets nothing.
+- The wait before a retry can show as the caller's own time. If the first try is still running when
+  the second starts, and ends before the second does, the first usually gets nothing.
+- Of two timeouts, the short one can hide the long one. The call that ends last is charged, even if
+  it only started just before its caller gave up on both.
+
+The program also can't tell that some records are wrong or incomplete:
+
+- A call that lacks its `async` mark can take the blame. If it ran on another machine and started
+  after its caller ended, it may even be moved inside that caller and charged, so a queue's
+  consumers need the mark. A column with another name, such as `is_async`, is ignored without a
+  warning.
+- A request id that's used twice makes one request.
+- A retry that reuses its call's id loses its children's time, which shows as its own. Both tries
+  are kept, but the one that started first gets all of the children.
 - A request whose root was lost may be timed too short, so a filter for slow requests can miss it.
-- A file that's cut short inside its last number still loads, if that number ends the row.
+- A file that's cut short inside its last number still loads, if that number ends the row. So does
+  one that's cut just before its last `true`, and that call is then no longer async.
+
+At 80 columns, a comparison's heading can part the gap from its unit, which is then alone on the
+next row.
 
 ## What's proved
 
-The proofs start from the records once they've been read, and stop at the rows and times that the
-screens are given to draw. They go by the corrected clocks, and don't say that those are right.
+The compiler proves these for every input. The proofs start from the records once they've been read,
+and stop at the rows and times that the screens are given to draw. They go by the corrected clocks,
+and don't say that those are right.
 
 **Loading**
 - Each record is in the request that it names, unchanged, and exact copies count once. No request
   has any other call. So correcting the clocks changes no call's length.
 - A request's calls form trees, with no loops. Each call is under the parent that it names. It's the
-  top of a tree if it names none (a *root*), if that parent is missing, or if a loop was cut there.
-- A request is timed by its *main call*, which is its longest root and gives the page its name. With
-  no root, it's the longest top of a tree. Either way, an async call is only chosen if all of the
-  choices are async. Every other top is a *stray*.
+  top of a tree if it names none, if that parent is missing, or if a loop was cut there.
+- A request's main call, its duration and its page are chosen as [Your own
+  records](#your-own-records) says. The top of every other tree is listed as a stray.
 - If every loaded call that isn't async starts inside its caller, no call is moved, however many of
   them end late. If even one starts outside, this says nothing about any request.
 - If one shift can fit all of a caller's calls to another machine, the shift that's worked out for
-  them leaves none starting before it. That it's worked out from the right calls, and given to each
-  of them, is only tested.
+  them leaves none starting before it. Async calls don't count. That it's worked out from the right
+  calls, and given to each of them, is only tested.
 - If any call was moved, the list of clocks has its machine, either with that shift as its
   correction or with a count of calls moved apart that isn't 0. Each machine's count is exact.
 
@@ -225,39 +318,38 @@ are checked as it runs, wherever the compiler can't rule out a fault.
 
 ## What's only tested
 
-- The rest of which call is on the path when several overlap, including the allowance of a
-  twentieth. It's compared with a slow model, instant by instant.
-- When a clock is corrected if some calls do start outside, and how far. For a page whose own clock
-  is right, and which calls one machine with a bad one, that's compared with a slow model that tries
-  every shift.
-- That one call which starts outside gets no clock corrected, if twenty at each step link its
-  machines. With forty that fill their callers, two such calls sway no correction, even if some of
-  the clocks are bad.
-- That a clock which is far out takes no call off the path, but only where a page makes its calls
-  in turn, they make none of their own, none times out, and the one bad clock isn't the page's.
-  **With a timeout, or with the page's own clock wrong, a call can be lost from the path,** as
-  [Clocks](#clocks) explains. There's a test that shows each.
-- Reading the files, including that a blank `async`, a false one and a missing column give the same
-  record.
-- That neither the order of the records nor loading them twice changes a clock or a path, and that
-  of several records with one id, it's the first to start that gets the children.
-- That a link is only cut in a real loop, and once in each. It's compared with a slow model.
-- That each call, and its time, is merged into the right row of a level, and the totals behind
-  **Held up** and **Length**. Those are compared with a slow model too.
-- The order of groups, rows and clocks, and a group's median, share of the time and "Waited most
-  for".
-- In a comparison, the order of the rows, the requests behind each row with their times and order,
-  and the call that a timeline opens on. Those are compared with a slow model. Turning a row's
-  totals into the averages on the screen is tested by examples, and so is where `b` leaves the
-  selection.
-- The heading of the list of clocks, and which of them read "varies".
-- The keys, reading a duration that you type, and drawing the screens, including a timeline's times
-  and bars. One test opens every level of a generated request by its keys, and checks that the times
-  on each screen add up and that every call is seen. Another checks that all of a group's services
-  can be read, with generated names, on screens from 30 columns by 10 rows up.
+- The rest of the rule for which call is on the path when several overlap, including an allowance of
+  a twentieth for a slight overlap, is compared with a slow model, instant by instant.
+- Whether a clock is corrected when some calls do start outside, and how far, is tested by examples.
+  For a page whose own clock is right, and which calls one machine with a bad one, it's also
+  compared with a slow model that tries every shift.
+- Generated loads check that one call which starts outside gets no clock corrected, if twenty at
+  each step link its machines. With forty that fill their callers, they check that two such calls
+  sway no correction, even if some of the clocks are bad.
+- Generated loads also check that a clock which is far out takes no call off the path. That's only
+  where a page makes its calls in turn, they make none of their own, none times out, and the one bad
+  clock isn't the page's. **With a timeout, or with the page's own clock wrong, a call can be lost
+  from the path,** as [Clocks](#clocks) explains. There's a test that shows each.
+- Reading the files is tested, including that a blank `async`, a false one and a missing column give
+  the same record.
+- Tests check that neither the order of the records nor loading them twice changes a clock or a
+  path, and that of several records with one id, it's the first to start that gets the children.
+- A slow model checks that a link is only cut in a real loop, and once in each.
+- Another checks that each call, and its time, is merged into the right row of a level, and checks
+  the totals behind **Held up** and **Length**.
+- The order of groups, rows and clocks is tested, and so are a group's median, its share of the time
+  and its **Waited most for**.
+- In a comparison, a slow model checks the order of the rows, the requests behind each row with
+  their times and order, and the call that a timeline opens on. Turning a row's totals into the
+  averages on the screen is tested by examples, and so is where `b` leaves the selection.
+- The heading of the list of clocks is tested, and so is which of them read "varies".
+- The keys, reading a duration that you type, and drawing the screens are tested, including a
+  timeline's times and bars. One test opens every level of a generated request by its keys, and
+  checks that the times on each screen add up and that every call is seen. Another checks that all
+  of a group's services can be read, with generated names, on screens from 30 columns by 10 rows up.
 
-A script runs the built program on a million calls, which load in a second or two, and on requests
-that are 100,000 calls deep and 200,000 wide, with up to 100,000 bad clocks. With the million,
-it checks that moving about on each screen takes less time than the load. So must opening a
-comparison or switching its baseline, even if the million calls are in one request, or nearly all
-have different names.
+A script runs the built program on a million calls, which load in a few seconds, and on requests
+that are 100,000 calls deep and 200,000 wide, with up to 100,000 bad clocks. With the million, it
+checks that moving about the screens takes less time than the load. So must opening a comparison or
+switching its baseline, even if the million calls are in one request, or nearly all have different
+names, and so must moving through a list of 200,000 pages.

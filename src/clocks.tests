@@ -321,7 +321,7 @@ type ClockError = Int where -90 <= it <= 90
 
 fn PageCall.span(self, shift: Int) -> (Int, Int) { (@start + shift, @start + @length + shift) }
 
-// Works out x's correction from the rules in NOTES.md, by trying every shift.
+// Works out x's correction from the rules in README.md and NOTES.md, by trying every shift.
 fn model_correction(pages: Pages, error: Int) -> Int {
   awaited = pages.map(calls => calls.filter(call => call.is_async != true))
   judged = awaited.join([]).filter(call => call.machine is :x)
