@@ -239,6 +239,7 @@ fn by_trust(machines: [Machine]) -> List<Size> {
 // neighboring clocks by those that are already set, so a bad clock is set late, by many. One that
 // looks wrong by only a few of its calls waits until the others have been set.
 fn estimate(requests: [List<Call>], machines: [Machine]) -> List<Correction> {
+  claim every correction in result { correction.moved_apart == 0 }
   claim if no_start_is_outside(machines) {
     every correction in result { correction.shift == 0 }
   }

@@ -53,6 +53,11 @@ pub fn correction(leeways: [Leeway], overlaps: [Leeway]) -> Micros {
 // That's the machine's `usual` shift, unless one of them would then start outside its caller, as
 // happens when a clock has drifted or been reset. One that only ends late is taken for a timeout.
 pub fn shift_after_drift(caller: Span, calls: [Span], usual: Micros) -> Micros {
+  // If they all start inside their caller, they keep the usual shift.
+  claim if every call in calls { caller.start <= call.start + usual <= caller.end } {
+    result == usual
+  }
+
   // If one shift can fit all of the calls, none is left starting before its caller.
   claim every shift: Micros {
     if every call in calls { fits(caller, call, shift) } {
